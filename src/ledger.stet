@@ -1,0 +1,229 @@
+// The record of every lot that has ever existed, what it was made from and what became of it.
+// Only this module can make or consume a lot, so its claims hold for the whole program.
+import ./mix { Grade, Grams, Mix, Origin, Share, total, total_from }
+
+// A lot's position in the ledger. The opening lots come first, so an Origin is one too.
+pub type LotId = Size
+pub type Certification = Size
+
+pub type Status = in_stock | shipped | wasted | used_up
+
+pub data Lot {
+  mix: Mix,
+  certifications: List<Certification>,
+  parents: List<LotId>,  // the lots whose coffee went into this one
+  status: Status = :in_stock,
+}
+
+pub data OpeningLot { grades: List<(Grade, Grams)>, certifications: List<Certification> }
+
+// A lot that's used up doesn't count, since its coffee is now in other lots.
+pub spec fn weight_accounted(lots: [Lot]) -> Int {
+  lots.sum(lot => if lot.status is :used_up { 0 } else { lot.mix.weight })
+}
+
+pub spec fn accounted_from(lots: [Lot], origin: Origin) -> Int {
+  lots.sum(lot => if lot.status is :used_up { 0 } else { lot.mix.grams_from(origin) })
+}
+
+pub spec fn is_honestly_certified(lot: Lot, lots: [Lot]) -> Bool {
+  every origin: Origin {
+    if lot.mix.grams_from(origin) > 0 {
+      origin < lots.size and every certification in lot.certifications {
+        lots[origin].certifications.has(certification)
+      }
+    }
+  }
+}
+
+pub type Ledger { pub readonly opening: Mix, pub readonly lots: List<Lot> }
+  // Coffee is never created or lost, and never changes its origin.
+  claim weight_accounted(@lots) == @opening.weight
+  claim every origin: Origin { accounted_from(@lots, origin) == @opening.grams_from(origin) }
+
+  // No lot has a certification that any of the beans in it started without.
+  claim every lot in @lots { is_honestly_certified(lot, @lots) }
+
+  claim every method { @opening == old @opening and is_continued(old @lots, @lots) }
+
+// Whether the later record still has every lot as it was made, and none has come back into stock or
+// been consumed a second time.
+pub spec fn is_continued(earlier: [Lot], later: [Lot]) -> Bool {
+  earlier.size <= later.size and every id, lot in earlier {
+    later[id].mix == lot.mix
+      and later[id].certifications == lot.certifications
+      and later[id].parents == lot.parents
+      and (lot.status is :in_stock or later[id].status == lot.status)
+  }
+}
+
+pub fn Ledger.new(stock: [OpeningLot]) -> Ledger {
+  claim result.lots.size == stock.size
+
+  var lots = List<Lot>(), everything = List<Share>()
+  for origin, opening in stock {
+    invariant lots.size == origin
+    invariant every id, lot in lots {
+      every each: Origin { each == id or lot.mix.grams_from(each) == 0 }
+    }
+
+    invariant weight_accounted(lots) == total(everything)
+    invariant every each: Origin { accounted_from(lots, each) == total_from(everything, each) }
+
+    mix = Mix.of(opening.grades.map(((grade, grams)) => Share { origin, grade, grams }))
+    everything.extend(mix.shares)
+    lots.push(Lot { mix, certifications: opening.certifications, parents: [] })
+  }
+
+  Ledger { opening: Mix.of(everything), lots }
+}
+
+pub fn Ledger.is_in_stock(self, id: LotId) -> Bool {
+  id < @lots.size and @lots[id].status is :in_stock
+}
+
+pub fn Ledger.weight(self, id: LotId) -> Grams { @lots[id].mix.weight }
+
+// Adds a part of the parent, whose certifications it keeps.
+fn add_part(edit lots: List<Lot>, parent: LotId, take mix: Mix) -> LotId {
+  lots.push(Lot { mix, certifications: lots[parent].certifications, parents: [parent] })
+  lots.size - 1
+}
+
+// Consumes the lot, and returns a lot of `amount` grams and a lot of the rest.
+pub fn Ledger.split(edit self, id: LotId, amount: Grams) -> (LotId, LotId) {
+  require @is_in_stock(id), amount <= @weight(id)
+  claim @lots[id].status is :used_up
+  claim @weight(result.0) == amount and @weight(result.1) == @weight(id) - amount
+  claim mix.is_fair_part(@lots[result.0].mix, @lots[id].mix)
+
+  (part, rest) = @lots[id].mix.split(amount)
+  @lots[id].status = :used_up
+  (add_part(edit @lots, id, part), add_part(edit @lots, id, rest))
+}
+
+// Consumes the lot, and returns its beans of one grade and the rest.
+pub fn Ledger.sort_out(edit self, id: LotId, grade: Grade) -> (LotId, LotId) {
+  require @is_in_stock(id)
+  claim @lots[id].status is :used_up
+
+  (part, rest) = @lots[id].mix.sort_out(grade)
+  @lots[id].status = :used_up
+  (add_part(edit @lots, id, part), add_part(edit @lots, id, rest))
+}
+
+// Consumes the lot, and returns as many full bags as it fills, and what's left over.
+pub fn Ledger.bag(edit self, id: LotId, size: Grams) -> (List<LotId>, LotId) {
+  require @is_in_stock(id), size > 0
+  claim @lots[id].status is :used_up
+  claim every bag in result.0 { @weight(bag) == size }
+  claim @weight(result.1) < size
+
+  var bags = List<LotId>(), rest = copy @lots[id].mix
+  @lots[id].status = :used_up
+  while rest.weight >= size {
+    invariant is_continued(old @lots, @lots) and @lots[id].status is :used_up
+    invariant weight_accounted(@lots) + rest.weight == @opening.weight
+    invariant every origin: Origin {
+      accounted_from(@lots, origin) + rest.grams_from(origin) == @opening.grams_from(origin)
+    }
+
+    invariant every origin: Origin { rest.grams_from(origin) <= @lots[id].mix.grams_from(origin) }
+    invariant every lot in @lots { is_honestly_certified(lot, @lots) }
+    invariant every bag in bags { bag < @lots.size and @lots[bag].mix.weight == size }
+
+    (bag, left) = rest.split(size)
+    bags.push(add_part(edit @lots, id, bag))
+    rest = left
+  }
+
+  (bags, add_part(edit @lots, id, rest))
+}
+
+// The certifications that hold for all the coffee in these lots. There are none if there's no
+// coffee.
+pub fn Ledger.shared_certifications(self, ids: [LotId]) -> List<Certification> {
+  require every id in ids { id < @lots.size }
+  claim every certification: Certification {
+    result.has(certification) == all_have(@lots, ids, certification)
+  }
+
+  first = ids.first_where(id => @weight(id) > 0) else return []
+  @lots[first].certifications.filter(certification => {
+    ids.all(id => @weight(id) == 0 or @lots[id].certifications.has(certification))
+  })
+}
+
+// Whether there's some coffee in these lots, and each that has any has the certification.
+pub spec fn all_have(lots: [Lot], ids: [LotId], certification: Certification) -> Bool {
+  require every id in ids { id < lots.size }
+
+  (any id in ids { lots[id].mix.weight > 0 }) and every id in ids {
+    if lots[id].mix.weight > 0 { lots[id].certifications.has(certification) }
+  }
+}
+
+// Consumes the ingredients, and returns one lot of all their coffee.
+pub fn Ledger.blend(edit self, ingredients: [LotId]) -> LotId {
+  require every id in ingredients { @is_in_stock(id) }
+  claim every id in ingredients { @lots[id].status is :used_up }
+  claim every certification: Certification {
+    @lots[result].certifications.has(certification)
+      == all_have(old @lots, ingredients, certification)
+  }
+
+  certifications = @shared_certifications(ingredients)
+  parents = ingredients.filter(id => @weight(id) > 0)
+  var shares = List<Share>()
+  for at, id in ingredients {
+    invariant @lots.size == (old @lots).size and is_continued(old @lots, @lots)
+    invariant every done in ingredients[..at] { @lots[done].status is :used_up }
+    invariant weight_accounted(@lots) + total(shares) == @opening.weight
+    invariant every origin: Origin {
+      accounted_from(@lots, origin) + total_from(shares, origin) == @opening.grams_from(origin)
+    }
+
+    invariant every origin: Origin {
+      if total_from(shares, origin) > 0 {
+        any parent in parents { (old @lots)[parent].mix.grams_from(origin) > 0 }
+      }
+    }
+
+    if @lots[id].status is not :in_stock { panic("an ingredient is listed twice") }
+    @lots[id].status = :used_up
+    shares.extend(@lots[id].mix.shares)
+  }
+
+  @lots.push(Lot { mix: Mix.of(shares), certifications, parents })
+  @lots.size - 1
+}
+
+pub fn Ledger.ship(edit self, id: LotId) {
+  require @is_in_stock(id)
+  claim @lots[id].status is :shipped
+
+  @lots[id].status = :shipped
+}
+
+pub fn Ledger.waste(edit self, id: LotId) {
+  require @is_in_stock(id)
+  claim @lots[id].status is :wasted
+
+  @lots[id].status = :wasted
+}
+
+pub data Balance { stock: Grams, shipped: Grams, waste: Grams }
+
+pub fn Ledger.balance(self) -> Balance {
+  claim result.stock + result.shipped + result.waste == @opening.weight
+
+  Balance {
+    stock: @weight_with(:in_stock),
+    shipped: @weight_with(:shipped),
+    waste: @weight_with(:wasted),
+  }
+}
+
+fn Ledger.weight_with(self, status: Status) -> Grams {
+  @lots.sum(lot => if lot.status == status { lot.mix.weight } else { 0 })
+}
