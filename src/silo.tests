@@ -1,0 +1,52 @@
+import ./fixtures { origins, plain_stock }
+import ./ledger { OpeningLot }
+
+fn filled(kind: SiloKind, edit ledger: Ledger, lots: [LotId]) -> Silo {
+  var silo = Silo(kind)
+  for lot in lots { silo.fill(edit ledger, [lot]) }
+  silo
+}
+
+test "a mixing silo gives a share of all that it holds" {
+  var ledger = plain_stock([300, 100, 200])
+  var silo = filled(:mixing, edit ledger, [0, 1])
+  first = silo.draw(edit ledger, 200)
+  silo.fill(edit ledger, [2])
+  second = silo.draw(edit ledger, 200)
+  expect origins(ledger, first) == [(0, 150), (1, 50)]
+  expect origins(ledger, second) == [(0, 75), (1, 25), (2, 100)]
+  expect silo.weight == 200
+}
+
+test "a fifo silo gives its oldest coffee first" {
+  var ledger = plain_stock([300, 100, 200])
+  var silo = filled(:fifo, edit ledger, [2, 0, 1])
+  first = silo.draw(edit ledger, 150)
+  second = silo.draw(edit ledger, 350)
+  third = silo.draw(edit ledger, 100)
+  expect origins(ledger, first) == [(2, 150)]
+  expect origins(ledger, second) == [(0, 300), (2, 50)]
+  expect origins(ledger, third) == [(1, 100)]
+  expect silo.layers.is_empty() and silo.weight == 0
+}
+
+test "a silo is clean once it's empty, and not a gram before" {
+  var ledger = Ledger([
+    OpeningLot { grades: [(0, 100)], certifications: [] },
+    OpeningLot { grades: [(0, 1000)], certifications: [1] },
+  ])
+  var silo = filled(each(SiloKind.all), edit ledger, [0])
+  left = each(0, 1)
+  _ = silo.draw(edit ledger, 100 - left)
+  silo.fill(edit ledger, [1])
+  drawn = silo.draw(edit ledger, 10)
+  expect ledger.lots[drawn].certifications.has(1) == (left == 0)
+}
+
+test "filling consumes the lot, and drawing nothing leaves the silo as it was" {
+  var ledger = plain_stock([100])
+  var silo = filled(each(SiloKind.all), edit ledger, [0])
+  drawn = silo.draw(edit ledger, 0)
+  expect not ledger.is_in_stock(0)
+  expect ledger.weight(drawn) == 0 and silo.weight == 100
+}
