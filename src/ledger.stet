@@ -36,6 +36,17 @@ pub spec fn is_honestly_certified(lot: Lot, lots: [Lot]) -> Bool {
   }
 }
 
+// Whether the lot's parents are older than it, and explain every origin in it but itself.
+pub spec fn is_traceable(id: LotId, lots: [Lot]) -> Bool {
+  require id < lots.size
+
+  (every parent in lots[id].parents { parent < id }) and every origin: Origin {
+    if origin != id and lots[id].mix.grams_from(origin) > 0 {
+      any parent in lots[id].parents { lots[parent].mix.grams_from(origin) > 0 }
+    }
+  }
+}
+
 pub type Ledger { pub readonly opening: Mix, pub readonly lots: List<Lot> }
   // Coffee is never created or lost, and never changes its origin.
   claim weight_accounted(@lots) == @opening.weight
@@ -43,6 +54,8 @@ pub type Ledger { pub readonly opening: Mix, pub readonly lots: List<Lot> }
 
   // No lot has a certification that any of the beans in it started without.
   claim every lot in @lots { is_honestly_certified(lot, @lots) }
+
+  claim every id in 0..@lots.size { is_traceable(id, @lots) }
 
   claim every method { @opening == old @opening and is_continued(old @lots, @lots) }
 
@@ -63,6 +76,7 @@ pub fn Ledger.new(stock: [OpeningLot]) -> Ledger {
   var lots = List<Lot>(), everything = List<Share>()
   for origin, opening in stock {
     invariant lots.size == origin
+    invariant every lot in lots { lot.parents.is_empty() }
     invariant every id, lot in lots {
       every each: Origin { each == id or lot.mix.grams_from(each) == 0 }
     }
@@ -96,6 +110,7 @@ pub fn Ledger.split(edit self, id: LotId, amount: Grams) -> (LotId, LotId) {
   claim @lots[id].status is :used_up
   claim @weight(result.0) == amount and @weight(result.1) == @weight(id) - amount
   claim mix.is_fair_part(@lots[result.0].mix, @lots[id].mix)
+  claim @lots[result.0].parents == [id] and @lots[result.1].parents == [id]
 
   (part, rest) = @lots[id].mix.split(amount)
   @lots[id].status = :used_up
@@ -106,6 +121,7 @@ pub fn Ledger.split(edit self, id: LotId, amount: Grams) -> (LotId, LotId) {
 pub fn Ledger.sort_out(edit self, id: LotId, grade: Grade) -> (LotId, LotId) {
   require @is_in_stock(id)
   claim @lots[id].status is :used_up
+  claim @lots[result.0].parents == [id] and @lots[result.1].parents == [id]
 
   (part, rest) = @lots[id].mix.sort_out(grade)
   @lots[id].status = :used_up
@@ -118,6 +134,8 @@ pub fn Ledger.bag(edit self, id: LotId, size: Grams) -> (List<LotId>, LotId) {
   claim @lots[id].status is :used_up
   claim every bag in result.0 { @weight(bag) == size }
   claim @weight(result.1) < size
+  claim every bag in result.0 { @lots[bag].parents == [id] }
+  claim @lots[result.1].parents == [id]
 
   var bags = List<LotId>(), rest = copy @lots[id].mix
   @lots[id].status = :used_up
@@ -130,7 +148,9 @@ pub fn Ledger.bag(edit self, id: LotId, size: Grams) -> (List<LotId>, LotId) {
 
     invariant every origin: Origin { rest.grams_from(origin) <= @lots[id].mix.grams_from(origin) }
     invariant every lot in @lots { is_honestly_certified(lot, @lots) }
+    invariant every each in 0..@lots.size { is_traceable(each, @lots) }
     invariant every bag in bags { bag < @lots.size and @lots[bag].mix.weight == size }
+    invariant every bag in bags { @lots[bag].parents == [id] }
 
     (bag, left) = rest.split(size)
     bags.push(add_part(edit @lots, id, bag))
@@ -167,6 +187,10 @@ pub spec fn all_have(lots: [Lot], ids: [LotId], certification: Certification) ->
 pub fn Ledger.blend(edit self, ingredients: [LotId]) -> LotId {
   require every id in ingredients { @is_in_stock(id) }
   claim every id in ingredients { @lots[id].status is :used_up }
+  claim every id: LotId {
+    @lots[result].parents.has(id) == (ingredients.has(id) and @weight(id) > 0)
+  }
+
   claim every certification: Certification {
     @lots[result].certifications.has(certification)
       == all_have(old @lots, ingredients, certification)
