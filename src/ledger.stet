@@ -98,6 +98,8 @@ pub fn Ledger.is_in_stock(self, id: LotId) -> Bool {
 
 pub fn Ledger.weight(self, id: LotId) -> Grams { @lots[id].mix.weight }
 
+pub fn Ledger.total_weight(self, ids: [LotId]) -> Grams { ids.sum(id => @weight(id)) }
+
 // Adds a part of the parent, whose certifications it keeps.
 fn add_part(edit lots: List<Lot>, parent: LotId, take mix: Mix) -> LotId {
   lots.push(Lot { mix, certifications: lots[parent].certifications, parents: [parent] })

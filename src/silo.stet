@@ -17,12 +17,21 @@ pub type Silo {
 
 pub fn Silo.new(kind: SiloKind) -> Silo { Silo { kind } }
 
-// Consumes the lots, which go in together as one layer.
+// Consumes the lots, which go in one after another. What the silo holds is always a new lot, even
+// if nothing was mixed, so that the ledger refuses any later use of the ones that went in.
 pub fn Silo.fill(edit self, edit ledger: Ledger, lots: [LotId]) {
-  var ingredients = copy lots
-  if @kind is :mixing and @layers.pop_back() is some(contents) { ingredients.push(contents) }
-  layer = ledger.blend(ingredients)
-  @weight += lots.sum(id => ledger.weight(id))
+  @weight += ledger.total_weight(lots)
+  match @kind {
+    :fifo => for lot in lots { @add_layer(ledger.blend([lot])) }
+    :mixing => {
+      var ingredients = copy lots
+      if @layers.pop_back() is some(contents) { ingredients.push(contents) }
+      @add_layer(ledger.blend(ingredients))
+    }
+  }
+}
+
+fn Silo.add_layer(edit self, layer: LotId) {
   @layers.push_back(layer)
   @ever_held.push(layer)
 }

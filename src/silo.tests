@@ -3,7 +3,7 @@ import ./ledger { OpeningLot }
 
 fn filled(kind: SiloKind, edit ledger: Ledger, lots: [LotId]) -> Silo {
   var silo = Silo(kind)
-  for lot in lots { silo.fill(edit ledger, [lot]) }
+  silo.fill(edit ledger, lots)
   silo
 }
 
