@@ -1,0 +1,187 @@
+// Parses files into a program. README.md describes the language.
+import ./lexer { Token, tokenize }
+import ./mix { Grams }
+import ./quantity { Percent, Unit }
+import ./silo { SiloKind }
+import ./source { Mistake, Source, mistake }
+import ./syntax { Call, Expression, Item, Literal, LotDeclaration, Name, Statement }
+
+const keywords: List<Text> = ["certifications", "certified", "graded", "grades", "lot", "silo"]
+
+// The files are one program, in the order given.
+pub fn parse(sources: [Source]) -> List<Item> {
+  var items = List<Item>()
+  for file, source in sources {
+    var parser = Parser { tokens: tokenize(file, source.text) }
+    while parser.peek().kind is not :file_end {
+      items.append(parser.items() catch TooDeep(_) {
+        fail mistake(parser.peek().at, "this is nested too deeply")
+      })
+
+      parser.expect_line_end()
+    }
+  }
+
+  items
+}
+
+type Parser { tokens: List<Token>, next: Size = 0 }
+
+fn Parser.peek(self) -> read Token { @tokens[@next] }
+
+fn Parser.unexpected(self, wanted: Str) -> Mistake {
+  token = @peek()
+  found = match token.kind {
+    :word | :number | :symbol => "`{token.text}`"
+    :quoted => "a text"
+    :line_end => "the end of the line"
+    :file_end => "the end of the file"
+  }
+
+  mistake(token.at, "expected {wanted}, but found {found}")
+}
+
+fn Parser.sees(self, spelling: Str, ahead: Size = 0) -> Bool {
+  @tokens.get(@next + ahead) is some(token)
+    and token.kind is :word | :symbol
+    and token.text == spelling
+}
+
+fn Parser.eat(edit self, spelling: Str) -> Bool {
+  if not @sees(spelling) { return false }
+  @next += 1
+  true
+}
+
+// Eats a keyword that may also begin the next line.
+fn Parser.eat_clause(edit self, keyword: Str) -> Bool {
+  if @peek().kind is :line_end and @sees(keyword, ahead: 1) { @next += 1 }
+  @eat(keyword)
+}
+
+fn Parser.need(edit self, spelling: Str) {
+  if not @eat(spelling) { fail @unexpected("`{spelling}`") }
+}
+
+fn Parser.expect_line_end(edit self) {
+  if @peek().kind is :file_end { return }
+  if @peek().kind is not :line_end { fail @unexpected("the end of the line") }
+  @next += 1
+}
+
+fn Parser.take_token(edit self, kind: lexer.TokenKind, wanted: Str) -> Token {
+  if @peek().kind != kind { fail @unexpected(wanted) }
+  @next += 1
+  @tokens[@next - 1]
+}
+
+fn Parser.name(edit self) -> Name {
+  token = @take_token(:word, "a name")
+  if keywords.has(token.text) {
+    fail mistake(token.at, "`{token.text}` is a keyword, and can't be used here")
+  }
+
+  Name { text: token.text, at: token.at }
+}
+
+fn Parser.names(edit self) -> List<Name> {
+  var names: List<Name> = [@name()]
+  while @eat(",") { names.push(@name()) }
+  names
+}
+
+fn Parser.items(edit self) -> List<Item> {
+  if @eat("grades") { return [:grades(@names())] }
+  if @eat("certifications") { return [:certifications(@names())] }
+  if @eat("lot") { return [:lot(@lot())] }
+  if @eat("silo") { return @silo() }
+  [:statement(@statement())]
+}
+
+fn Parser.lot(edit self) -> LotDeclaration {
+  name = @name()
+  @need(":")
+  weight = @weight()
+  @need("from")
+  producer = @take_token(:quoted, "the producer's name in quotes").text
+  certifications = if @eat_clause("certified") { @names() } else { List<Name>() }
+
+  var percents = List<Percent>(), grade_names = List<Name>()
+  var has_more = @eat_clause("graded")
+  while has_more {
+    percents.push(@percent())
+    grade_names.push(@name())
+    has_more = @eat(",")
+  }
+
+  (parts, ungraded) = quantity.portions(percents, weight)
+    else fail mistake(name.at, "the grades of `{name.text}` add up to more than 100%")
+  grades = List.filled_by(parts.size, at => (grade_names[at], parts[at]))
+  LotDeclaration { name, weight, producer, certifications, grades, ungraded }
+}
+
+// `holding` is short for a `fill` on the next line.
+fn Parser.silo(edit self) -> List<Item> {
+  name = @name()
+  @need(":")
+  kind =
+    SiloKind.all.first_where(kind => @sees(kind.name)) else fail @unexpected("`mixing` or `fifo`")
+  @next += 1
+
+  callee = Name { text: "fill", at: @peek().at }
+  if not @eat("holding") { return [:silo(name, kind)] }
+  arguments = ([name] + @names()).map(argument => Expression.name(argument))
+  [:silo(name, kind), :statement(:assign([], :call(Call { callee, arguments })))]
+}
+
+fn Parser.statement(edit self) -> Statement {
+  if @sees("(", ahead: 1) { return :assign([], @expression()) }
+
+  names = @names()
+  @need("=")
+  :assign(names, @expression())
+}
+
+fn Parser.expression(edit self) -> Expression {
+  max_depth 200
+
+  at = @peek().at
+  match @peek().kind {
+    :number => :literal(@quantity(), at)
+    :quoted => :literal(:text(@take_token(:quoted, "a text").text), at)
+    :word => {
+      name = @name()
+      if not @eat("(") { return :name(name) }
+
+      var arguments = List<Expression>()
+      while not @eat(")") {
+        arguments.push(@expression())
+        if not @sees(")") and not @eat(",") { fail @unexpected("`,` or `)`") }
+      }
+
+      :call(Call { callee: name, arguments })
+    }
+    :symbol | :line_end | :file_end => fail @unexpected("a value")
+  }
+}
+
+fn Parser.quantity(edit self) -> Literal {
+  if @sees("%", ahead: 1) { return :percent(@percent()) }
+  if @tokens[@next + 1].kind is :word { return :weight(@weight()) }
+
+  number = @take_token(:number, "a number")
+  :count(quantity.read_count(number.text) catch e { fail mistake(number.at, e.message) })
+}
+
+fn Parser.weight(edit self) -> Grams {
+  number = @take_token(:number, "a weight, such as `60 kg`")
+  unit = Unit.all.first_where(unit => @sees(unit.name)) else fail @unexpected("`g`, `kg` or `t`")
+  @next += 1
+  quantity.read_weight(number.text, unit) catch e { fail mistake(number.at, e.message) }
+}
+
+fn Parser.percent(edit self) -> Percent {
+  number = @take_token(:number, "a percentage, such as `4%`")
+  @need("%")
+  quantity.read_percent(number.text) catch e { fail mistake(number.at, e.message) }
+}

@@ -1,0 +1,41 @@
+// A program, as it's written.
+import ./mix { Grams }
+import ./quantity { Percent }
+import ./silo { SiloKind }
+import ./source { Position }
+
+pub data Name { text: Text, at: Position }
+
+pub type Literal = weight(Grams) | percent(Percent) | count(Int) | text(Text)
+
+pub data Call { callee: Name, arguments: List<Expression> }
+
+pub type Expression = name(Name) | literal(Literal, Position) | call(Call)
+
+pub fn Expression.at(self) -> Position {
+  match self {
+    :name(name) => name.at
+    :literal(_, at) => at
+    :call(call) => call.callee.at
+  }
+}
+
+// A call on a line of its own is an assignment to no names.
+pub type Statement = assign(List<Name>, Expression)
+
+pub data LotDeclaration {
+  name: Name,
+  weight: Grams,
+  producer: Text,
+  certifications: List<Name>,
+  grades: List<(Name, Grams)>,
+  ungraded: Grams,
+}
+
+// What may be written at the top of a file.
+pub type Item =
+  | grades(List<Name>)
+  | certifications(List<Name>)
+  | lot(LotDeclaration)
+  | silo(Name, SiloKind)
+  | statement(Statement)
