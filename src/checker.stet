@@ -1,0 +1,150 @@
+// Checks a program before any of it runs: that its names and types are right, and that it neither
+// uses coffee twice nor loses any.
+import ./mix { Grams }
+import ./operations { Operation, Signature, Type }
+import ./scope { Scope }
+import ./source { mistake }
+import ./syntax { Call, Expression, Item, Literal, LotDeclaration, Name, Statement }
+
+// Only `check` can make one, so the interpreter never sees a program that hasn't passed.
+pub type Program {
+  pub readonly items: List<Item>,
+  pub readonly left_in_stock: List<Name>,  // the names that still hold coffee at the end
+}
+
+pub fn check(take items: List<Item>) -> Program {
+  var checker = Checker { scope: Scope() }
+  for item in items { checker.item(item) }
+  Program { items, left_in_stock: checker.scope.unconsumed() }
+}
+
+type Checker { scope: Scope, opening_weight: Grams = 0 }
+
+fn Checker.item(edit self, item: Item) {
+  match item {
+    :grades(names) => for name in names { @scope.declare(name, :grade) }
+    :certifications(names) => for name in names { @scope.declare(name, :certification) }
+    :silo(name, _) => @scope.declare(name, :silo)
+    :lot(lot) => @opening_lot(lot)
+    :statement(statement) => @statement(statement)
+  }
+}
+
+fn Checker.opening_lot(edit self, lot: LotDeclaration) {
+  @distinct_names(lot.certifications, :certification)
+  @distinct_names(lot.grades.map(((name, _)) => name), :grade)
+
+  // No lot outweighs the opening stock, so this one test keeps every later sum of lots in range.
+  @opening_weight = @opening_weight.checked_add(lot.weight)
+    else fail mistake(lot.name.at, "with this lot, the opening stock is too heavy to count")
+  @scope.bind(lot.name, :lot)
+}
+
+fn Checker.distinct_names(self, names: [Name], type: Type) {
+  var seen = Set<Text>()
+  for name in names {
+    expect_type(:name(name), @scope.look_at(name), [type])
+    if not seen.add(name.text) { fail mistake(name.at, "`{name.text}` is listed twice") }
+  }
+}
+
+fn Checker.statement(edit self, statement: Statement) {
+  :assign(names, value) = statement
+  types = @results(value)
+  if names.size != types.size {
+    fail mistake(
+      value.at(),
+      "this gives {listed(types)}, so it needs {types.size.with_noun("name", "names")} and has {names.size}",
+    )
+  }
+
+  for at, name in names { @scope.bind(name, types[at]) }
+}
+
+// Returns the types of all that the expression gives. A name that holds coffee is consumed.
+fn Checker.results(edit self, expression: Expression) -> List<Type> {
+  match expression {
+    :name(name) => [@scope.hand_over(name)]
+    :literal(literal, _) => [type_of(literal)]
+    :call(call) => @call(call)
+  }
+}
+
+fn Checker.one_result(edit self, expression: Expression) -> Type {
+  types = @results(expression)
+  [type] = types
+    else fail mistake(expression.at(), "this gives {listed(types)}, where one value is needed")
+
+  type
+}
+
+fn Checker.call(edit self, call: Call) -> List<Type> {
+  callee = call.callee
+  operation = Operation.spelled(callee.text)
+    else fail mistake(callee.at, "no operation is called `{callee.text}`")
+  signature = operation.signature()
+  expect_argument_count(call, signature)
+
+  types = @operands(call.arguments, signature.consumes)
+  for at, argument in call.arguments {
+    expect_type(argument, types[at], signature.parameters[min(at, signature.parameters.size - 1)])
+  }
+
+  signature.results
+}
+
+// Names are handed over last, when the call itself happens, so that another argument can still
+// weigh them, as in `split(a, weight(a))`.
+fn Checker.operands(edit self, operands: [Expression], consumes: Bool) -> List<Type> {
+  var types = List<Type>()
+  for operand in operands {
+    type = if operand is :name(name) { @scope.look_at(name) } else { @one_result(operand) }
+    if type.is_coffee and not consumes and operand is not :name(_) {
+      fail mistake(
+        operand.at(),
+        "this coffee would disappear once it's looked at, so name it first",
+      )
+    }
+
+    types.push(type)
+  }
+
+  for operand in operands {
+    if operand is :name(name) {
+      _ = if consumes { @scope.hand_over(name) } else { @scope.look_at(name) }
+    }
+  }
+
+  types
+}
+
+fn expect_argument_count(call: Call, signature: Signature) {
+  wanted = signature.parameters.size
+  given = call.arguments.size
+  if given == wanted or (given > wanted and signature.repeats_last) { return }
+
+  least = if signature.repeats_last { "at least " } else { "" }
+  fail mistake(
+    call.callee.at,
+    "`{call.callee.text}` takes {least}{wanted.with_noun("argument", "arguments")}, not {given}",
+  )
+}
+
+fn expect_type(expression: Expression, found: Type, accepted: [Type]) {
+  if accepted.has(found) { return }
+  wanted = accepted.map(type => type.description).join(" or ")
+  fail mistake(expression.at(), "expected {wanted}, but found {found.description}")
+}
+
+fn type_of(literal: Literal) -> Type {
+  match literal {
+    :weight(_) => :weight
+    :percent(_) => :percent
+    :count(_) => :count
+    :text(_) => :text
+  }
+}
+
+fn listed(types: [Type]) -> Text {
+  if types.is_empty() { "nothing" } else { types.map(type => type.description).join(" and ") }
+}
