@@ -6,6 +6,13 @@ import ./mix { Grade, Grams, Mix, Origin, Share, total, total_from }
 pub type LotId = Size
 pub type Certification = Size
 
+// Lots with consecutive numbers, as bags that were filled together have.
+pub data LotRange { start: LotId, end: LotId } where start <= end
+
+pub fn LotRange.count(self) -> Size { @end - @start }
+
+pub fn LotRange.ids(self) -> List<LotId> { List.filled_by(@count(), at => LotId(@start + at)) }
+
 pub type Status = in_stock | shipped | wasted | used_up
 
 pub data Lot {
@@ -131,15 +138,16 @@ pub fn Ledger.sort_out(edit self, id: LotId, grade: Grade) -> (LotId, LotId) {
 }
 
 // Consumes the lot, and returns as many full bags as it fills, and what's left over.
-pub fn Ledger.bag(edit self, id: LotId, size: Grams) -> (List<LotId>, LotId) {
+pub fn Ledger.bag(edit self, id: LotId, size: Grams) -> (LotRange, LotId) {
   require @is_in_stock(id), size > 0
   claim @lots[id].status is :used_up
-  claim every bag in result.0 { @weight(bag) == size }
+  claim every bag in result.0.start..result.0.end { @weight(bag) == size }
   claim @weight(result.1) < size
-  claim every bag in result.0 { @lots[bag].parents == [id] }
+  claim every bag in result.0.start..result.0.end { @lots[bag].parents == [id] }
   claim @lots[result.1].parents == [id]
 
-  var bags = List<LotId>(), rest = copy @lots[id].mix
+  start = @lots.size
+  var rest = copy @lots[id].mix
   @lots[id].status = :used_up
   while rest.weight >= size {
     invariant is_continued(old @lots, @lots) and @lots[id].status is :used_up
@@ -151,15 +159,16 @@ pub fn Ledger.bag(edit self, id: LotId, size: Grams) -> (List<LotId>, LotId) {
     invariant every origin: Origin { rest.grams_from(origin) <= @lots[id].mix.grams_from(origin) }
     invariant every lot in @lots { is_honestly_certified(lot, @lots) }
     invariant every each in 0..@lots.size { is_traceable(each, @lots) }
-    invariant every bag in bags { bag < @lots.size and @lots[bag].mix.weight == size }
-    invariant every bag in bags { @lots[bag].parents == [id] }
+    invariant every bag in start..@lots.size { @lots[bag].mix.weight == size }
+    invariant every bag in start..@lots.size { @lots[bag].parents == [id] }
 
     (bag, left) = rest.split(size)
-    bags.push(add_part(edit @lots, id, bag))
+    _ = add_part(edit @lots, id, bag)
     rest = left
   }
 
-  (bags, add_part(edit @lots, id, rest))
+  leftover = add_part(edit @lots, id, rest)
+  (LotRange { start, end: leftover }, leftover)
 }
 
 // The certifications that hold for all the coffee in these lots. There are none if there's no

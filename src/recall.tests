@@ -4,8 +4,8 @@ test "a recall finds a bag whose share of the faulty lot was rounded to nothing"
   var ledger = plain_stock([1, 9999, 5])
   (bags, _) = ledger.bag(ledger.blend([0, 1]), 1000)
   touched = touched_by(ledger, [0])
-  expect origins(ledger, bags[0]) == [(1, 1000)]
-  expect bags.all(bag => touched[bag])
+  expect origins(ledger, bags.start) == [(1, 1000)]
+  expect bags.ids().all(bag => touched[bag])
   expect not touched[1] and not touched[2]
 }
 
