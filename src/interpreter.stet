@@ -1,0 +1,116 @@
+// Runs a checked program over its opening stock.
+import ./books { Books, Labels }
+import ./checker { Program }
+import ./ledger { Ledger, LotId, OpeningLot }
+import ./mix { Grade }
+import ./operations { Operation }
+import ./silo { SiloKind }
+import ./source { mistake }
+import ./syntax { Call, Expression, Item, Literal, LotDeclaration, Name, Statement }
+import ./warehouse { Value, Warehouse }
+
+// Beans that the opening stock gives no grade. Declared grades are numbered from 1.
+const ungraded: Grade = 0
+
+pub fn run(program: Program) -> Books {
+  var interpreter = open(program.items), frame = Frame { values: Map() }, next_origin: LotId = 0
+  for item in program.items {
+    match item {
+      :grades(_) | :certifications(_) | :silo(_, _) => {}
+      :lot(lot) => {
+        interpreter.bind(edit frame, lot.name, :lot(next_origin))
+        next_origin += 1
+      }
+      :statement(statement) => interpreter.execute(edit frame, statement)
+    }
+  }
+
+  floor = program.left_in_stock.map(name => (name.text, frame.values[name.text]))
+  (take interpreter.warehouse).close(floor)
+}
+
+type Interpreter { warehouse: Warehouse, declared: Map<Text, Value> }
+
+type Frame { values: Map<Text, Value> }
+
+// Takes in all the declarations first, since the ledger has to start with the whole opening stock.
+fn open(items: [Item]) -> Interpreter {
+  var declared = Map<Text, Value>(), labels = Labels {}, last_grade = ungraded
+  var stock = List<OpeningLot>(), silos = Map<Text, SiloKind>()
+  for item in items {
+    match item {
+      :grades(names) => for name in names {
+        last_grade += 1
+        declared[name.text] = :grade(last_grade)
+      }
+      :certifications(names) => for name in names {
+        declared[name.text] = :certification(labels.certifications.size)
+        labels.certifications.push(name.text)
+      }
+      :silo(name, kind) => {
+        declared[name.text] = :silo(name.text)
+        silos[name.text] = kind
+      }
+      :lot(lot) => {
+        stock.push(opening_lot(lot, declared))
+        labels.origins.push((lot.name.text, lot.producer))
+      }
+      :statement(_) => {}
+    }
+  }
+
+  var warehouse = Warehouse(Ledger(stock), labels)
+  for name, kind in silos { warehouse.add_silo(name, kind) }
+  Interpreter { warehouse, declared }
+}
+
+fn opening_lot(lot: LotDeclaration, declared: Map<Text, Value>) -> OpeningLot {
+  var opening = OpeningLot { grades: [(ungraded, lot.ungraded)], certifications: [] }
+  for (name, grams) in lot.grades {
+    :grade(grade) = declared[name.text] else panic("the checker saw a grade here")
+    opening.grades.push((grade, grams))
+  }
+
+  for name in lot.certifications {
+    :certification(id) = declared[name.text] else panic("the checker saw a certification here")
+    opening.certifications.push(id)
+  }
+
+  opening.certifications.sort()
+  opening
+}
+
+fn Interpreter.bind(edit self, edit frame: Frame, name: Name, take value: Value) {
+  @warehouse.label(name.text, value)
+  frame.values[name.text] = value
+}
+
+fn Interpreter.execute(edit self, edit frame: Frame, statement: Statement) {
+  :assign(names, expression) = statement
+  for at, value in @evaluate(frame, expression) { @bind(edit frame, names[at], value) }
+}
+
+fn Interpreter.evaluate(edit self, frame: Frame, expression: Expression) -> List<Value> {
+  match expression {
+    :name(name) => [frame.values.get(name.text) else @declared[name.text]]
+    :literal(literal, _) => [value_of(literal)]
+    :call(call) => @call(frame, call)
+  }
+}
+
+fn Interpreter.call(edit self, frame: Frame, call: Call) -> List<Value> {
+  var arguments = List<Value>()
+  for argument in call.arguments { arguments.append(@evaluate(frame, argument)) }
+
+  operation = Operation.spelled(call.callee.text) else panic("the checker found this operation")
+  @warehouse.perform(operation, arguments) catch e { fail mistake(call.callee.at, e.message) }
+}
+
+fn value_of(literal: Literal) -> Value {
+  match literal {
+    :weight(grams) => :weight(grams)
+    :percent(percent) => :percent(percent)
+    :count(count) => :count(count)
+    :text(text) => :text(text)
+  }
+}

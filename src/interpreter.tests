@@ -1,0 +1,62 @@
+import ./checker
+import ./parser
+import ./source { Source }
+
+const stock = """
+  grades defects
+  certifications organic
+  lot a: 600 g from "A" certified organic graded 10% defects
+  lot b: 400 g from "B"
+  """
+
+// The mistake in these lines, or else where they leave each origin's grams.
+fn outcome(lines: [Str]) -> Text {
+  sources = [Source { name: "test", text: "{stock}\n{lines.join("\n")}" }]
+  books = run(checker.check(parser.parse(sources))) catch e { return e.message }
+  books.holdings
+    .map(holding => {
+      label = match holding.place {
+        :shipment(_, name) | :waste(name) | :floor(name) | :silo(name, _) => name
+      }
+
+      lots = holding.lots.map(id => {
+        books.ledger.lots[id].mix.by_origin()
+          .map((origin, grams) => "{books.labels.origins[origin].0}{grams}")
+          .join("+")
+      })
+
+      "{label}({lots.join(" ")})"
+    })
+    .join(" ")
+}
+
+test "lots are blended, split, sorted, shipped and wasted" {
+  expect outcome([]) == "a(a600) b(b400)"
+  expect outcome(["x, y = split(blend(a, b), 25%)", `ship("X", x)`]) == "X(a150+b100) y(a450+b300)"
+  expect outcome(["x, y = sort(blend(a, b), defects)", `waste("bad", x)`])
+    == "bad(a60) y(a540+b400)"
+}
+
+test "bags are filled, picked and opened again" {
+  expect outcome([
+    "all, left = bag(blend(a, b), 300 g)",
+    "x, y = pick(all, 2)",
+    "z = blend(y, left)",
+  ]) == "x(a180+b120 a180+b120) z(a240+b160)"
+}
+
+test "silos start with stock, and end with what wasn't drawn" {
+  expect outcome(["silo s: fifo holding b, a", "x = draw(s, 50%)"]) == "x(a100+b400) s(a500)"
+  expect outcome(["silo s: mixing holding b, a", "x = draw(s, 500 g)"])
+    == "x(a300+b200) s(a300+b200)"
+  expect outcome(["silo s: mixing holding b", "x, y = split(a, weight(s))"])
+    == "x(a400) y(a200) s(b400)"
+}
+
+test "an operation can't take more than there is" {
+  expect outcome(["x, y = split(a, 601 g)"]) == "this needs 601 g, but the lot has only 600 g"
+  expect outcome(["silo s: fifo", "x = draw(s, 1 g)"])
+    == "this needs 1 g, but silo `s` has only 0 g"
+  expect outcome(["x, y = bag(a, 0 g)"]) == "a bag has to hold at least 1 g"
+  expect outcome(["x, y = bag(a, 400 g)", "p, q = pick(x, 2)"]) == "can't pick 2 from 1 bag"
+}
