@@ -107,6 +107,27 @@ pub fn Ledger.weight(self, id: LotId) -> Grams { @lots[id].mix.weight }
 
 pub fn Ledger.total_weight(self, ids: [LotId]) -> Grams { ids.sum(id => @weight(id)) }
 
+// The grams of each origin that's present in these lots.
+pub fn Ledger.by_origin(self, ids: [LotId]) -> Map<Origin, Grams> {
+  require every id in ids { id < @lots.size }
+  claim every origin: Origin { (result.get(origin) else 0) == grams_in(@lots, ids, origin) }
+
+  var totals = Map<Origin, Grams>()
+  for at, id in ids {
+    invariant every origin: Origin {
+      (totals.get(origin) else 0) == grams_in(@lots, ids[..at], origin)
+    }
+
+    @lots[id].mix.add_by_origin(edit totals)
+  }
+
+  totals
+}
+
+pub spec fn grams_in(lots: [Lot], ids: [LotId], origin: Origin) -> Int {
+  ids.sum(id => if id < lots.size { lots[id].mix.grams_from(origin) } else { 0 })
+}
+
 // Adds a part of the parent, whose certifications it keeps.
 fn add_part(edit lots: List<Lot>, parent: LotId, take mix: Mix) -> LotId {
   lots.push(Lot { mix, certifications: lots[parent].certifications, parents: [parent] })

@@ -126,16 +126,22 @@ pub fn Mix.sort_out(self, grade: Grade) -> (Mix, Mix) {
 
 // Returns the grams of each origin that's present, whatever their grade.
 pub fn Mix.by_origin(self) -> Map<Origin, Grams> {
-  claim every origin: Origin { (result.get(origin) else 0) == @grams_from(origin) }
-
   var totals = Map<Origin, Grams>()
+  @add_by_origin(edit totals)
+  totals
+}
+
+pub fn Mix.add_by_origin(self, edit totals: Map<Origin, Grams>) {
+  claim every origin: Origin {
+    (totals.get(origin) else 0) == ((old totals).get(origin) else 0) + @grams_from(origin)
+  }
+
   for at, share in @shares {
     invariant every origin: Origin {
-      (totals.get(origin) else 0) == total_from(@shares[..at], origin)
+      (totals.get(origin) else 0)
+        == ((old totals).get(origin) else 0) + total_from(@shares[..at], origin)
     }
 
     totals.get_or_insert(share.origin, 0) += share.grams
   }
-
-  totals
 }

@@ -1,0 +1,122 @@
+// Writes out where the coffee went, and whose it is.
+import unicode
+import ./books { Books, Holding, Place }
+import ./ledger { LotId, Status }
+import ./mix { Grams, Origin }
+import ./quantity { show_share, show_weight }
+
+// With `each_lot`, every bag, loose lot and silo layer also gets a line of its own.
+pub fn describe(books: Books, each_lot: Bool) -> Text {
+  var sections = List<Text>()
+  for holding in books.holdings { sections.push(describe_holding(books, holding, each_lot)) }
+  sections.push(describe_balance(books))
+  sections.join("\n")
+}
+
+pub fn title(place: Place) -> Text {
+  match place {
+    :shipment(number, customer) => "Shipment {number} to {customer}"
+    :waste(reason) => "Waste: {reason}"
+    :floor(name) => "Stock: {name}"
+    :silo(name, kind) => "Silo: {name} ({kind.description})"
+  }
+}
+
+fn describe_holding(books: Books, holding: Holding, each_lot: Bool) -> Text {
+  lots = holding.lots.filter(id => books.ledger.weight(id) > 0)
+  if lots.is_empty() { return "{title(holding.place)}\n  empty\n" }
+
+  var text = "{title(holding.place)}\n  {summary(books, lots)}\n{origin_table(books, lots)}"
+  if each_lot {
+    for id in lots {
+      parts = origins(books, [id])
+        .map(((origin, grams)) => { "{books.labels.origins[origin].0} {show_weight(grams)}" })
+      text.add("  {summary(books, [id])}: {parts.join(", ")}\n")
+    }
+  }
+
+  text
+}
+
+// As in "120 000 g in 2 bags (lots 7-8), certified organic".
+pub fn summary(books: Books, lots: [LotId]) -> Text {
+  bags = lots.count(id => books.labels.bags.has(id))
+  packing = if bags == 0 {
+    "loose"
+  } else if bags == lots.size {
+    "in {bags.with_noun("bag", "bags")}"
+  } else {
+    "in {bags.with_noun("bag", "bags")} and loose"
+  }
+
+  certifications =
+    books.ledger.shared_certifications(lots).map(id => books.labels.certifications[id])
+  certified = if certifications.is_empty() {
+    "uncertified"
+  } else {
+    "certified {certifications.join(" + ")}"
+  }
+
+  "{show_weight(books.ledger.total_weight(lots))} {packing} ({lot_numbers(lots)}), {certified}"
+}
+
+// As in "lots 3, 7-9". People count from 1.
+pub fn lot_numbers(lots: [LotId]) -> Text {
+  var runs = List<(Int, Int)>()
+  for id in lots.sorted() {
+    number = id + 1
+    if runs.last() is some((_, last)) and last + 1 == number {
+      runs[runs.size - 1].1 = number
+    } else {
+      runs.push((number, number))
+    }
+  }
+
+  numbers = runs.map(((first, last)) => if first == last { "{first}" } else { "{first}-{last}" })
+  "{if lots.size == 1 { "lot" } else { "lots" }} {numbers.join(", ")}"
+}
+
+pub fn origin_table(books: Books, lots: [LotId]) -> Text {
+  weight = books.ledger.total_weight(lots)
+  rows = origins(books, lots).map(((origin, grams)) => {
+    (name, producer) = books.labels.origins[origin]
+    row: List<Text> = [name, producer, show_weight(grams), show_share(grams, weight)]
+    row
+  })
+
+  indented(unicode.format_table(rows, [:left, :left, :right, :right]), "    ")
+}
+
+// The grams of each origin in these lots, in the order of the opening stock.
+fn origins(books: Books, lots: [LotId]) -> List<(Origin, Grams)> {
+  books.ledger.by_origin(lots).into_list().sorted()
+}
+
+fn describe_balance(books: Books) -> Text {
+  ledger = books.ledger
+  opening = ledger.opening.by_origin()
+  statuses: List<Status> = [:shipped, :wasted, :in_stock]
+  columns = statuses.map(status => {
+    ledger.by_origin(books.holdings.flat_map(holding => {
+      if holding.place.status() == status { holding.lots } else { List<LotId>() }
+    }))
+  })
+
+  var rows: List<List<Text>> = [["origin", "opening", "shipped", "waste", "stock"]]
+  for origin, (name, _) in books.labels.origins {
+    weights = [opening.get(origin) else 0] + columns.map(column => column.get(origin) else 0)
+    rows.push([name] + weights.map(grams => show_weight(grams)))
+  }
+
+  balance = ledger.balance()
+  totals = [ledger.opening.weight, balance.shipped, balance.waste, balance.stock]
+  rows.push(["(all)"] + totals.map(grams => show_weight(grams)))
+  "Balance\n{indented(unicode.format_table(rows, [:left, :right, :right, :right, :right]), "  ")}"
+}
+
+fn indented(text: Str, indent: Str) -> Text {
+  text.lines().map(line => "{indent}{line}\n").join("")
+}
+
+expect lot_numbers([8, 2, 6, 7]) == "lots 3, 7-9"
+expect lot_numbers([0]) == "lot 1"
