@@ -4,7 +4,7 @@ import ./mix { Grams }
 import ./operations { Operation, Signature, Type }
 import ./scope { Scope }
 import ./source { mistake }
-import ./syntax { Call, Expression, Item, Literal, LotDeclaration, Name, Statement }
+import ./syntax { Call, Expression, Item, Literal, LotDeclaration, Name, Procedure, Statement }
 
 // Only `check` can make one, so the interpreter never sees a program that hasn't passed.
 pub type Program {
@@ -18,7 +18,7 @@ pub fn check(take items: List<Item>) -> Program {
   Program { items, left_in_stock: checker.scope.unconsumed() }
 }
 
-type Checker { scope: Scope, opening_weight: Grams = 0 }
+type Checker { scope: Scope, procedures: Map<Text, Signature> = Map(), opening_weight: Grams = 0 }
 
 fn Checker.item(edit self, item: Item) {
   match item {
@@ -26,6 +26,7 @@ fn Checker.item(edit self, item: Item) {
     :certifications(names) => for name in names { @scope.declare(name, :certification) }
     :silo(name, _) => @scope.declare(name, :silo)
     :lot(lot) => @opening_lot(lot)
+    :procedure(procedure) => @procedure(procedure)
     :statement(statement) => @statement(statement)
   }
 }
@@ -45,6 +46,53 @@ fn Checker.distinct_names(self, names: [Name], type: Type) {
   for name in names {
     expect_type(:name(name), @scope.look_at(name), [type])
     if not seen.add(name.text) { fail mistake(name.at, "`{name.text}` is listed twice") }
+  }
+}
+
+// A procedure is checked once, for any arguments, and whether or not it's called. It can only call
+// those above it, so none can call itself and every run ends.
+fn Checker.procedure(edit self, procedure: Procedure) {
+  name = procedure.name
+  if @signature(name.text) is not none {
+    fail mistake(name.at, "there's already an operation or a procedure called `{name.text}`")
+  }
+
+  outer = replace(edit @scope, @scope.for_procedure())
+  for (parameter, type) in procedure.parameters { @scope.bind(parameter, type) }
+  for statement in procedure.body { @statement(statement) }
+
+  returned = if procedure.returned is [only] {
+    @results(only)
+  } else {
+    @operands(procedure.returned, true)
+  }
+
+  if returned != procedure.results {
+    fail mistake(
+      procedure.end,
+      "`{name.text}` has to return {listed(procedure.results)}, but returns {listed(returned)}",
+    )
+  }
+
+  if @scope.unconsumed().first() is some(lost) {
+    fail mistake(
+      lost.at,
+      "`{lost.text}` would disappear when `{name.text}` ends: return it, ship it, waste it or put it in a silo",
+    )
+  }
+
+  @scope = outer
+  @procedures[name.text] = Signature {
+    parameters: procedure.parameters.map(((_, type)) => List.filled(1, type)),
+    results: procedure.results,
+  }
+}
+
+fn Checker.signature(self, name: Str) -> Signature? {
+  if Operation.spelled(name) is some(operation) {
+    operation.signature()
+  } else {
+    @procedures.get(name)
   }
 }
 
@@ -80,9 +128,10 @@ fn Checker.one_result(edit self, expression: Expression) -> Type {
 
 fn Checker.call(edit self, call: Call) -> List<Type> {
   callee = call.callee
-  operation = Operation.spelled(callee.text)
-    else fail mistake(callee.at, "no operation is called `{callee.text}`")
-  signature = operation.signature()
+  signature = @signature(callee.text) else fail mistake(
+    callee.at,
+    "no operation, and no procedure above this, is called `{callee.text}`",
+  )
   expect_argument_count(call, signature)
 
   types = @operands(call.arguments, signature.consumes)

@@ -59,7 +59,7 @@ test "no result can be dropped" {
 }
 
 test "names and types are checked" {
-  expect verdict(["x = roast(a)"]) == "no operation is called `roast`"
+  expect verdict(["x = roast(a)"]) == "no operation, and no procedure above this, is called `roast`"
   expect verdict(["x, y = sort(a, defect)"]) == "nothing here is called `defect`"
   expect verdict(["x, y = split(a, 5)"]) == "expected a weight or a percentage, but found a count"
   expect verdict(["x, y = split(a)"]) == "`split` takes 2 arguments, not 1"
@@ -73,4 +73,37 @@ test "the opening stock has to be countable" {
   expect verdict([`lot c: 9223372036854775607 g from "C"`]) == "a b c"
   expect verdict([`lot c: 9223372036854775608 g from "C"`])
     == "with this lot, the opening stock is too heavy to count"
+}
+
+fn lost_in_p(name: Str) -> Text {
+  "`{name}` would disappear when `p` ends: return it, ship it, waste it or put it in a silo"
+}
+
+test "a procedure consumes what it's given, and gives what it returns" {
+  keep = "procedure p(x: lot) -> lot, weight \{ return x, weight(x) }"
+  expect verdict([keep, "y, w = p(a)"]) == "b y"
+  expect verdict([keep, "y, w = p(a)", "z, v = p(a)"]) == a_is_consumed
+  expect verdict([keep, "p(a)"]) == "this gives a lot and a weight, so it needs 2 names and has 0"
+  expect verdict(["procedure p(x: lot) -> bags, lot \{ return bag(x, 1 g) }"]) == "a b"
+}
+
+test "a procedure can't lose, copy or make up coffee, even if it's never called" {
+  expect verdict(["procedure p(x: bags) \{}"]) == lost_in_p("x")
+  expect verdict(["procedure p() \{ x = draw(s, 1 g) }"]) == lost_in_p("x")
+  expect verdict(["procedure p(x: lot) -> lot \{", "y, z = split(x, 1 g)", "return y }"])
+    == lost_in_p("z")
+  expect verdict(["procedure p(a: lot) -> lot, lot \{ return a, a }"]) == a_is_consumed
+  expect verdict(["procedure p() -> lot \{ return a }"]) == "nothing here is called `a`"
+  expect verdict(["procedure p(x: lot) \{ return x }"])
+    == "`p` has to return nothing, but returns a lot"
+  expect verdict(["procedure p() -> lot \{}"]) == "`p` has to return a lot, but returns nothing"
+  expect verdict(["procedure p() \{", `lot x: 1 g from "X"`, "}"])
+    == "`lot` begins a declaration, which can't be inside braces"
+}
+
+test "a procedure can't call itself, or take another's name" {
+  expect verdict(["procedure p() \{ p() }"])
+    == "no operation, and no procedure above this, is called `p`"
+  expect verdict(["procedure blend() \{}"])
+    == "there's already an operation or a procedure called `blend`"
 }

@@ -5,15 +5,17 @@ import ./ledger { Ledger, LotId, OpeningLot }
 import ./mix { Grade }
 import ./operations { Operation }
 import ./silo { SiloKind }
-import ./source { mistake }
-import ./syntax { Call, Expression, Item, Literal, LotDeclaration, Name, Statement }
+import ./source { Mistake, mistake }
+import ./syntax { Call, Expression, Item, Literal, LotDeclaration, Name, Procedure, Statement }
 import ./warehouse { Value, Warehouse }
 
 // Beans that the opening stock gives no grade. Declared grades are numbered from 1.
 const ungraded: Grade = 0
 
 pub fn run(program: Program) -> Books {
-  var interpreter = open(program.items), frame = Frame { values: Map() }, next_origin: LotId = 0
+  var interpreter = open(program.items)
+  var frame = Frame { is_outermost: true }
+  var next_origin: LotId = 0
   for item in program.items {
     match item {
       :grades(_) | :certifications(_) | :silo(_, _) => {}
@@ -21,6 +23,7 @@ pub fn run(program: Program) -> Books {
         interpreter.bind(edit frame, lot.name, :lot(next_origin))
         next_origin += 1
       }
+      :procedure(procedure) => interpreter.procedures[procedure.name.text] = Frozen.of(procedure)
       :statement(statement) => interpreter.execute(edit frame, statement)
     }
   }
@@ -29,9 +32,13 @@ pub fn run(program: Program) -> Books {
   (take interpreter.warehouse).close(floor)
 }
 
-type Interpreter { warehouse: Warehouse, declared: Map<Text, Value> }
+type Interpreter {
+  warehouse: Warehouse,
+  declared: Map<Text, Value>,
+  procedures: Map<Text, Frozen<Procedure>> = Map(),
+}
 
-type Frame { values: Map<Text, Value> }
+type Frame { values: Map<Text, Value> = Map(), is_outermost: Bool = false }
 
 // Takes in all the declarations first, since the ledger has to start with the whole opening stock.
 fn open(items: [Item]) -> Interpreter {
@@ -55,7 +62,7 @@ fn open(items: [Item]) -> Interpreter {
         stock.push(opening_lot(lot, declared))
         labels.origins.push((lot.name.text, lot.producer))
       }
-      :statement(_) => {}
+      :procedure(_) | :statement(_) => {}
     }
   }
 
@@ -81,7 +88,7 @@ fn opening_lot(lot: LotDeclaration, declared: Map<Text, Value>) -> OpeningLot {
 }
 
 fn Interpreter.bind(edit self, edit frame: Frame, name: Name, take value: Value) {
-  @warehouse.label(name.text, value)
+  if frame.is_outermost { @warehouse.label(name.text, value) }
   frame.values[name.text] = value
 }
 
@@ -94,16 +101,37 @@ fn Interpreter.evaluate(edit self, frame: Frame, expression: Expression) -> List
   match expression {
     :name(name) => [frame.values.get(name.text) else @declared[name.text]]
     :literal(literal, _) => [value_of(literal)]
-    :call(call) => @call(frame, call)
+    :call(call) => @call(frame, call) catch TooDeep(_) {
+      fail mistake(call.callee.at, "calls are nested too deeply here")
+    }
   }
 }
 
 fn Interpreter.call(edit self, frame: Frame, call: Call) -> List<Value> {
-  var arguments = List<Value>()
-  for argument in call.arguments { arguments.append(@evaluate(frame, argument)) }
+  max_depth 1000
 
-  operation = Operation.spelled(call.callee.text) else panic("the checker found this operation")
-  @warehouse.perform(operation, arguments) catch e { fail mistake(call.callee.at, e.message) }
+  callee = call.callee
+  arguments = @evaluate_all(frame, call.arguments)
+  if Operation.spelled(callee.text) is some(operation) {
+    return @warehouse.perform(operation, arguments) catch e { fail mistake(callee.at, e.message) }
+  }
+
+  @follow(@procedures[callee.text], arguments) catch Mistake(problem) {
+    fail problem.noting(callee.at, "in this call of `{callee.text}`")
+  }
+}
+
+fn Interpreter.evaluate_all(edit self, frame: Frame, expressions: [Expression]) -> List<Value> {
+  var values = List<Value>()
+  for expression in expressions { values.append(@evaluate(frame, expression)) }
+  values
+}
+
+fn Interpreter.follow(edit self, procedure: Frozen<Procedure>, arguments: [Value]) -> List<Value> {
+  var frame = Frame {}
+  for at, (name, _) in procedure.parameters { @bind(edit frame, name, arguments[at]) }
+  for statement in procedure.body { @execute(edit frame, statement) }
+  @evaluate_all(frame, procedure.returned)
 }
 
 fn value_of(literal: Literal) -> Value {

@@ -60,3 +60,35 @@ test "an operation can't take more than there is" {
   expect outcome(["x, y = bag(a, 0 g)"]) == "a bag has to hold at least 1 g"
   expect outcome(["x, y = bag(a, 400 g)", "p, q = pick(x, 2)"]) == "can't pick 2 from 1 bag"
 }
+
+const sampling = """
+  procedure sample(a: lot, size: weight) -> lot \{
+    taken, rest = split(a, size)
+    waste("sample", taken)
+    return rest
+  }
+  procedure sample_twice(x: lot) -> lot \{ return sample(sample(x, 100 g), 200 g) }
+  """
+
+test "a procedure can be used again, and by another" {
+  expect outcome([sampling, "x = sample(b, 1 g)", "y = sample_twice(a)"])
+    == "sample(b1 a100 a200) x(b399) y(a300)"
+}
+
+test "a failure in a procedure names the calls that led to it" {
+  text = "{stock}\n{sampling}\nx = sample_twice(sample(b, 150 g))"
+  _ = run(checker.check(parser.parse([Source { name: "test", text }]))) catch e {
+    expect e.message == "this needs 200 g, but the lot has only 150 g"
+    expect e.notes.map(note => note.message)
+      == ["in this call of `sample`", "in this call of `sample_twice`"]
+    return
+  }
+
+  expect false
+}
+
+test "a chain of calls that would overflow the stack is a mistake" {
+  chain = List.filled_by(1100, n => "procedure p{n + 1}() \{ p{n}() }").join("\n")
+  expect outcome(["procedure p0() \{}", chain, "p900()"]) == "a(a600) b(b400)"
+  expect outcome(["procedure p0() \{}", chain, "p1100()"]) == "calls are nested too deeply here"
+}

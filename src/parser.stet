@@ -1,12 +1,14 @@
 // Parses files into a program. README.md describes the language.
 import ./lexer { Token, tokenize }
 import ./mix { Grams }
+import ./operations { Type }
 import ./quantity { Percent, Unit }
 import ./silo { SiloKind }
 import ./source { Mistake, Source, mistake }
-import ./syntax { Call, Expression, Item, Literal, LotDeclaration, Name, Statement }
+import ./syntax { Call, Expression, Item, Literal, LotDeclaration, Name, Procedure, Statement }
 
-const keywords: List<Text> = ["certifications", "certified", "graded", "grades", "lot", "silo"]
+const declarations: List<Text> = ["certifications", "grades", "lot", "procedure", "silo"]
+const keywords: List<Text> = declarations + ["certified", "graded", "return"]
 
 // The files are one program, in the order given.
 pub fn parse(sources: [Source]) -> List<Item> {
@@ -63,6 +65,10 @@ fn Parser.need(edit self, spelling: Str) {
   if not @eat(spelling) { fail @unexpected("`{spelling}`") }
 }
 
+fn Parser.skip_line_end(edit self) {
+  if @peek().kind is :line_end { @next += 1 }
+}
+
 fn Parser.expect_line_end(edit self) {
   if @peek().kind is :file_end { return }
   if @peek().kind is not :line_end { fail @unexpected("the end of the line") }
@@ -95,6 +101,7 @@ fn Parser.items(edit self) -> List<Item> {
   if @eat("certifications") { return [:certifications(@names())] }
   if @eat("lot") { return [:lot(@lot())] }
   if @eat("silo") { return @silo() }
+  if @eat("procedure") { return [:procedure(@procedure())] }
   [:statement(@statement())]
 }
 
@@ -134,7 +141,64 @@ fn Parser.silo(edit self) -> List<Item> {
   [:silo(name, kind), :statement(:assign([], :call(Call { callee, arguments })))]
 }
 
+fn Parser.procedure(edit self) -> Procedure {
+  name = @name()
+  var parameters = List<(Name, Type)>(), results = List<Type>(), returned = List<Expression>()
+  @need("(")
+  while not @eat(")") {
+    parameter = @name()
+    @need(":")
+    parameters.push((parameter, @type()))
+    if not @sees(")") and not @eat(",") { fail @unexpected("`,` or `)`") }
+  }
+
+  if @eat("->") {
+    results.push(@type())
+    while @eat(",") { results.push(@type()) }
+  }
+
+  @need("\{")
+  body = @statements(until: ["return", "}"])
+  end = @peek().at
+  if @eat("return") {
+    returned.push(@expression())
+    while @eat(",") { returned.push(@expression()) }
+    @skip_line_end()
+  }
+
+  @need("}")
+  Procedure { name, parameters, results, body, returned, end }
+}
+
+fn Parser.type(edit self) -> Type {
+  type = Type.all.first_where(type => @sees(type.name))
+    else fail @unexpected("a type ({Type.all.map(type => type.name).join(", ")})")
+  @next += 1
+  type
+}
+
+fn Parser.statements(edit self, until: [Str]) -> List<Statement> {
+  var statements = List<Statement>()
+  @skip_line_end()
+  while not until.any(spelling => @sees(spelling)) {
+    if @peek().kind is :file_end { fail @unexpected("`}`") }
+    statements.push(@statement())
+    if not @sees("}") { @expect_line_end() }
+  }
+
+  statements
+}
+
 fn Parser.statement(edit self) -> Statement {
+  at = @peek().at
+  if @sees("return") {
+    fail mistake(at, "`return` can only be the last line of a procedure")
+  }
+
+  if declarations.any(keyword => @sees(keyword)) {
+    fail mistake(at, "`{@peek().text}` begins a declaration, which can't be inside braces")
+  }
+
   if @sees("(", ahead: 1) { return :assign([], @expression()) }
 
   names = @names()

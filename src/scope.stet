@@ -12,6 +12,9 @@ pub type Scope { declared: Map<Text, Binding> = Map(), locals: Map<Text, Binding
 
 pub fn Scope.new() -> Scope { Scope {} }
 
+// A procedure sees what has been declared, but no coffee except what it's given.
+pub fn Scope.for_procedure(self) -> Scope { Scope { declared: @declared } }
+
 pub fn Scope.declare(edit self, name: Name, type: Type) {
   require not type.is_coffee
 

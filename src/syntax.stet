@@ -1,5 +1,6 @@
 // A program, as it's written.
 import ./mix { Grams }
+import ./operations { Type }
 import ./quantity { Percent }
 import ./silo { SiloKind }
 import ./source { Position }
@@ -32,10 +33,20 @@ pub data LotDeclaration {
   ungraded: Grams,
 }
 
+pub data Procedure {
+  name: Name,
+  parameters: List<(Name, Type)>,
+  results: List<Type>,
+  body: List<Statement>,
+  returned: List<Expression>,
+  end: Position,  // of its `return`, or else its closing brace
+}
+
 // What may be written at the top of a file.
 pub type Item =
   | grades(List<Name>)
   | certifications(List<Name>)
   | lot(LotDeclaration)
   | silo(Name, SiloKind)
+  | procedure(Procedure)
   | statement(Statement)
