@@ -97,7 +97,13 @@ fn Checker.signature(self, name: Str) -> Signature? {
 }
 
 fn Checker.statement(edit self, statement: Statement) {
-  :assign(names, value) = statement
+  match statement {
+    :assign(names, value) => @assignment(names, value)
+    :requirement(condition) => expect_type(condition, @one_result(condition), [:condition])
+  }
+}
+
+fn Checker.assignment(edit self, names: [Name], value: Expression) {
   types = @results(value)
   if names.size != types.size {
     fail mistake(

@@ -93,8 +93,20 @@ fn Interpreter.bind(edit self, edit frame: Frame, name: Name, take value: Value)
 }
 
 fn Interpreter.execute(edit self, edit frame: Frame, statement: Statement) {
-  :assign(names, expression) = statement
-  for at, value in @evaluate(frame, expression) { @bind(edit frame, names[at], value) }
+  match statement {
+    :assign(names, expression) => for at, value in @evaluate(frame, expression) {
+      @bind(edit frame, names[at], value)
+    }
+    :requirement(condition) => if not @holds(frame, condition) {
+      fail mistake(condition.at(), "this is required, but isn't so")
+    }
+  }
+}
+
+fn Interpreter.holds(edit self, frame: Frame, condition: Expression) -> Bool {
+  values = @evaluate(frame, condition)
+  [:condition(holds)] = values else panic("the checker saw a condition here")
+  holds
 }
 
 fn Interpreter.evaluate(edit self, frame: Frame, expression: Expression) -> List<Value> {

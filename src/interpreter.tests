@@ -92,3 +92,39 @@ test "a chain of calls that would overflow the stack is a mistake" {
   expect outcome(["procedure p0() \{}", chain, "p900()"]) == "a(a600) b(b400)"
   expect outcome(["procedure p0() \{}", chain, "p1100()"]) == "calls are nested too deeply here"
 }
+
+fn is_so(condition: Str) -> Bool {
+  result = outcome(["silo s: fifo", "require {condition}"])
+  expect result == "a(a600) b(b400) s()" or result == "this is required, but isn't so"
+  result.starts_with("a(")
+}
+
+test "weights are compared" {
+  grams = each(399, 400, 401)
+  expect is_so("weight(b) < {grams} g") == (400 < grams)
+  expect is_so("weight(b) <= {grams} g") == (400 <= grams)
+  expect is_so("weight(b) > {grams} g") == (400 > grams)
+  expect is_so("weight(b) >= {grams} g") == (400 >= grams)
+  expect is_so("weight(b) == {grams} g") == (400 == grams)
+  expect is_so("weight(b) != {grams} g") == (400 != grams)
+}
+
+test "weights are added and subtracted, and stay in range" {
+  expect is_so("1 kg - weight(a) - 100 g + 1 g == 301 g")
+  expect is_so("1 kg - (weight(a) - 100 g) == 500 g")
+  expect outcome(["w = weight(b) - weight(a)"]) == "can't take 600 g from 400 g"
+  expect outcome(["w = 9223372036854775807 g + 1 g"]) == "this sum is too heavy to count"
+  expect outcome(["w = 1 g{" + 1 g".repeat(1000)}"]) == "this is nested too deeply"
+  expect outcome(["w = a + b"]) == "expected a weight, but found a lot"
+}
+
+test "a program can insist on a certification" {
+  expect is_so("is_certified(a, organic)")
+  expect not is_so("is_certified(b, organic)")
+  expect not is_so("is_certified(s, organic)")
+  expect outcome(["silo s: fifo holding a", "require is_certified(s, organic)"])
+    == "b(b400) s(a600)"
+  expect outcome(["silo s: fifo holding a, b", "require is_certified(s, organic)"])
+    == "this is required, but isn't so"
+  expect outcome(["require a"]) == "expected a condition, but found a lot"
+}

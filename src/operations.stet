@@ -6,6 +6,7 @@ pub table Type  | description: Str  | is_coffee: Bool {
   weight        | "a weight"        | false
   percent       | "a percentage"    | false
   count         | "a count"         | false
+  condition     | "a condition"     | false
   text          | "a text"          | false
   silo          | "a silo"          | false
   grade         | "a grade"         | false
@@ -23,6 +24,15 @@ pub table Operation | spelling: Str {
   ship              | "ship"
   waste             | "waste"
   weight            | "weight"
+  is_certified      | "is_certified"
+  plus              | "+"
+  minus             | "-"
+  less              | "<"
+  at_most           | "<="
+  more              | ">"
+  at_least          | ">="
+  equal             | "=="
+  unequal           | "!="
 }
 
 pub fn Operation.spelled(spelling: Str) -> Operation? {
@@ -51,5 +61,14 @@ pub fn Operation.signature(self) -> Signature {
     :draw => Signature { parameters: [[:silo], amount], results: [:lot] }
     :ship | :waste => Signature { parameters: [[:text], coffee], repeats_last: true }
     :weight => Signature { parameters: [coffee_or_silo], results: [:weight], consumes: false }
+    :is_certified => Signature {
+      parameters: [coffee_or_silo, [:certification]],
+      results: [:condition],
+      consumes: false,
+    }
+    :plus | :minus => Signature { parameters: [[:weight], [:weight]], results: [:weight] }
+    :less | :at_most | :more | :at_least | :equal | :unequal => {
+      Signature { parameters: [[:weight], [:weight]], results: [:condition] }
+    }
   }
 }

@@ -8,7 +8,8 @@ import ./source { Mistake, Source, mistake }
 import ./syntax { Call, Expression, Item, Literal, LotDeclaration, Name, Procedure, Statement }
 
 const declarations: List<Text> = ["certifications", "grades", "lot", "procedure", "silo"]
-const keywords: List<Text> = declarations + ["certified", "graded", "return"]
+const keywords: List<Text> = declarations + ["certified", "graded", "require", "return"]
+const comparisons: List<Text> = ["<", "<=", ">", ">=", "==", "!="]
 
 // The files are one program, in the order given.
 pub fn parse(sources: [Source]) -> List<Item> {
@@ -199,6 +200,7 @@ fn Parser.statement(edit self) -> Statement {
     fail mistake(at, "`{@peek().text}` begins a declaration, which can't be inside braces")
   }
 
+  if @eat("require") { return :requirement(@expression()) }
   if @sees("(", ahead: 1) { return :assign([], @expression()) }
 
   names = @names()
@@ -207,7 +209,34 @@ fn Parser.statement(edit self) -> Statement {
 }
 
 fn Parser.expression(edit self) -> Expression {
+  left = @sum(@operand())
+  if not comparisons.any(symbol => @sees(symbol)) { return left }
+  callee = @operator()
+  :call(Call { callee, arguments: [left, @sum(@operand())] })
+}
+
+// Each term makes the tree deeper, so this recurses in order to count toward the limit.
+fn Parser.sum(edit self, take left: Expression) -> Expression {
   max_depth 200
+
+  if not @sees("+") and not @sees("-") { return left }
+  callee = @operator()
+  @sum(:call(Call { callee, arguments: [left, @operand()] }))
+}
+
+fn Parser.operator(edit self) -> Name {
+  token = @take_token(:symbol, "an operator")
+  Name { text: token.text, at: token.at }
+}
+
+fn Parser.operand(edit self) -> Expression {
+  max_depth 200
+
+  if @eat("(") {
+    inner = @expression()
+    @need(")")
+    return inner
+  }
 
   at = @peek().at
   match @peek().kind {

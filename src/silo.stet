@@ -17,6 +17,8 @@ pub type Silo {
 
 pub fn Silo.new(kind: SiloKind) -> Silo { Silo { kind } }
 
+pub fn Silo.lots(self) -> List<LotId> { @layers.map(id => id) }
+
 // Consumes the lots, which go in one after another. What the silo holds is always a new lot, even
 // if nothing was mixed, so that the ledger refuses any later use of the ones that went in.
 pub fn Silo.fill(edit self, edit ledger: Ledger, lots: [LotId]) {

@@ -9,6 +9,7 @@ pub data Name { text: Text, at: Position }
 
 pub type Literal = weight(Grams) | percent(Percent) | count(Int) | text(Text)
 
+// An operator is a call too, of the operation that's spelled like it.
 pub data Call { callee: Name, arguments: List<Expression> }
 
 pub type Expression = name(Name) | literal(Literal, Position) | call(Call)
@@ -21,8 +22,9 @@ pub fn Expression.at(self) -> Position {
   }
 }
 
-// A call on a line of its own is an assignment to no names.
-pub type Statement = assign(List<Name>, Expression)
+pub type Statement =
+  | assign(List<Name>, Expression)  // A call on a line of its own assigns to no names.
+  | requirement(Expression)
 
 pub data LotDeclaration {
   name: Name,

@@ -12,6 +12,7 @@ pub type Value =
   | weight(Grams)
   | percent(Percent)
   | count(Int)
+  | condition(Bool)
   | text(Text)
   | silo(name: Text)
   | grade(Grade)
@@ -106,7 +107,40 @@ pub fn Warehouse.perform(edit self, operation: Operation, arguments: [Value]) ->
       if arguments is [:silo(name)] { return [:weight(@silos[name].weight)] }
       [:weight(@ledger.total_weight(lots_in(arguments)))]
     }
+    :is_certified => {
+      [holder, :certification(wanted)] = arguments else mistyped()
+      lots = if holder is :silo(name) { @silos[name].lots() } else { lots_in([holder]) }
+      [:condition(@ledger.shared_certifications(lots).has(wanted))]
+    }
+    :plus => {
+      (a, b) = two_weights(arguments)
+      [:weight(a.checked_add(b) else fail Refusal { message: "this sum is too heavy to count" })]
+    }
+    :minus => {
+      (a, b) = two_weights(arguments)
+      if b > a {
+        fail Refusal { message: "can't take {show_weight(b)} from {show_weight(a)}" }
+      }
+
+      [:weight(a - b)]
+    }
+    :less => [:condition(difference(arguments) < 0)]
+    :at_most => [:condition(difference(arguments) <= 0)]
+    :more => [:condition(difference(arguments) > 0)]
+    :at_least => [:condition(difference(arguments) >= 0)]
+    :equal => [:condition(difference(arguments) == 0)]
+    :unequal => [:condition(difference(arguments) != 0)]
   }
+}
+
+fn two_weights(arguments: [Value]) -> (Grams, Grams) {
+  [:weight(a), :weight(b)] = arguments else mistyped()
+  (a, b)
+}
+
+fn difference(arguments: [Value]) -> Int {
+  (a, b) = two_weights(arguments)
+  a - b
 }
 
 fn mistyped() -> never {
@@ -136,7 +170,7 @@ pub fn Warehouse.close(take self, floor: [(Text, Value)]) -> Books {
   }
 
   for name, silo in silos {
-    holdings.push(Holding { place: :silo(name, silo.kind), lots: silo.layers.map(id => id) })
+    holdings.push(Holding { place: :silo(name, silo.kind), lots: silo.lots() })
   }
 
   Books { ledger, holdings, labels }
