@@ -2,7 +2,7 @@
 // uses coffee twice nor loses any.
 import ./mix { Grams }
 import ./operations { Operation, Signature, Type }
-import ./scope { Scope }
+import ./scope { Effect, Scope }
 import ./source { mistake }
 import ./syntax { Call, Expression, Item, Literal, LotDeclaration, Name, Procedure, Statement }
 
@@ -100,6 +100,66 @@ fn Checker.statement(edit self, statement: Statement) {
   match statement {
     :assign(names, value) => @assignment(names, value)
     :requirement(condition) => expect_type(condition, @one_result(condition), [:condition])
+    :choice(condition, if_so, if_not) => @choice(condition, if_so, if_not)
+    :repeat(times, body) => @repeat(times, body)
+  }
+}
+
+fn Checker.effect_of(edit self, block: [Statement]) -> Effect {
+  mark = @scope.mark()
+  for statement in block { @statement(statement) }
+  @scope.rewind(mark)
+}
+
+// Either branch has to leave coffee under the same names. Other names outlive the `if` when both
+// branches give them a value of one type.
+fn Checker.choice(edit self, condition: Expression, if_so: [Statement], if_not: [Statement]) {
+  expect_type(condition, @one_result(condition), [:condition])
+  first = @effect_of(if_so)
+  second = @effect_of(if_not)
+  expect_matched(first, second)
+  expect_matched(second, first)
+
+  for _, name in first.consumed { _ = @scope.hand_over(name) }
+  for _, binding in first.bound {
+    if second.also_leaves(binding) { @scope.bind(binding.name, binding.type) }
+  }
+}
+
+fn expect_matched(branch: Effect, other: Effect) {
+  for text, name in branch.consumed {
+    if not other.consumed.has(text) {
+      fail mistake(name.at, "`{text}` is consumed here, but not if the `if` goes the other way")
+    }
+  }
+
+  for text, binding in branch.bound {
+    if binding.holds_coffee() and not other.also_leaves(binding) {
+      fail mistake(
+        binding.name.at,
+        "`{text}` would disappear after this branch: consume it, or have the other branch leave {binding.type.description} called `{text}` too",
+      )
+    }
+  }
+}
+
+fn Checker.repeat(edit self, times: Expression, body: [Statement]) {
+  expect_type(times, @one_result(times), [:count])
+  effect = @effect_of(body)
+  for text, name in effect.consumed {
+    fail mistake(
+      name.at,
+      "`{text}` comes from outside the `repeat`, so each round would consume it again",
+    )
+  }
+
+  for text, binding in effect.bound {
+    if binding.holds_coffee() {
+      fail mistake(
+        binding.name.at,
+        "`{text}` would disappear when the round ends: ship it, waste it or put it in a silo",
+      )
+    }
   }
 }
 

@@ -107,3 +107,38 @@ test "a procedure can't call itself, or take another's name" {
   expect verdict(["procedure blend() \{}"])
     == "there's already an operation or a procedure called `blend`"
 }
+
+fn either(if_so: Str, if_not: Str) -> Text { "if 1 g < 2 g \{\n{if_so}\n} else \{\n{if_not}\n}" }
+
+test "both branches have to consume the same coffee" {
+  ship_a = `ship("X", a)`
+  one_sided = "`a` is consumed here, but not if the `if` goes the other way"
+  expect verdict([either(ship_a, "fill(s, a)")]) == "b"
+  expect verdict([either(ship_a, "fill(s, a)"), ship_a]) == a_is_consumed
+  expect verdict([either(ship_a, "")]) == one_sided
+  expect verdict([either("", ship_a)]) == one_sided
+  expect verdict([either(either(ship_a, ship_a), "")]) == one_sided
+  expect verdict(["if 1 g < 2 g \{ {ship_a} }"]) == one_sided
+}
+
+test "both branches have to leave coffee under the same names" {
+  expect verdict([either("x, y = split(a, 1 g)", "y, x = sort(a, defects)")]) == "b x y"
+  expect verdict([either("x = a\nfill(s, x)", "fill(s, a)"), "x = b"]) == "x"
+
+  other = each("fill(s, a)", "x = a\nfill(s, x)", "x, y = bag(a, 1 g)\nfill(s, y)")
+  expect verdict([either("x = a", other)]).starts_with("`x` would disappear after this branch")
+  expect verdict([either(other, "x = a")]).starts_with("`x` would disappear after this branch")
+}
+
+test "a value that only one branch gives can't be used after it" {
+  expect verdict([either("w = 1 g", "w = 2 g"), "v = w"]) == "a b"
+  expect verdict([either("w = 1 g", each("", "w = 2%")), "v = w"]) == "nothing here is called `w`"
+}
+
+test "each round of a repeat has to account for its own coffee" {
+  expect verdict([`repeat 2 { ship("X", draw(s, weight(a))) }`]) == "a b"
+  expect verdict([`repeat 2 { ship("X", a) }`])
+    == "`a` comes from outside the `repeat`, so each round would consume it again"
+  expect verdict(["repeat 2 \{ x = draw(s, 1 g) }"])
+    == "`x` would disappear when the round ends: ship it, waste it or put it in a silo"
+}

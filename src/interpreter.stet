@@ -18,13 +18,19 @@ pub fn run(program: Program) -> Books {
   var next_origin: LotId = 0
   for item in program.items {
     match item {
-      :grades(_) | :certifications(_) | :silo(_, _) => {}
+      // A block above may have left a value under the same name, which would hide the declaration.
+      :grades(names) | :certifications(names) => for name in names {
+        frame.values.swap_remove(name.text)
+      }
+      :silo(name, _) => frame.values.swap_remove(name.text)
       :lot(lot) => {
         interpreter.bind(edit frame, lot.name, :lot(next_origin))
         next_origin += 1
       }
       :procedure(procedure) => interpreter.procedures[procedure.name.text] = Frozen.of(procedure)
-      :statement(statement) => interpreter.execute(edit frame, statement)
+      :statement(statement) => interpreter.execute(edit frame, statement) catch TooDeep(_) {
+        panic("the parser limits how deep blocks go, outside a call")
+      }
     }
   }
 
@@ -93,12 +99,25 @@ fn Interpreter.bind(edit self, edit frame: Frame, name: Name, take value: Value)
 }
 
 fn Interpreter.execute(edit self, edit frame: Frame, statement: Statement) {
+  max_depth 2000
+
   match statement {
     :assign(names, expression) => for at, value in @evaluate(frame, expression) {
       @bind(edit frame, names[at], value)
     }
     :requirement(condition) => if not @holds(frame, condition) {
       fail mistake(condition.at(), "this is required, but isn't so")
+    }
+    :choice(condition, if_so, if_not) => {
+      branch = if @holds(frame, condition) { if_so[..] } else { if_not[..] }
+      for step in branch { @execute(edit frame, step) }
+    }
+    :repeat(times, body) => {
+      values = @evaluate(frame, times)
+      [:count(count)] = values else panic("the checker saw a count here")
+      for _ in 0..count {
+        for step in body { @execute(edit frame, step) }
+      }
     }
   }
 }

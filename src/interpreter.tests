@@ -128,3 +128,24 @@ test "a program can insist on a certification" {
     == "this is required, but isn't so"
   expect outcome(["require a"]) == "expected a condition, but found a lot"
 }
+
+test "the first branch whose condition holds is taken" {
+  route = [
+    "procedure route(x: lot) \{",
+    `  if is_certified(x, organic) { ship("organic", x) }`,
+    `  else if weight(x) > 100 g { ship("plain", x) } else { waste("small", x) }`,
+    "}",
+  ].join("\n")
+  expect outcome([route, "p, q = split(b, 100 g)", "route(a)", "route(p)", "route(q)"])
+    == "organic(a600) plain(b300) small(b100)"
+}
+
+test "a repeat runs that many times" {
+  expect outcome(["silo s: fifo holding b, a", `repeat 3 { ship("X", draw(s, 300 g)) }`])
+    == "X(b300) X(a200+b100) X(a300) s(a100)"
+  expect outcome([`repeat 0 { require 1 g > 2 g }`]) == "a(a600) b(b400)"
+}
+
+test "a name from a finished block doesn't hide a later silo" {
+  expect outcome([`repeat 1 { s = 1 g }`, "silo s: fifo holding a"]) == "b(b400) s(a600)"
+}

@@ -8,7 +8,10 @@ import ./source { Mistake, Source, mistake }
 import ./syntax { Call, Expression, Item, Literal, LotDeclaration, Name, Procedure, Statement }
 
 const declarations: List<Text> = ["certifications", "grades", "lot", "procedure", "silo"]
-const keywords: List<Text> = declarations + ["certified", "graded", "require", "return"]
+
+const keywords: List<Text> =
+  declarations + ["certified", "else", "graded", "if", "repeat", "require", "return"]
+
 const comparisons: List<Text> = ["<", "<=", ">", ">=", "==", "!="]
 
 // The files are one program, in the order given.
@@ -190,7 +193,24 @@ fn Parser.statements(edit self, until: [Str]) -> List<Statement> {
   statements
 }
 
+fn Parser.block(edit self) -> List<Statement> {
+  @need("\{")
+  statements = @statements(until: ["}"])
+  @need("}")
+  statements
+}
+
+fn Parser.choice(edit self) -> Statement {
+  condition = @expression()
+  if_so = @block()
+  if not @eat_clause("else") { return :choice(condition, if_so, []) }
+  if @sees("if") { return :choice(condition, if_so, [@statement()]) }
+  :choice(condition, if_so, @block())
+}
+
 fn Parser.statement(edit self) -> Statement {
+  max_depth 200
+
   at = @peek().at
   if @sees("return") {
     fail mistake(at, "`return` can only be the last line of a procedure")
@@ -200,6 +220,8 @@ fn Parser.statement(edit self) -> Statement {
     fail mistake(at, "`{@peek().text}` begins a declaration, which can't be inside braces")
   }
 
+  if @eat("if") { return @choice() }
+  if @eat("repeat") { return :repeat(@expression(), @block()) }
   if @eat("require") { return :requirement(@expression()) }
   if @sees("(", ahead: 1) { return :assign([], @expression()) }
 

@@ -8,7 +8,11 @@ pub data Binding { name: Name, type: Type, consumed_at: Position? = none }
 pub fn Binding.holds_coffee(self) -> Bool { @type.is_coffee and @consumed_at is none }
 
 // Silos, grades and certifications are declared for the whole warehouse. Coffee is always local.
-pub type Scope { declared: Map<Text, Binding> = Map(), locals: Map<Text, Binding> = Map() }
+pub type Scope {
+  declared: Map<Text, Binding> = Map(),
+  locals: Map<Text, Binding> = Map(),
+  consumed: List<Name> = [],
+}
 
 pub fn Scope.new() -> Scope { Scope {} }
 
@@ -50,11 +54,44 @@ pub fn Scope.look_at(self, name: Name) -> Type {
 // Returns the name's type, and consumes it if it's coffee.
 pub fn Scope.hand_over(edit self, name: Name) -> Type {
   type = @look_at(name)
-  if type.is_coffee { @locals[name.text].consumed_at = name.at }
+  if type.is_coffee {
+    @locals[name.text].consumed_at = name.at
+    @consumed.push(name)
+  }
+
   type
 }
 
 // The names that still hold coffee, in the order they were given.
 pub fn Scope.unconsumed(self) -> List<Name> {
   @locals.filter_map((_, binding) => if binding.holds_coffee() { binding.name } else { none })
+}
+
+// How far a scope had got when a block began.
+pub type Mark { locals: Size, consumed: Size }
+
+// What a block did: the names from outside it that it consumed, and the names that it gave.
+pub data Effect { consumed: Map<Text, Name>, bound: Map<Text, Binding> }
+
+// Whether the binding is still usable after its own block, and one like it is after this block.
+pub fn Effect.also_leaves(self, binding: Binding) -> Bool {
+  twin = @bound.get(binding.name.text) else return false
+  twin.type == binding.type and twin.consumed_at is none and binding.consumed_at is none
+}
+
+pub fn Scope.mark(self) -> Mark { Mark { locals: @locals.size, consumed: @consumed.size } }
+
+// Undoes everything since the mark, and returns what that was.
+pub fn Scope.rewind(edit self, mark: Mark) -> Effect {
+  var effect = Effect { consumed: Map(), bound: Map() }
+  for at in mark.locals..@locals.size { effect.bound[@locals.key_at(at)] = @locals.value_at(at) }
+  for name, _ in effect.bound { @locals.swap_remove(name) }
+
+  for name in @consumed.split_off(mark.consumed) {
+    edit binding = @locals.get(name.text) else continue
+    binding.consumed_at = none
+    effect.consumed[name.text] = name
+  }
+
+  effect
 }

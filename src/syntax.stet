@@ -25,6 +25,8 @@ pub fn Expression.at(self) -> Position {
 pub type Statement =
   | assign(List<Name>, Expression)  // A call on a line of its own assigns to no names.
   | requirement(Expression)
+  | choice(condition: Expression, if_so: List<Statement>, if_not: List<Statement>)
+  | repeat(times: Expression, body: List<Statement>)
 
 pub data LotDeclaration {
   name: Name,
