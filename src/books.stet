@@ -23,7 +23,8 @@ pub data Labels {
   origins: List<(Text, Text)> = [],  // each opening lot's name and producer
   certifications: List<Text> = [],
   bags: Set<LotId> = Set(),
-  names: Map<Text, List<LotRange>> = Map(),  // those given outside any procedure
+  names: Map<Text, List<LotRange>> = Map(),      // those given outside any procedure
+  silo_history: Map<Text, List<LotId>> = Map(),  // every lot that each silo has held
 }
 
 pub data Books { ledger: Ledger, holdings: List<Holding>, labels: Labels }

@@ -4,6 +4,7 @@ import io
 import ./checker
 import ./interpreter
 import ./parser
+import ./recall_report
 import ./report
 import ./source { Source }
 
@@ -13,10 +14,11 @@ type Files = List<cli.File> where it.size > 0
 // The files are read in order, as one program.
 data Options {
   files: Files,
-  bags: Bool,  // also list the origins of each bag, loose lot and silo layer
+  faulty: List<Text>,  // list everything touched by this lot, given by its name or its number
+  bags: Bool,          // also list the origins of each bag, loose lot and silo layer
 }
 
-Options is cli.Cli { files as "FILE" }
+Options is cli.Cli { files as "FILE", faulty as "--faulty LOT" }
 
 const mistake_in_program: u8 = 1
 const bad_command: u8 = 2
@@ -36,6 +38,14 @@ fn main() -> u8 {
     return mistake_in_program
   }
 
-  Console.print(report.describe(books, each_lot: options.bags).trim_end())
+  recalls = options.faulty.map(lot => recall_report.describe(books, lot)) catch e {
+    return io.report(
+      bad_command,
+      "coffee: --faulty {e.wanted}: no lot has that number, or had that name outside a procedure",
+    )
+  }
+
+  sections = [report.describe(books, each_lot: options.bags)] + recalls
+  Console.print(sections.join("\n").trim_end())
   0
 }

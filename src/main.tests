@@ -17,12 +17,30 @@ const work = """
   ship("Hamburg", sacks)
   """
 
+const through_silos = """
+  lot mouldy: 1 g from "M"
+  lot early: 9999 g from "E"
+  lot late: 5 kg from "L"
+  silo tank: mixing holding mouldy, early
+  sacks, none = bag(draw(tank, 100%), 2500 g)
+  first, kept = pick(sacks, 1)
+  ship("Oslo", first, none)
+  fill(tank, late)
+  ship("Kyoto", draw(tank, 1 kg))
+  """
+
+fn recall_of(arguments: Str) -> Text {
+  (_, some(recall)) = run_command(arguments).stdout.cut_text("\nRecall of ") else return "nothing"
+  recall
+}
+
 fn with_files(scene: fn()) {
   files: List<(Str, [u8])> = [
     ("stock", stock.bytes),
     ("work", work.bytes),
     ("again", "\u{feff}# Saved on Windows\r\nship(\"Oslo\", good)\r\n".bytes),
     ("greedy", "x = draw(s, 11 kg)".bytes),
+    ("silos", through_silos.bytes),
     ("empty", "".bytes),
   ]
   scenarios.run(main, autostart: false, files: files, scene)
@@ -114,5 +132,62 @@ test "a reader that goes away ends the tool with 141" with scenarios {
     process = start_command("stock")
     process.close_output()
     expect process.wait_for_exit(1m) == 141
+  })
+}
+
+test "a recall lists what a lot touched, however little, and nothing else" with scenarios {
+  with_files(() => {
+    expect recall_of("silos --faulty mouldy") == """
+      mouldy
+        1 g loose (lot 1), uncertified
+          mouldy  M  1 g  100.00%
+        Shipment 1 to Oslo
+          2 500 g in 1 bag (lot 6), uncertified
+          has been in contact with mouldy, but has 0 g of it
+        Stock: kept
+          7 500 g in 3 bags (lots 7-9), uncertified
+          has 1 g of mouldy
+        Silos that it has been in: tank
+        Used up on the way: 3 lots, including mouldy
+
+      """
+  })
+}
+
+test "a blend or a single bag can be the faulty lot" with scenarios {
+  with_files(() => {
+    expect recall_of("stock work --faulty good") == """
+      good
+        146 000 g loose (lot 7), certified organic
+          a  Sítio A    96 000 g  65.75%
+          b  Fazenda B  50 000 g  34.25%
+        Shipment 1 to Hamburg
+          120 000 g in 2 bags (lots 8-9), certified organic
+        Stock: leftover
+          26 000 g loose (lot 10), certified organic
+        Used up on the way: 1 lot, including good
+
+      """
+    expect recall_of("silos --faulty 9 --faulty none") == """
+      lot 9
+        2 500 g in 1 bag (lot 9), uncertified
+          early  E  2 500 g  100.00%
+        Stock: kept
+          2 500 g in 1 bag (lot 9), uncertified
+
+      Recall of none
+        empty, so it touched nothing
+
+      """
+  })
+}
+
+test "an unknown faulty lot is an error, and not an empty recall" with scenarios {
+  lot = each("mouldi", "tank", "0", "15")
+  with_files(() => {
+    expect run_command("silos --faulty {lot}") == CommandResult {
+      exit_code: 2,
+      stderr: "coffee: --faulty {lot}: no lot has that number, or had that name outside a procedure\n",
+    }
   })
 }

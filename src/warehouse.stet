@@ -162,6 +162,8 @@ fn portion(amount: Value, available: Grams, holder: Str) -> Grams {
 
 // `floor` is the coffee that the program still has names for.
 pub fn Warehouse.close(take self, floor: [(Text, Value)]) -> Books {
+  for name, silo in @silos { @labels.silo_history[name] = silo.ever_held }
+
   Warehouse { ledger, labels, silos, shipments, waste } = take self
   var holdings = shipments
   for reason, lots in waste { holdings.push(Holding { place: :waste(reason), lots }) }

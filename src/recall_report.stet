@@ -1,0 +1,75 @@
+// Writes out everything that a faulty lot has touched.
+import unicode
+import ./books { Books }
+import ./ledger { LotId }
+import ./quantity { show_weight }
+import ./recall { touched_by }
+import ./report { origin_table, summary, title }
+
+pub data NoSuchLot { wanted: Text }
+
+// `wanted` is a lot's number in the report, or a name that was given outside any procedure.
+pub fn describe(books: Books, wanted: Str) -> Text {
+  named = find(books, wanted) else fail NoSuchLot { wanted }
+  heading = if wanted.to_int() is none { "Recall of {wanted}" } else { "Recall of lot {wanted}" }
+  faulty = named.filter(id => books.ledger.weight(id) > 0)
+  if faulty.is_empty() { return "{heading}\n  empty, so it touched nothing\n" }
+
+  touched = touched_by(books.ledger, faulty)
+  var text = "{heading}\n  {summary(books, faulty)}\n{origin_table(books, faulty)}"
+  for holding in books.holdings {
+    lots = holding.lots.filter(id => touched[id] and books.ledger.weight(id) > 0)
+    if lots.is_empty() { continue }
+    text.add("  {title(holding.place)}\n    {summary(books, lots)}\n")
+    if faulty is [origin] and origin < books.labels.origins.size {
+      text.add("    {content(books, lots, origin)}\n")
+    }
+  }
+
+  text + silos_visited(books, touched) + lots_used_up(books, touched)
+}
+
+fn find(books: Books, wanted: Str) -> List<LotId>? {
+  number = wanted.to_int() else {
+    ranges = try books.labels.names.get(unicode.nfc(wanted))
+    return ranges.flat_map(range => range.ids())
+  }
+
+  if 1 <= number <= books.ledger.lots.size { List.filled(1, LotId(number - 1)) } else { none }
+}
+
+// Only an opening lot's grams are followed through a blend.
+fn content(books: Books, lots: [LotId], origin: LotId) -> Text {
+  (name, _) = books.labels.origins[origin]
+  grams = books.ledger.by_origin(lots).get(origin)
+    else return "has been in contact with {name}, but has 0 g of it"
+  "has {show_weight(grams)} of {name}"
+}
+
+fn silos_visited(books: Books, touched: [Bool]) -> Text {
+  names = books.labels.silo_history.filter_map((name, lots) => {
+    if lots.any(id => touched[id] and books.ledger.weight(id) > 0) { name } else { none }
+  })
+
+  if names.is_empty() { "" } else { "  Silos that it has been in: {names.join(", ")}\n" }
+}
+
+fn lots_used_up(books: Books, touched: [Bool]) -> Text {
+  var used_up = List<LotId>()
+  for id, lot in books.ledger.lots {
+    if touched[id] and lot.status is :used_up and lot.mix.weight > 0 { used_up.push(id) }
+  }
+
+  if used_up.is_empty() { return "" }
+
+  names = books.labels.names.filter_map((name, ranges) => {
+    has_one = ranges.any(range => {
+      used_up.get(used_up.partition_point(id => id < range.start)) is some(id) and id < range.end
+    })
+
+    if has_one { name } else { none }
+  })
+
+  including = if names.is_empty() { "" } else { ", including {names.join(", ")}" }
+  "  Used up on the way: {used_up.size.with_noun("lot", "lots")}{including}\n"
+}
