@@ -1,0 +1,255 @@
+// Runs generated programs, and compares them with a plain warehouse that shares no code with the
+// real one. It has no ledger: each heap of coffee just remembers every name that it has been part
+// of.
+import random
+import ./books { Books }
+import ./checker
+import ./interpreter
+import ./parser
+import ./recall { touched_by }
+import ./source { Mistake, Source }
+
+const origins = 4
+
+// `grams` has each origin's sound beans and then its defects.
+data Heap { grams: List<Int>, is_organic: Bool, has_been: Set<Text> }
+
+fn Heap.weight(self) -> Int { @grams.sum() }
+
+fn poured_together(heaps: [Heap]) -> Heap {
+  ingredients = heaps.filter(heap => heap.weight() > 0)
+  Heap {
+    grams: List.filled_by(2 * origins, at => ingredients.sum(heap => heap.grams[at])),
+    is_organic: ingredients.all(heap => heap.is_organic),
+    has_been: Set.of(ingredients.flat_map(heap => heap.has_been.keys())),
+  }
+}
+
+// Takes its share of each running total, to the nearest gram.
+fn Heap.scoop(edit self, amount: Int) -> Heap {
+  whole = @weight()
+  due = List.filled_by(2 * origins + 1, at => {
+    if whole == 0 { 0 } else { (2 * @grams[..at].sum() * amount + whole) / (2 * whole) }
+  })
+
+  grams = List.filled_by(2 * origins, at => due[at + 1] - due[at])
+  for at, taken in grams { @grams[at] -= taken }
+  Heap { ..self, grams }
+}
+
+data Named { name: Text, heaps: List<Heap>, is_bags: Bool }
+
+type Model {
+  lines: List<Text> = [
+    "grades defects",
+    "certifications organic",
+    "silo mixing: mixing",
+    "silo fifo: fifo",
+  ],
+  floor: List<Named> = [],
+  consumed: List<Text> = [],
+  shipments: List<List<Heap>> = [],
+  waste: List<Heap> = [],
+  mixing: List<Heap> = [],
+  fifo: List<Heap> = [],
+}
+
+fn Model.put_down(edit self, take heaps: List<Heap>, is_bags: Bool = false) -> Text {
+  name = "v{@floor.size + @consumed.size}"
+  for edit heap in heaps { heap.has_been.add(name) }
+  @floor.push(Named { name, heaps, is_bags })
+  name
+}
+
+fn Model.pick_up(edit self, choice: u8, suits: fn(Named) -> Bool) -> Named? {
+  places = List.filled_by(@floor.size, at => at).filter(at => suits(@floor[at]))
+  if places.is_empty() { return none }
+  named = @floor.remove(places[Int(choice) % places.size])
+  @consumed.push(named.name)
+  named
+}
+
+type Tenths = Int where 0 <= it <= 10
+type Weight = Int where 0 <= it <= 500
+
+type Step =
+  | blend(u8, u8)
+  | split(u8, Tenths)
+  | sort(u8)
+  | bag(u8, Weight)
+  | pick(u8, u8)
+  | fill(u8, is_fifo: Bool)
+  | draw(Tenths, is_fifo: Bool)
+  | ship(u8)
+  | waste(u8)
+
+// Takes the step and writes its line, unless there's no coffee that suits it.
+fn Model.follow(edit self, step: Step) {
+  match step {
+    :blend(first, second) => {
+      if @floor.size < 2 { return }
+      a = @pick_up(first, _ => true) else return
+      b = @pick_up(second, _ => true) else return
+      name = @put_down([poured_together(a.heaps + b.heaps)])
+      @lines.push("{name} = blend({a.name}, {b.name})")
+    }
+    :split(choice, tenths) => {
+      lot = @pick_up(choice, named => not named.is_bags) else return
+      var rest = lot.heaps[0]
+      part = rest.scoop((rest.weight() * tenths + 5) / 10)
+      @lines.push("{@put_down([part])}, {@put_down([rest])} = split({lot.name}, {tenths * 10}%)")
+    }
+    :sort(choice) => {
+      lot = @pick_up(choice, named => not named.is_bags) else return
+      var defects = lot.heaps[0], rest = lot.heaps[0]
+      for origin in 0..origins {
+        defects.grams[2 * origin] = 0
+        rest.grams[2 * origin + 1] = 0
+      }
+
+      @lines.push("{@put_down([defects])}, {@put_down([rest])} = sort({lot.name}, defects)")
+    }
+    :bag(choice, extra) => {
+      lot = @pick_up(choice, named => not named.is_bags) else return
+      size = 20 + extra
+      var rest = lot.heaps[0], bags = List<Heap>()
+      for _ in 0..rest.weight() / size { bags.push(rest.scoop(size)) }
+      @lines.push("{@put_down(bags, true)}, {@put_down([rest])} = bag({lot.name}, {size} g)")
+    }
+    :pick(choice, wanted) => {
+      bags = @pick_up(choice, named => named.is_bags) else return
+      count = Int(wanted) % (bags.heaps.size + 1)
+      picked = @put_down(bags.heaps[..count], true)
+      @lines.push("{picked}, {@put_down(bags.heaps[count..], true)} = pick({bags.name}, {count})")
+    }
+    :fill(choice, is_fifo) => {
+      coffee = @pick_up(choice, _ => true) else return
+      if is_fifo {
+        @fifo += coffee.heaps
+      } else {
+        @mixing = [poured_together(@mixing + coffee.heaps)]
+      }
+
+      @lines.push("fill({if is_fifo { "fifo" } else { "mixing" }}, {coffee.name})")
+    }
+    :draw(tenths, is_fifo) => {
+      edit layers = if is_fifo { @fifo } else { @mixing }
+      amount = layers.sum(layer => layer.weight()) * tenths / 10
+      var drawn = List<Heap>()
+      for edit layer in layers {
+        drawn.push(layer.scoop(min(layer.weight(), amount - drawn.sum(heap => heap.weight()))))
+      }
+
+      name = @put_down([poured_together(drawn)])
+      @lines.push("{name} = draw({if is_fifo { "fifo" } else { "mixing" }}, {amount} g)")
+    }
+    :ship(choice) => {
+      coffee = @pick_up(choice, _ => true) else return
+      @shipments.push(coffee.heaps)
+      @lines.push("ship(\"X\", {coffee.name})")
+    }
+    :waste(choice) => {
+      coffee = @pick_up(choice, _ => true) else return
+      @waste += coffee.heaps
+      @lines.push("waste(\"X\", {coffee.name})")
+    }
+  }
+}
+
+data Opening { weight: Weight, defects: Tenths, is_organic: Bool }
+
+fn modeled(stock: [Opening; 4], steps: [Step]) -> Model {
+  var model = Model {}
+  for origin, lot in stock {
+    var grams = List.filled(2 * origins, 0)
+    grams[2 * origin + 1] = (lot.weight * lot.defects + 5) / 10
+    grams[2 * origin] = lot.weight - grams[2 * origin + 1]
+    name = model.put_down([Heap { grams, is_organic: lot.is_organic, has_been: Set() }])
+    certified = if lot.is_organic { "certified organic" } else { "" }
+    model.lines.push(
+      "lot {name}: {lot.weight} g from \"P\" {certified} graded {lot.defects * 10}% defects"
+    )
+  }
+
+  for step in steps { model.follow(step) }
+  model
+}
+
+fn run(lines: [Text]) -> Books {
+  interpreter.run(checker.check(parser.parse([Source { name: "test", text: lines.join("\n") }])))
+}
+
+// Each real holding's lots, as the model would describe them.
+fn observed(books: Books) -> List<List<Heap>> {
+  recalls = books.labels.names.map((name, ranges) => {
+    (name, touched_by(books.ledger, ranges.flat_map(range => range.ids())))
+  })
+
+  books.holdings.map(holding => holding.lots.map(id => {
+    lot = books.ledger.lots[id]
+    var grams = List.filled(2 * origins, 0), has_been = Set<Text>()
+    for share in lot.mix.shares { grams[2 * share.origin + share.grade] = share.grams }
+    for (name, touched) in recalls {
+      if touched[id] { has_been.add(name) }
+    }
+
+    Heap { grams, is_organic: lot.certifications.has(0), has_been }
+  }))
+}
+
+fn with_coffee(holdings: [List<Heap>]) -> List<List<Heap>> {
+  holdings.map(heaps => heaps.filter(heap => heap.weight() > 0)).filter(heaps => heaps.size > 0)
+}
+
+fn expect_agreement(model: Model) {
+  floor = model.floor.map(named => named.heaps)
+  expected = model.shipments + [model.waste] + floor + [model.mixing, model.fifo]
+  expect with_coffee(observed(run(model.lines))) == with_coffee(expected)
+}
+
+test "every lot's origins, certification and recalls match the model" (
+  stock: [Opening; 4],
+  steps: List<Step>,
+) {
+  expect_agreement(modeled(stock, steps))
+}
+
+// Generated lists are short, and tend to ship everything early.
+test "so do those of long runs that keep their coffee moving" {
+  var rng = random.new(each(0..40)), steps = List<Step>()
+  for _ in 0..80 {
+    (a, b) = (u8(rng.below(256)), u8(rng.below(256)))
+    (tenths, is_fifo) = (Tenths(rng.below(11)), rng.below(2) == 0)
+    choices: List<Step> = [
+      :blend(a, b),
+      :split(a, tenths),
+      :sort(a),
+      :bag(a, Weight(rng.below(60))),
+      :pick(a, b),
+      :fill(a, is_fifo),
+      :fill(b, is_fifo),
+      :draw(tenths, is_fifo),
+    ]
+    steps.push(if rng.below(20) == 0 { :ship(a) } else { choices[rng.below(choices.size)] })
+  }
+
+  stock = [
+    Opening { weight: 500, defects: 1, is_organic: true },
+    Opening { weight: 499, defects: 0, is_organic: true },
+    Opening { weight: 333, defects: 3, is_organic: true },
+    Opening { weight: 2, defects: 5, is_organic: false },
+  ]
+  expect_agreement(modeled(stock, steps))
+}
+
+test "after any run, every consumed name is refused" (stock: [Opening; 4], steps: List<Step>) {
+  model = modeled(stock, steps)
+  for name in model.consumed {
+    _ = run(model.lines + ["ship(\"Y\", {name})"]) catch Mistake(e) {
+      expect e.message == "`{name}` has been consumed, and can't be used again"
+      continue
+    }
+
+    expect false
+  }
+}
