@@ -29,6 +29,9 @@ const through_silos = """
   ship("Kyoto", draw(tank, 1 kg))
   """
 
+const procedures: [u8] = embed "../examples/procedures.coffee"
+const monday: [u8] = embed "../examples/monday.coffee"
+
 fn recall_of(arguments: Str) -> Text {
   (_, some(recall)) = run_command(arguments).stdout.cut_text("\nRecall of ") else return "nothing"
   recall
@@ -41,6 +44,8 @@ fn with_files(scene: fn()) {
     ("again", "\u{feff}# Saved on Windows\r\nship(\"Oslo\", good)\r\n".bytes),
     ("greedy", "x = draw(s, 11 kg)".bytes),
     ("silos", through_silos.bytes),
+    ("procedures", procedures),
+    ("monday", monday),
     ("empty", "".bytes),
   ]
   scenarios.run(main, autostart: false, files: files, scene)
@@ -189,5 +194,13 @@ test "an unknown faulty lot is an error, and not an empty recall" with scenarios
       exit_code: 2,
       stderr: "coffee: --faulty {lot}: no lot has that number, or had that name outside a procedure\n",
     }
+  })
+}
+
+test "the example's faulty lot reaches only the last shipment" with scenarios {
+  with_files(() => {
+    recall = recall_of("procedures monday --faulty cerrado")
+    expect recall.contains("Shipment 3 to Kobe") and recall.contains("has 672 000 g of cerrado")
+    expect recall.count("Shipment") == 1
   })
 }
