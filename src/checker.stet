@@ -180,7 +180,9 @@ fn Checker.results(edit self, expression: Expression) -> List<Type> {
   match expression {
     :name(name) => [@scope.hand_over(name)]
     :literal(literal, _) => [type_of(literal)]
-    :call(call) => @call(call)
+    :call(call) => @call(call) catch TooDeep(_) {
+      fail mistake(call.callee.at, "this is nested too deeply")
+    }
   }
 }
 
@@ -193,6 +195,8 @@ fn Checker.one_result(edit self, expression: Expression) -> Type {
 }
 
 fn Checker.call(edit self, call: Call) -> List<Type> {
+  max_depth 1000
+
   callee = call.callee
   signature = @signature(callee.text) else fail mistake(
     callee.at,

@@ -142,3 +142,9 @@ test "each round of a repeat has to account for its own coffee" {
   expect verdict(["repeat 2 \{ x = draw(s, 1 g) }"])
     == "`x` would disappear when the round ends: ship it, waste it or put it in a silo"
 }
+
+test "long sums inside long sums don't overflow the stack" {
+  terms = " + 1 g".repeat(190)
+  expect verdict(["w = {"(".repeat(190)}1 g{"{terms})".repeat(190)}"])
+    == "this is nested too deeply"
+}
