@@ -77,12 +77,20 @@ pub spec fn is_continued(earlier: [Lot], later: [Lot]) -> Bool {
   }
 }
 
+pub spec fn is_as_declared(lot: Lot, opening: OpeningLot) -> Bool {
+  lot.status is :in_stock
+    and lot.mix.weight == opening.grades.sum(((_, grams)) => grams)
+    and lot.certifications == opening.certifications
+}
+
 pub fn Ledger.new(stock: [OpeningLot]) -> Ledger {
   claim result.lots.size == stock.size
+  claim every id, lot in result.lots { is_as_declared(lot, stock[id]) }
 
   var lots = List<Lot>(), everything = List<Share>()
   for origin, opening in stock {
     invariant lots.size == origin
+    invariant every id, lot in lots { is_as_declared(lot, stock[id]) }
     invariant every lot in lots { lot.parents.is_empty() }
     invariant every id, lot in lots {
       every each: Origin { each == id or lot.mix.grams_from(each) == 0 }
@@ -219,6 +227,10 @@ pub spec fn all_have(lots: [Lot], ids: [LotId], certification: Certification) ->
 pub fn Ledger.blend(edit self, ingredients: [LotId]) -> LotId {
   require every id in ingredients { @is_in_stock(id) }
   claim every id in ingredients { @lots[id].status is :used_up }
+  claim every origin: Origin {
+    @lots[result].mix.grams_from(origin) == grams_in(old @lots, ingredients, origin)
+  }
+
   claim every id: LotId {
     @lots[result].parents.has(id) == (ingredients.has(id) and @weight(id) > 0)
   }
@@ -234,6 +246,10 @@ pub fn Ledger.blend(edit self, ingredients: [LotId]) -> LotId {
   for at, id in ingredients {
     invariant @lots.size == (old @lots).size and is_continued(old @lots, @lots)
     invariant every done in ingredients[..at] { @lots[done].status is :used_up }
+    invariant every origin: Origin {
+      total_from(shares, origin) == grams_in(old @lots, ingredients[..at], origin)
+    }
+
     invariant weight_accounted(@lots) + total(shares) == @opening.weight
     invariant every origin: Origin {
       accounted_from(@lots, origin) + total_from(shares, origin) == @opening.grams_from(origin)

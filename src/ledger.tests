@@ -78,3 +78,18 @@ test "an empty lot neither costs a certification nor gives one" {
   expect blend_certifications([(0, [2])]) == []
   expect blend_certifications([]) == []
 }
+
+test "rounding doesn't pile up in the last bags of a long run" {
+  weights = List.filled_by(30, at => Grams(1 + at * at * at * at * 17))
+  var ledger = plain_stock(weights)
+  blend = ledger.blend(List.filled_by(30, id => LotId(id)))
+  whole = ledger.weight(blend)
+  (bags, _) = ledger.bag(blend, 60_000)
+  expect bags.count() > 1000
+  for bag in bags.ids() {
+    grams = ledger.by_origin([bag])
+    for origin, weight in weights {
+      expect ((grams.get(origin) else 0) * whole - weight * 60_000).abs() < 2 * whole
+    }
+  }
+}
