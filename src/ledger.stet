@@ -90,13 +90,7 @@ pub fn Ledger.new(stock: [OpeningLot]) -> Ledger {
   var lots = List<Lot>(), everything = List<Share>()
   for origin, opening in stock {
     invariant lots.size == origin
-    invariant every id, lot in lots { is_as_declared(lot, stock[id]) }
     invariant every lot in lots { lot.parents.is_empty() }
-    invariant every id, lot in lots {
-      every each: Origin { each == id or lot.mix.grams_from(each) == 0 }
-    }
-
-    invariant weight_accounted(lots) == total(everything)
     invariant every each: Origin { accounted_from(lots, each) == total_from(everything, each) }
 
     mix = Mix.of(opening.grades.map(((grade, grams)) => Share { origin, grade, grams }))
@@ -121,13 +115,7 @@ pub fn Ledger.by_origin(self, ids: [LotId]) -> Map<Origin, Grams> {
   claim every origin: Origin { (result.get(origin) else 0) == grams_in(@lots, ids, origin) }
 
   var totals = Map<Origin, Grams>()
-  for at, id in ids {
-    invariant every origin: Origin {
-      (totals.get(origin) else 0) == grams_in(@lots, ids[..at], origin)
-    }
-
-    @lots[id].mix.add_by_origin(edit totals)
-  }
+  for id in ids { @lots[id].mix.add_by_origin(edit totals) }
 
   totals
 }

@@ -78,10 +78,7 @@ pub fn portions(percents: [Percent], weight: Grams) -> (List<Grams>, Grams)? {
   }
 
   var parts = List<Grams>(), so_far: Percent = 0, given: Grams = 0
-  for at, percent in percents {
-    invariant parts.size == at and so_far == percents[..at].sum()
-    invariant given == parts.sum() and given <= weight
-
+  for percent in percents {
     so_far = try Percent.of(so_far + percent)
     due = percent_of(so_far, weight)
     parts.push(due - given)

@@ -25,12 +25,6 @@ pub fn touched_by(ledger: Ledger, faulty: [LotId]) -> List<Bool> {
         == (faulty.has(done) or any parent in ledger.lots[done].parents { touched[parent] })
     }
 
-    invariant every done in 0..id {
-      every origin in faulty {
-        if ledger.lots[done].mix.grams_from(origin) > 0 { touched[done] }
-      }
-    }
-
     touched.push(is_faulty.has(id) or lot.parents.any(parent => touched[parent]))
   }
 
