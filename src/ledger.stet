@@ -79,6 +79,7 @@ pub spec fn is_continued(earlier: [Lot], later: [Lot]) -> Bool {
 
 pub spec fn is_as_declared(lot: Lot, opening: OpeningLot) -> Bool {
   lot.status is :in_stock
+    and lot.parents.is_empty()
     and lot.mix.weight == opening.grades.sum(((_, grams)) => grams)
     and lot.certifications == opening.certifications
 }
