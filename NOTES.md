@@ -26,3 +26,24 @@
 6. A recall finds everything that a faulty lot went into, however little, and nothing else.
 7. A mixing silo gives out a share of all that it holds, and the other kind gives out its oldest
    coffee first.
+
+## Other rules that a user would notice
+
+- A weight that isn't whole grams is refused. So is a weight or a count like `1.200`, where the dot
+  would mark thousands in Brazil. Digits may be grouped with `_`.
+- A percentage has up to 4 decimal places, and is rounded to the nearest gram, halves up.
+- Each bag is split from what the earlier bags left, so bags of one lot may differ by a gram or so
+  of an origin.
+- Only the first mistake is reported. A run that fails, as by drawing more than a silo has, prints
+  no report.
+- Every `lot` line counts as opening stock, wherever it stands. Silos have no capacity.
+- Lots are numbered from 1 in the order they're made, opening stock first. Editing the program can
+  change the numbers.
+- Waste is reported by reason. A shipment or a stock that weighs nothing is reported as empty.
+- A shipment is shown as certified only if all of its coffee is.
+- A recall gives the grams of the faulty coffee in each place only for an opening lot. A name that's
+  given in a `repeat` stands for its lots of every round.
+- A procedure sees the silos, grades and certifications above it, and can't call itself.
+- Nesting is limited to protect the stack: about 200 levels of blocks, of parentheses or of terms in
+  a sum, 1,000 calls, and 2,000 blocks across those calls.
+- Every bag is kept in memory with its origins. 316,000 bags of some 40 origins take about 750 MB.
