@@ -155,6 +155,12 @@ pub fn Ledger.sort_out(edit self, id: LotId, grade: Grade) -> (LotId, LotId) {
   (add_part(edit @lots, id, part), add_part(edit @lots, id, rest))
 }
 
+pub spec fn mixes_in(lots: [Lot], range: LotRange) -> [Mix] {
+  require range.end <= lots.size
+
+  lots[range.start..range.end].map(lot => lot.mix)
+}
+
 // Consumes the lot, and returns as many full bags as it fills, and what's left over.
 pub fn Ledger.bag(edit self, id: LotId, size: Grams) -> (LotRange, LotId) {
   require @is_in_stock(id), size > 0
@@ -163,6 +169,12 @@ pub fn Ledger.bag(edit self, id: LotId, size: Grams) -> (LotRange, LotId) {
   claim @weight(result.1) < size
   claim every bag in result.0.start..result.0.end { @lots[bag].parents == [id] }
   claim @lots[result.1].parents == [id]
+  claim mix.is_fairly_bagged(mixes_in(@lots, result.0), @lots[result.1].mix, @lots[id].mix)
+
+  // However many bags are picked, and from wherever in the run, their origins are right.
+  claim every from in 0..=result.0.count(), to in from..=result.0.count() {
+    mix.has_origins_within(2, mixes_in(@lots, result.0)[from..to], @lots[id].mix)
+  }
 
   start = @lots.size
   var rest = copy @lots[id].mix

@@ -1,3 +1,4 @@
+import random
 import sim
 import tasks
 import ./fixtures { origins, plain_stock }
@@ -92,4 +93,66 @@ test "rounding doesn't pile up in the last bags of a long run" {
       expect ((grams.get(origin) else 0) * whole - weight * 60_000).abs() < 2 * whole
     }
   }
+}
+
+// Bags a blend of lots with these grams of each grade, and checks the first N bags for every N.
+fn expect_fair_bags(stock: [List<Grams>], size: Grams) {
+  var ledger = Ledger(stock.map(weights => {
+    grades = List.filled_by(weights.size, grade => (Grade(grade), weights[grade]))
+    OpeningLot { grades, certifications: [] }
+  }))
+
+  blend = ledger.blend(List.filled_by(stock.size, id => LotId(id)))
+  whole = ledger.weight(blend)
+  (bags, leftover) = ledger.bag(blend, size)
+  expect bags.count() == whole / size
+
+  var found = stock.map(weights => List.filled(weights.size, Grams(0))), filled = 0
+  for id in bags.ids() + [leftover] {
+    expect ledger.weight(id) == min(size, whole - filled)
+    filled += ledger.weight(id)
+    for share in ledger.lots[id].mix.shares { found[share.origin][share.grade] += share.grams }
+    for origin, weights in stock {
+      expect is_within(1, found[origin].sum(), weights.sum(), filled, whole)
+      for grade, held in weights {
+        expect is_within(2, found[origin][grade], held, filled, whole)
+      }
+    }
+  }
+
+  expect found == stock
+}
+
+// Whether `found` is less than `grams` from `held * filled / whole`.
+fn is_within(grams: Int, found: Int, held: Int, filled: Int, whole: Int) -> Bool {
+  off = i128(found) * whole - i128(held) * filled
+  whole == 0 or -i128(grams) * whole < off < i128(grams) * whole
+}
+
+type Some = Int where 0 <= it <= 300
+type BagSize = Int where 1 <= it <= 50
+
+test "the first N bags have their share of each origin and grade" (
+  stock: List<[Some; 3]>,
+  size: BagSize,
+) {
+  expect_fair_bags(stock.map(weights => weights.map(grams => Grams(grams))), size)
+}
+
+// Traces are the hard case, since many of them can fall due in the same bag.
+test "so do those of blends that have many traces beside a few large lots" {
+  var rng = random.new(each(0..200))
+  stock = List.filled_by(1 + rng.below(25), _ => {
+    most = if rng.below(5) == 0 { 600 } else { 4 }
+    List.filled_by(1 + rng.below(6), _ => Grams(rng.below(most)))
+  })
+
+  expect_fair_bags(stock, 1 + rng.below(each(3, 40)))
+}
+
+test "so do those of the heaviest lot, and of one that's empty or doesn't fill a bag" {
+  third = Int.max_value() / 3
+  expect_fair_bags([[third, 1], [third - 5], [7, third - 2]], third / 11)
+  expect_fair_bags([[0], []], 1)
+  expect_fair_bags([[3, 1], [5]], 10)
 }

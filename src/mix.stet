@@ -16,12 +16,20 @@ pub spec fn total_from(shares: [Share], origin: Origin) -> Int {
   shares.sum(share => if share.origin == origin { share.grams } else { 0 })
 }
 
+pub spec fn total_of(shares: [Share], origin: Origin, grade: Grade) -> Int {
+  shares.sum(share => if share.origin == origin and share.grade == grade { share.grams } else { 0 })
+}
+
 // Keeping an origin's shares together is what lets `split` round it as a whole.
 pub type Mix { pub readonly shares: List<Share>, pub readonly weight: Grams }
   claim @weight == total(@shares)
   claim every i in 1..@shares.size { @shares[i - 1].origin <= @shares[i].origin }
 
 pub spec fn Mix.grams_from(self, origin: Origin) -> Int { total_from(@shares, origin) }
+
+pub spec fn Mix.grams_of(self, origin: Origin, grade: Grade) -> Int {
+  total_of(@shares, origin, grade)
+}
 
 // The shares may come in any order, and may repeat an origin and grade.
 pub fn Mix.of(take shares: List<Share>) -> Mix {
@@ -70,6 +78,37 @@ pub spec fn is_fair_part(part: Mix, whole: Mix) -> Bool {
       < excess(part.grams_from(origin), whole.grams_from(origin), part.weight, whole.weight)
       < whole.weight
   }
+}
+
+// Whether the parts together are less than `grams` from their exact share of each origin.
+pub spec fn has_origins_within(grams: Int, parts: [Mix], whole: Mix) -> Bool {
+  weight = parts.sum(part => part.weight)
+  whole.weight == 0 or every origin: Origin {
+    found = parts.sum(part => part.grams_from(origin))
+    off = excess(found, whole.grams_from(origin), weight, whole.weight)
+    -grams * whole.weight < off < grams * whole.weight
+  }
+}
+
+// The same, for each grade of each origin.
+pub spec fn has_grades_within(grams: Int, parts: [Mix], whole: Mix) -> Bool {
+  weight = parts.sum(part => part.weight)
+  whole.weight == 0 or every origin: Origin, grade: Grade {
+    found = parts.sum(part => part.grams_of(origin, grade))
+    off = excess(found, whole.grams_of(origin, grade), weight, whole.weight)
+    -grams * whole.weight < off < grams * whole.weight
+  }
+}
+
+// Whether the bags and the leftover add up to the whole, and rounding never piles up in them.
+pub spec fn is_fairly_bagged(bags: [Mix], leftover: Mix, whole: Mix) -> Bool {
+  (every origin: Origin {
+    bags.sum(bag => bag.grams_from(origin)) + leftover.grams_from(origin)
+      == whole.grams_from(origin)
+  })
+    and (every count in 0..=bags.size { has_origins_within(1, bags[..count], whole) })
+    and (every count in 0..=bags.size { has_grades_within(2, bags[..count], whole) })
+    and is_fair_part(leftover, whole)
 }
 
 // Returns `amount` grams in the same proportions, and the rest.
