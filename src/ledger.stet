@@ -1,5 +1,6 @@
 // The record of every lot that has ever existed, what it was made from and what became of it.
 // Only this module can make or consume a lot, so its claims hold for the whole program.
+import ./bagging
 import ./mix { Grade, Grams, Mix, Origin, Share, total, total_from }
 
 // A lot's position in the ledger. The opening lots come first, so an Origin is one too.
@@ -177,27 +178,31 @@ pub fn Ledger.bag(edit self, id: LotId, size: Grams) -> (LotRange, LotId) {
   }
 
   start = @lots.size
-  var rest = copy @lots[id].mix
+  (bags, rest) = bagging.fill_bags(@lots[id].mix, size)
   @lots[id].status = :used_up
-  while rest.weight >= size {
+  spec filled = bags
+  for at, bag in take bags {
     invariant is_continued(old @lots, @lots) and @lots[id].status is :used_up
-    invariant weight_accounted(@lots) + rest.weight == @opening.weight
+    invariant @lots.size == start + at
+    invariant weight_accounted(@lots) + filled[at..].sum(each => each.weight) + rest.weight
+      == @opening.weight
     invariant every origin: Origin {
-      accounted_from(@lots, origin) + rest.grams_from(origin) == @opening.grams_from(origin)
+      accounted_from(@lots, origin)
+          + filled[at..].sum(each => each.grams_from(origin))
+          + rest.grams_from(origin)
+        == @opening.grams_from(origin)
     }
 
-    invariant every origin: Origin { rest.grams_from(origin) <= @lots[id].mix.grams_from(origin) }
     invariant every lot in @lots { is_honestly_certified(lot, @lots) }
     invariant every each in 0..@lots.size { is_traceable(each, @lots) }
-    invariant every bag in start..@lots.size { @lots[bag].mix.weight == size }
-    invariant every bag in start..@lots.size { @lots[bag].parents == [id] }
+    invariant every each in start..@lots.size { @lots[each].mix == filled[each - start] }
+    invariant every each in start..@lots.size { @lots[each].parents == [id] }
 
-    (bag, left) = rest.split(size)
     _ = add_part(edit @lots, id, bag)
-    rest = left
   }
 
   leftover = add_part(edit @lots, id, rest)
+  prove mixes_in(@lots, LotRange { start, end: leftover }) == filled
   (LotRange { start, end: leftover }, leftover)
 }
 

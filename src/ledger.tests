@@ -55,8 +55,8 @@ test "each bag of a blend has its own whole grams of each origin" {
   var ledger = plain_stock([200, 100, 20])
   (bags, leftover) = ledger.bag(ledger.blend([0, 1, 2]), 100)
   expect bags.ids().map(bag => origins(ledger, bag))
-    == [[(0, 63), (1, 31), (2, 6)], [(0, 62), (1, 32), (2, 6)], [(0, 63), (1, 30), (2, 7)]]
-  expect origins(ledger, leftover) == [(0, 12), (1, 7), (2, 1)]
+    == [[(0, 63), (1, 31), (2, 6)], [(0, 62), (1, 32), (2, 6)], [(0, 63), (1, 31), (2, 6)]]
+  expect origins(ledger, leftover) == [(0, 12), (1, 6), (2, 2)]
 }
 
 fn blend_certifications(stock: [(Grams, List<Certification>)]) -> List<Certification> {

@@ -176,7 +176,8 @@ test "a blend or a single bag can be the faulty lot" with scenarios {
     expect recall_of("silos --faulty 9 --faulty none") == """
       lot 9
         2 500 g in 1 bag (lot 9), uncertified
-          early  E  2 500 g  100.00%
+          mouldy  M      1 g   0.04%
+          early   E  2 499 g  99.96%
         Stock: kept
           2 500 g in 1 bag (lot 9), uncertified
 

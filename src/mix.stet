@@ -35,6 +35,9 @@ pub spec fn Mix.grams_of(self, origin: Origin, grade: Grade) -> Int {
 pub fn Mix.of(take shares: List<Share>) -> Mix {
   claim result.weight == total(old shares)
   claim every origin: Origin { result.grams_from(origin) == total_from(old shares, origin) }
+  claim every origin: Origin, grade: Grade {
+    result.grams_of(origin, grade) == total_of(old shares, origin, grade)
+  }
 
   shares.sort_by(share => (share.origin, share.grade))
   var merged = List<Share>(), weight = 0
@@ -42,6 +45,10 @@ pub fn Mix.of(take shares: List<Share>) -> Mix {
     invariant weight == total(merged) and weight == total(shares[..at])
     invariant every origin: Origin {
       total_from(merged, origin) == total_from(shares[..at], origin)
+    }
+
+    invariant every origin: Origin, grade: Grade {
+      total_of(merged, origin, grade) == total_of(shares[..at], origin, grade)
     }
 
     invariant every i in 1..merged.size { merged[i - 1].origin <= merged[i].origin }

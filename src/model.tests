@@ -37,6 +37,45 @@ fn Heap.scoop(edit self, amount: Int) -> Heap {
   Heap { ..self, grams }
 }
 
+// Which of the stocks gives the next gram, on the way to `goal` grams in all. No stock may get a
+// whole gram ahead of its share of `goal`. Of those that wouldn't, it's the first that would fall a
+// whole gram behind if more and more were given.
+fn next_gram(held: [Int], given: [Int], goal: Int) -> Int {
+  whole = held.sum()
+  List
+      .filled_by(held.size, at => at)
+      .filter(at => given[at] * whole < held[at] * goal)
+      .min_by(at => ((given[at] + 1) * whole).ceil_div(held[at]))
+    else panic("the shares add up to the goal")
+}
+
+// Fills each bag a gram at a time: first by origin, and then each origin's grams by grade.
+fn Heap.fill_bags(edit self, size: Int) -> List<Heap> {
+  held = copy @grams
+  held_by_origin = held.chunks(2).map(grades => grades.sum())
+  var given = List.filled(2 * origins, 0), by_origin = List.filled(origins, 0), bags = List<Heap>()
+  for count in 1..=@weight() / size {
+    for _ in 0..size {
+      by_origin[next_gram(held_by_origin, by_origin, count * size)] += 1
+    }
+
+    var grams = List.filled(2 * origins, 0)
+    for origin, goal in by_origin {
+      (from, to) = (2 * origin, 2 * origin + 2)
+      while given[from..to].sum() < goal {
+        at = from + next_gram(held[from..to], given[from..to], goal)
+        given[at] += 1
+        grams[at] += 1
+        @grams[at] -= 1
+      }
+    }
+
+    bags.push(Heap { ..self, grams })
+  }
+
+  bags
+}
+
 data Named { name: Text, heaps: List<Heap>, is_bags: Bool }
 
 type Model {
@@ -112,8 +151,8 @@ fn Model.follow(edit self, step: Step) {
     :bag(choice, extra) => {
       lot = @pick_up(choice, named => not named.is_bags) else return
       size = 20 + extra
-      var rest = lot.heaps[0], bags = List<Heap>()
-      for _ in 0..rest.weight() / size { bags.push(rest.scoop(size)) }
+      var rest = lot.heaps[0]
+      bags = rest.fill_bags(size)
       @lines.push("{@put_down(bags, true)}, {@put_down([rest])} = bag({lot.name}, {size} g)")
     }
     :pick(choice, wanted) => {
