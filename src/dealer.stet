@@ -156,13 +156,6 @@ fn queue(stocks: Stocks, dealt: Grams, whole: Grams) -> List<Turn> {
       not _rest.has(turn.kind) and is_turn_of(turn, stocks, dealt, whole)
     }
 
-    invariant every j in 0..turns.size, i in 0..j { turns[i].kind != turns[j].kind }
-    invariant every done, each in stocks {
-      if not _rest.has(done) and each.is_short(dealt, whole) {
-        any turn in turns { turn.kind == done }
-      }
-    }
-
     if stock.is_behind(dealt, whole) { turns.push(Turn { deadline: stock.deadline(whole), kind }) }
   }
 

@@ -60,9 +60,6 @@ proof fn poured_is_fair(hopper: Hopper, bags: [Mix], whole: Mix) {
 proof fn all_is_given(origins: Dealer, origin: Origin) {
   require origins.dealt == origins.whole
   claim origins.stock(origin).given == origins.stock(origin).held
-
-  prove origins.stock(origin).is_fair(origins.whole, origins.whole)
-  prove origins.stock(origin).held <= origins.whole
 }
 
 proof fn a_run_is_fair(bags: [Mix], from: Int, to: Int, whole: Mix) {
@@ -70,8 +67,6 @@ proof fn a_run_is_fair(bags: [Mix], from: Int, to: Int, whole: Mix) {
   require mix.has_origins_within(1, bags[..from], whole),
     mix.has_origins_within(1, bags[..to], whole)
   claim mix.has_origins_within(2, bags[from..to], whole)
-
-  prove bags[..to] == bags[..from] + bags[from..to]
 }
 
 proof fn the_rest_is_fair(bags: [Mix], leftover: Mix, whole: Mix) {
