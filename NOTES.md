@@ -2,26 +2,16 @@
 
 ## Open questions about the spec
 
-- **How exact is an "exact mix"?** A third of 100 g isn't a whole number of grams. Here a mix is
-  whole grams of each origin. A split gives each origin its share to within less than a gram, and
-  the other part gets exactly the rest. So an origin can round to 0 g in a bag, and then isn't
-  listed there. A recall doesn't depend on that rounding, and still finds the bag.
-- **What does sorting know about the beans?** Here an opening lot declares its grades, and sorting
-  takes out all of one grade. So a farm with more defects bears more of the waste.
-- **Do the layers of an oldest-first silo touch each other?** Here they don't, until one draw takes
-  from several. A silo of either kind is clean once it's empty. A recall names every silo that the
-  faulty coffee has been in, so that staff can judge that for themselves.
-- **Is a lot of 0 g an ingredient?** Here it isn't. It has to be accounted for like any other, but
-  it costs a blend no certification, and passes on no fault.
-- **Does a fault reach backward?** Here it doesn't. If a blend is found faulty, the recall covers
-  what was made from it, and lists its origins so that they can be recalled too.
+None.
 
 ## Rules that must always hold
 
 1. A lot that has been consumed is never used again.
 2. No lot disappears: each is used up by an operation, shipped, recorded as waste or listed as stock.
 3. Stock, shipments and waste add up to the starting weight in whole grams, for each origin too.
-4. Every bag has its fair share of each origin of the coffee that it was taken from.
+4. However many bags are picked from a lot, they have their share of each origin to within 2 g.
+   Every bag has its stated weight, and the bags and the leftover add up to the lot, origin by
+   origin.
 5. A blend keeps a certification only if every ingredient has it.
 6. A recall finds everything that a faulty lot went into, however little, and nothing else.
 7. A mixing silo gives out a share of all that it holds, and the other kind gives out its oldest
@@ -29,11 +19,25 @@
 
 ## Other rules that a user would notice
 
+- A mix is whole grams of each origin. A split gives each origin its share to within less than a
+  gram, and the other part gets exactly the rest. Bags are rounded as README.md says. So an origin
+  can round to 0 g in a bag, and then isn't listed there. A recall doesn't depend on that rounding,
+  and still finds the bag.
+- An opening lot declares its grades, and sorting takes out all of one grade. So a farm with more
+  defects bears more of the waste.
+- The layers of an oldest-first silo don't touch each other, until one draw takes from several. A
+  silo of either kind is clean once it's empty. A recall names every silo that the faulty coffee has
+  been in, so that staff can judge that for themselves.
+- A lot of 0 g isn't an ingredient. It has to be accounted for like any other, but it costs a blend
+  no certification, and passes on no fault.
+- A fault doesn't reach backward. If a blend is found faulty, the recall covers what was made from
+  it, and lists its origins so that they can be recalled too.
 - A weight that isn't whole grams is refused. So is a weight or a count like `1.200`, where the dot
   would mark thousands in Brazil. Digits may be grouped with `_`.
 - A percentage has up to 4 decimal places, and is rounded to the nearest gram, halves up.
-- Each bag is split from what the earlier bags left, so bags of one lot may differ by a gram or so
-  of an origin.
+- A bag's odd grams go to the origins that would soonest fall a whole gram behind their share, and
+  not to those that are nearest. So the one gram of a trace tends to be in a late bag, or the
+  leftover.
 - Only the first mistake is reported. A run that fails, as by drawing more than a silo has, prints
   no report.
 - Every `lot` line counts as opening stock, wherever it stands. Silos have no capacity.

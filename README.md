@@ -85,6 +85,19 @@ Every result needs a name, or goes straight into another call. A procedure has t
 all the coffee that it holds. Coffee that still has a name at the end of the program is reported as
 stock.
 
+## Rounding
+
+Every lot holds whole grams of each origin. Its *exact share* of an origin is that origin's
+proportion of the lot that it came from, times its own weight.
+
+- For every N, the first N bags filled from a lot together hold less than 1 g more or less than
+  their exact share of each origin. So a single bag, or any run of consecutive bags, is less than
+  2 g off, and the leftover less than 1 g. Runs that weren't next to each other can each be that far
+  off, even if they're shipped together.
+- Those first N bags are less than 2 g from their exact share of each grade of each origin.
+- Each `split` and each `draw` is rounded on its own, so many small ones can add up to a larger
+  difference.
+
 ## What's proved, and what's tested
 
 Every lot is kept in one ledger (src/ledger.stet), which nothing else can change. These are proved
@@ -96,7 +109,12 @@ of it, for any sequence of operations:
   if, every ingredient that isn't empty has it, and there's at least one such ingredient.
 - No lot has a certification that any gram in it started without.
 - A split has the weight that was asked for, and each origin is less than a gram from its exact
-  share. Every bag has its stated weight, and less than a bag is left over.
+  share.
+- Every bag has its stated weight, less than a bag is left over, and the bags and the leftover add
+  up to the lot, origin by origin.
+- The first N bags are less than 1 g from their exact share of each origin, and less than 2 g from
+  that of each grade of each origin. Any run of consecutive bags is less than 2 g from its share of
+  each origin, and the leftover less than 1 g. There's always a way to fill the next bag like that.
 - The search behind a recall marks just the faulty lots and the lots made from them, and so misses
   no gram of a faulty opening lot.
 
@@ -105,7 +123,7 @@ no report is printed unless each lot that isn't used up is in exactly one shipme
 silo or named stock.
 
 The rest is only tested: parsing, the check that refuses a program before it runs, which ledger
-operations a program leads to, the order in which silos empty, which beans a sort takes, each bag's
-fair share, finding the lot that `--faulty` names, and the report's text. Generated programs are
-compared with a plain model of the warehouse (src/model.tests), and test/season.py runs 5,000 lots
-into 1,000 containers.
+operations a program leads to, the order in which silos empty, which beans a sort takes, that `pick`
+takes consecutive bags, finding the lot that `--faulty` names, and the report's text. Generated
+programs are compared with a plain model of the warehouse (src/model.tests). test/season.py runs
+5,000 lots into 1,000 containers, and test/bags.py checks 100,000 bags of one blend.
