@@ -126,6 +126,14 @@ pub spec fn grams_in(lots: [Lot], ids: [LotId], origin: Origin) -> Int {
   ids.sum(id => if id < lots.size { lots[id].mix.grams_from(origin) } else { 0 })
 }
 
+// Whether the lot was made from the parent alone, and has just its certifications, whichever
+// origins are in it.
+pub spec fn is_part_of(lot: Lot, parent: LotId, lots: [Lot]) -> Bool {
+  require parent < lots.size
+
+  lot.parents == [parent] and lot.certifications == lots[parent].certifications
+}
+
 // Adds a part of the parent, whose certifications it keeps.
 fn add_part(edit lots: List<Lot>, parent: LotId, take mix: Mix) -> LotId {
   lots.push(Lot { mix, certifications: lots[parent].certifications, parents: [parent] })
@@ -138,7 +146,7 @@ pub fn Ledger.split(edit self, id: LotId, amount: Grams) -> (LotId, LotId) {
   claim @lots[id].status is :used_up
   claim @weight(result.0) == amount and @weight(result.1) == @weight(id) - amount
   claim mix.is_fair_part(@lots[result.0].mix, @lots[id].mix)
-  claim @lots[result.0].parents == [id] and @lots[result.1].parents == [id]
+  claim is_part_of(@lots[result.0], id, @lots) and is_part_of(@lots[result.1], id, @lots)
 
   (part, rest) = @lots[id].mix.split(amount)
   @lots[id].status = :used_up
@@ -149,7 +157,7 @@ pub fn Ledger.split(edit self, id: LotId, amount: Grams) -> (LotId, LotId) {
 pub fn Ledger.sort_out(edit self, id: LotId, grade: Grade) -> (LotId, LotId) {
   require @is_in_stock(id)
   claim @lots[id].status is :used_up
-  claim @lots[result.0].parents == [id] and @lots[result.1].parents == [id]
+  claim is_part_of(@lots[result.0], id, @lots) and is_part_of(@lots[result.1], id, @lots)
 
   (part, rest) = @lots[id].mix.sort_out(grade)
   @lots[id].status = :used_up
@@ -168,8 +176,8 @@ pub fn Ledger.bag(edit self, id: LotId, size: Grams) -> (LotRange, LotId) {
   claim @lots[id].status is :used_up
   claim every bag in result.0.start..result.0.end { @weight(bag) == size }
   claim @weight(result.1) < size
-  claim every bag in result.0.start..result.0.end { @lots[bag].parents == [id] }
-  claim @lots[result.1].parents == [id]
+  claim every bag in result.0.start..result.0.end { is_part_of(@lots[bag], id, @lots) }
+  claim is_part_of(@lots[result.1], id, @lots)
   claim mix.is_fairly_bagged(mixes_in(@lots, result.0), @lots[result.1].mix, @lots[id].mix)
 
   // However many bags are picked, and from wherever in the run, their origins are right.
@@ -196,7 +204,7 @@ pub fn Ledger.bag(edit self, id: LotId, size: Grams) -> (LotRange, LotId) {
     invariant every lot in @lots { is_honestly_certified(lot, @lots) }
     invariant every each in 0..@lots.size { is_traceable(each, @lots) }
     invariant every each in start..@lots.size { @lots[each].mix == filled[each - start] }
-    invariant every each in start..@lots.size { @lots[each].parents == [id] }
+    invariant every each in start..@lots.size { is_part_of(@lots[each], id, @lots) }
 
     _ = add_part(edit @lots, id, bag)
   }

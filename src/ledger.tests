@@ -74,6 +74,22 @@ test "one gram without a certification costs the blend that certification" {
   expect blend_certifications([(1, []), (1_000_000, [1, 2])]) == []
 }
 
+test "a part of an uncertified blend stays so, even with 0 g of the uncertified origin" {
+  var ledger = Ledger([
+    OpeningLot { grades: [(0, 900_000), (1, 99_000)], certifications: [1, 2] },
+    OpeningLot { grades: [(0, 1)], certifications: [2] },
+  ])
+  blend = ledger.blend([0, 1])
+  part = match each(0..3) {
+    0 => ledger.bag(blend, 60_000).0.start
+    1 => ledger.split(blend, 60_000).0
+    else => ledger.sort_out(blend, 1).0
+  }
+
+  expect origins(ledger, part) == [(0, ledger.weight(part))]
+  expect ledger.lots[blend..].all(lot => lot.certifications == [2])
+}
+
 test "an empty lot neither costs a certification nor gives one" {
   expect blend_certifications([(0, [2]), (5, [1])]) == [1]
   expect blend_certifications([(0, [2])]) == []
