@@ -78,6 +78,17 @@ pub spec fn is_continued(earlier: [Lot], later: [Lot]) -> Bool {
   }
 }
 
+// Whether every earlier lot but these is just as it was, and so still in stock if it was before.
+pub spec fn changes_only(ids: [LotId], earlier: [Lot], later: [Lot]) -> Bool {
+  earlier.size <= later.size and every id, lot in earlier { ids.has(id) or later[id] == lot }
+}
+
+// Whether just `count` lots have been added, and they're all in stock.
+pub spec fn adds_to_stock(count: Int, earlier: [Lot], later: [Lot]) -> Bool {
+  later.size == earlier.size + count
+    and every id in earlier.size..later.size { later[id].status is :in_stock }
+}
+
 pub spec fn is_as_declared(lot: Lot, opening: OpeningLot) -> Bool {
   lot.status is :in_stock
     and lot.parents.is_empty()
@@ -143,7 +154,10 @@ fn add_part(edit lots: List<Lot>, parent: LotId, take mix: Mix) -> LotId {
 // Consumes the lot, and returns a lot of `amount` grams and a lot of the rest.
 pub fn Ledger.split(edit self, id: LotId, amount: Grams) -> (LotId, LotId) {
   require @is_in_stock(id), amount <= @weight(id)
-  claim @lots[id].status is :used_up
+  claim @lots[id].status is :used_up and changes_only([id], old @lots, @lots)
+  claim adds_to_stock(2, old @lots, @lots)
+    and result.0 == old @lots.size
+    and result.1 == result.0 + 1
   claim @weight(result.0) == amount and @weight(result.1) == @weight(id) - amount
   claim mix.is_fair_part(@lots[result.0].mix, @lots[id].mix)
   claim is_part_of(@lots[result.0], id, @lots) and is_part_of(@lots[result.1], id, @lots)
@@ -156,7 +170,10 @@ pub fn Ledger.split(edit self, id: LotId, amount: Grams) -> (LotId, LotId) {
 // Consumes the lot, and returns its beans of one grade and the rest.
 pub fn Ledger.sort_out(edit self, id: LotId, grade: Grade) -> (LotId, LotId) {
   require @is_in_stock(id)
-  claim @lots[id].status is :used_up
+  claim @lots[id].status is :used_up and changes_only([id], old @lots, @lots)
+  claim adds_to_stock(2, old @lots, @lots)
+    and result.0 == old @lots.size
+    and result.1 == result.0 + 1
   claim is_part_of(@lots[result.0], id, @lots) and is_part_of(@lots[result.1], id, @lots)
 
   (part, rest) = @lots[id].mix.sort_out(grade)
@@ -173,7 +190,9 @@ pub spec fn mixes_in(lots: [Lot], range: LotRange) -> [Mix] {
 // Consumes the lot, and returns as many full bags as it fills, and what's left over.
 pub fn Ledger.bag(edit self, id: LotId, size: Grams) -> (LotRange, LotId) {
   require @is_in_stock(id), size > 0
-  claim @lots[id].status is :used_up
+  claim @lots[id].status is :used_up and changes_only([id], old @lots, @lots)
+  claim adds_to_stock(result.0.count() + 1, old @lots, @lots)
+  claim result.0.start == old @lots.size and result.1 == result.0.end
   claim every bag in result.0.start..result.0.end { @weight(bag) == size }
   claim @weight(result.1) < size
   claim every bag in result.0.start..result.0.end { is_part_of(@lots[bag], id, @lots) }
@@ -191,7 +210,7 @@ pub fn Ledger.bag(edit self, id: LotId, size: Grams) -> (LotRange, LotId) {
   spec filled = bags
   for at, bag in take bags {
     invariant is_continued(old @lots, @lots) and @lots[id].status is :used_up
-    invariant @lots.size == start + at
+    invariant changes_only([id], old @lots, @lots) and adds_to_stock(at, old @lots, @lots)
     invariant weight_accounted(@lots) + filled[at..].sum(each => each.weight) + rest.weight
       == @opening.weight
     invariant every origin: Origin {
@@ -241,6 +260,8 @@ pub spec fn all_have(lots: [Lot], ids: [LotId], certification: Certification) ->
 pub fn Ledger.blend(edit self, ingredients: [LotId]) -> LotId {
   require every id in ingredients { @is_in_stock(id) }
   claim every id in ingredients { @lots[id].status is :used_up }
+  claim changes_only(ingredients, old @lots, @lots)
+  claim adds_to_stock(1, old @lots, @lots) and result == old @lots.size
   claim every origin: Origin {
     @lots[result].mix.grams_from(origin) == grams_in(old @lots, ingredients, origin)
   }
@@ -259,6 +280,7 @@ pub fn Ledger.blend(edit self, ingredients: [LotId]) -> LotId {
   var shares = List<Share>()
   for at, id in ingredients {
     invariant @lots.size == (old @lots).size and is_continued(old @lots, @lots)
+    invariant changes_only(ingredients[..at], old @lots, @lots)
     invariant every done in ingredients[..at] { @lots[done].status is :used_up }
     invariant every origin: Origin {
       total_from(shares, origin) == grams_in(old @lots, ingredients[..at], origin)
@@ -286,14 +308,16 @@ pub fn Ledger.blend(edit self, ingredients: [LotId]) -> LotId {
 
 pub fn Ledger.ship(edit self, id: LotId) {
   require @is_in_stock(id)
-  claim @lots[id].status is :shipped
+  claim @lots[id].status is :shipped and changes_only([id], old @lots, @lots)
+  claim @lots.size == old @lots.size
 
   @lots[id].status = :shipped
 }
 
 pub fn Ledger.waste(edit self, id: LotId) {
   require @is_in_stock(id)
-  claim @lots[id].status is :wasted
+  claim @lots[id].status is :wasted and changes_only([id], old @lots, @lots)
+  claim @lots.size == old @lots.size
 
   @lots[id].status = :wasted
 }

@@ -43,6 +43,15 @@ test "no operation accepts a lot that any other has consumed" {
   }) fails tasks.StopReport { reason: :panic, .. }
 }
 
+test "an operation leaves the other lots alone, and all that it makes is in stock" {
+  var ledger = plain_stock([5, 100, 7, 9])
+  ledger.ship(3)
+  before = ledger.lots
+  ledger.consume(1, each(0..6))
+  expect ledger.lots[..1] == before[..1] and ledger.lots[2..4] == before[2..]
+  expect ledger.lots[4..].all(lot => lot.status is :in_stock)
+}
+
 test "a lot can't be blended with itself" {
   sim.allow_panics(1)
   expect tasks.isolated(() => {
