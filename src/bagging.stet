@@ -157,6 +157,17 @@ pub fn fill_bags(whole: Mix, size: Grams) -> (List<Mix>, Mix) {
       == whole.grams_from(origin)
   }
 
+  prove every origin: Origin, grade: Grade {
+    stock_of(hopper.grades, origin, grade).given == stock_of(hopper.grades, origin, grade).held
+  } by {
+    if hopper.grades.has(origin) { all_is_given(hopper.grades[origin], grade) }
+  }
+
+  prove every origin: Origin, grade: Grade {
+    bags.sum(bag => bag.grams_of(origin, grade)) + leftover.grams_of(origin, grade)
+      == whole.grams_of(origin, grade)
+  }
+
   proof the_rest_is_fair(bags, leftover, whole)
   prove every from in 0..=bags.size, to in from..=bags.size {
     mix.has_origins_within(2, bags[from..to], whole)

@@ -1,7 +1,7 @@
 // The record of every lot that has ever existed, what it was made from and what became of it.
 // Only this module can make or consume a lot, so its claims hold for the whole program.
 import ./bagging
-import ./mix { Grade, Grams, Mix, Origin, Share, total, total_from }
+import ./mix { Grade, Grams, Mix, Origin, Share, total, total_from, total_of }
 
 // A lot's position in the ledger. The opening lots come first, so an Origin is one too.
 pub type LotId = Size
@@ -34,6 +34,10 @@ pub spec fn accounted_from(lots: [Lot], origin: Origin) -> Int {
   lots.sum(lot => if lot.status is :used_up { 0 } else { lot.mix.grams_from(origin) })
 }
 
+pub spec fn accounted_of(lots: [Lot], origin: Origin, grade: Grade) -> Int {
+  lots.sum(lot => if lot.status is :used_up { 0 } else { lot.mix.grams_of(origin, grade) })
+}
+
 pub spec fn is_honestly_certified(lot: Lot, lots: [Lot]) -> Bool {
   every origin: Origin {
     if lot.mix.grams_from(origin) > 0 {
@@ -56,9 +60,12 @@ pub spec fn is_traceable(id: LotId, lots: [Lot]) -> Bool {
 }
 
 pub type Ledger { pub readonly opening: Mix, pub readonly lots: List<Lot> }
-  // Coffee is never created or lost, and never changes its origin.
+  // Coffee is never created or lost, and never changes its origin or its grade.
   claim weight_accounted(@lots) == @opening.weight
   claim every origin: Origin { accounted_from(@lots, origin) == @opening.grams_from(origin) }
+  claim every origin: Origin, grade: Grade {
+    accounted_of(@lots, origin, grade) == @opening.grams_of(origin, grade)
+  }
 
   // No lot has a certification that any of the beans in it started without.
   claim every lot in @lots { is_honestly_certified(lot, @lots) }
@@ -89,22 +96,29 @@ pub spec fn adds_to_stock(count: Int, earlier: [Lot], later: [Lot]) -> Bool {
     and every id in earlier.size..later.size { later[id].status is :in_stock }
 }
 
-pub spec fn is_as_declared(lot: Lot, opening: OpeningLot) -> Bool {
+pub spec fn is_as_declared(lot: Lot, origin: Origin, opening: OpeningLot) -> Bool {
   lot.status is :in_stock
     and lot.parents.is_empty()
     and lot.mix.weight == opening.grades.sum(((_, grams)) => grams)
     and lot.certifications == opening.certifications
+    and every grade: Grade {
+      lot.mix.grams_of(origin, grade)
+        == opening.grades.sum(((each, grams)) => if each == grade { grams } else { 0 })
+    }
 }
 
 pub fn Ledger.new(stock: [OpeningLot]) -> Ledger {
   claim result.lots.size == stock.size
-  claim every id, lot in result.lots { is_as_declared(lot, stock[id]) }
+  claim every id, lot in result.lots { is_as_declared(lot, id, stock[id]) }
 
   var lots = List<Lot>(), everything = List<Share>()
   for origin, opening in stock {
     invariant lots.size == origin
     invariant every lot in lots { lot.parents.is_empty() }
     invariant every each: Origin { accounted_from(lots, each) == total_from(everything, each) }
+    invariant every each: Origin, grade: Grade {
+      accounted_of(lots, each, grade) == total_of(everything, each, grade)
+    }
 
     mix = Mix.of(opening.grades.map(((grade, grams)) => Share { origin, grade, grams }))
     everything.extend(mix.shares)
@@ -137,6 +151,10 @@ pub spec fn grams_in(lots: [Lot], ids: [LotId], origin: Origin) -> Int {
   ids.sum(id => if id < lots.size { lots[id].mix.grams_from(origin) } else { 0 })
 }
 
+pub spec fn graded_in(lots: [Lot], ids: [LotId], origin: Origin, grade: Grade) -> Int {
+  ids.sum(id => if id < lots.size { lots[id].mix.grams_of(origin, grade) } else { 0 })
+}
+
 // Whether the lot was made from the parent alone, and has just its certifications, whichever
 // origins are in it.
 pub spec fn is_part_of(lot: Lot, parent: LotId, lots: [Lot]) -> Bool {
@@ -159,6 +177,7 @@ pub fn Ledger.split(edit self, id: LotId, amount: Grams) -> (LotId, LotId) {
     and result.0 == old @lots.size
     and result.1 == result.0 + 1
   claim @weight(result.0) == amount and @weight(result.1) == @weight(id) - amount
+  claim mix.add_up_to(@lots[result.0].mix, @lots[result.1].mix, @lots[id].mix)
   claim mix.is_fair_part(@lots[result.0].mix, @lots[id].mix)
   claim is_part_of(@lots[result.0], id, @lots) and is_part_of(@lots[result.1], id, @lots)
 
@@ -175,6 +194,8 @@ pub fn Ledger.sort_out(edit self, id: LotId, grade: Grade) -> (LotId, LotId) {
     and result.0 == old @lots.size
     and result.1 == result.0 + 1
   claim is_part_of(@lots[result.0], id, @lots) and is_part_of(@lots[result.1], id, @lots)
+  claim mix.add_up_to(@lots[result.0].mix, @lots[result.1].mix, @lots[id].mix)
+  claim mix.is_all_of_grade(@lots[result.0].mix, grade, @lots[id].mix)
 
   (part, rest) = @lots[id].mix.sort_out(grade)
   @lots[id].status = :used_up
@@ -218,6 +239,13 @@ pub fn Ledger.bag(edit self, id: LotId, size: Grams) -> (LotRange, LotId) {
           + filled[at..].sum(each => each.grams_from(origin))
           + rest.grams_from(origin)
         == @opening.grams_from(origin)
+    }
+
+    invariant every origin: Origin, grade: Grade {
+      accounted_of(@lots, origin, grade)
+          + filled[at..].sum(each => each.grams_of(origin, grade))
+          + rest.grams_of(origin, grade)
+        == @opening.grams_of(origin, grade)
     }
 
     invariant every lot in @lots { is_honestly_certified(lot, @lots) }
@@ -266,6 +294,10 @@ pub fn Ledger.blend(edit self, ingredients: [LotId]) -> LotId {
     @lots[result].mix.grams_from(origin) == grams_in(old @lots, ingredients, origin)
   }
 
+  claim every origin: Origin, grade: Grade {
+    @lots[result].mix.grams_of(origin, grade) == graded_in(old @lots, ingredients, origin, grade)
+  }
+
   claim every id: LotId {
     @lots[result].parents.has(id) == (ingredients.has(id) and @weight(id) > 0)
   }
@@ -284,6 +316,15 @@ pub fn Ledger.blend(edit self, ingredients: [LotId]) -> LotId {
     invariant every done in ingredients[..at] { @lots[done].status is :used_up }
     invariant every origin: Origin {
       total_from(shares, origin) == grams_in(old @lots, ingredients[..at], origin)
+    }
+
+    invariant every origin: Origin, grade: Grade {
+      total_of(shares, origin, grade) == graded_in(old @lots, ingredients[..at], origin, grade)
+    }
+
+    invariant every origin: Origin, grade: Grade {
+      accounted_of(@lots, origin, grade) + total_of(shares, origin, grade)
+        == @opening.grams_of(origin, grade)
     }
 
     invariant weight_accounted(@lots) + total(shares) == @opening.weight

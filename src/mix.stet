@@ -68,8 +68,20 @@ pub fn Mix.of(take shares: List<Share>) -> Mix {
 
 // Whether two parts have all of the whole's coffee between them, and no other.
 pub spec fn add_up_to(first: Mix, second: Mix, whole: Mix) -> Bool {
-  first.weight + second.weight == whole.weight and every origin: Origin {
-    first.grams_from(origin) + second.grams_from(origin) == whole.grams_from(origin)
+  first.weight + second.weight == whole.weight
+    and (every origin: Origin {
+      first.grams_from(origin) + second.grams_from(origin) == whole.grams_from(origin)
+    })
+    and every origin: Origin, grade: Grade {
+      first.grams_of(origin, grade) + second.grams_of(origin, grade)
+        == whole.grams_of(origin, grade)
+    }
+}
+
+// Whether the part has all of the whole's beans of that grade, and no others.
+pub spec fn is_all_of_grade(part: Mix, grade: Grade, whole: Mix) -> Bool {
+  every origin: Origin, each: Grade {
+    part.grams_of(origin, each) == if each == grade { whole.grams_of(origin, each) } else { 0 }
   }
 }
 
@@ -113,6 +125,10 @@ pub spec fn is_fairly_bagged(bags: [Mix], leftover: Mix, whole: Mix) -> Bool {
     bags.sum(bag => bag.grams_from(origin)) + leftover.grams_from(origin)
       == whole.grams_from(origin)
   })
+    and (every origin: Origin, grade: Grade {
+      bags.sum(bag => bag.grams_of(origin, grade)) + leftover.grams_of(origin, grade)
+        == whole.grams_of(origin, grade)
+    })
     and (every count in 0..=bags.size { has_origins_within(1, bags[..count], whole) })
     and (every count in 0..=bags.size { has_grades_within(2, bags[..count], whole) })
     and is_fair_part(leftover, whole)
@@ -136,6 +152,11 @@ pub fn Mix.split(self, amount: Grams) -> (Mix, Mix) {
     invariant total(taken) + total(left) == total(@shares[..at])
     invariant every origin: Origin {
       total_from(taken, origin) + total_from(left, origin) == total_from(@shares[..at], origin)
+    }
+
+    invariant every origin: Origin, grade: Grade {
+      total_of(taken, origin, grade) + total_of(left, origin, grade)
+        == total_of(@shares[..at], origin, grade)
     }
 
     invariant every origin: Origin {
@@ -162,6 +183,7 @@ pub fn Mix.split(self, amount: Grams) -> (Mix, Mix) {
 // Returns the beans of one grade, and the rest.
 pub fn Mix.sort_out(self, grade: Grade) -> (Mix, Mix) {
   claim add_up_to(result.0, result.1, self)
+  claim is_all_of_grade(result.0, grade, self)
   claim result.0.weight == total(@shares.filter(share => share.grade == grade))
 
   (

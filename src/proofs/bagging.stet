@@ -57,9 +57,9 @@ proof fn poured_is_fair(hopper: Hopper, bags: [Mix], whole: Mix) {
   }
 }
 
-proof fn all_is_given(origins: Dealer, origin: Origin) {
-  require origins.dealt == origins.whole
-  claim origins.stock(origin).given == origins.stock(origin).held
+proof fn all_is_given(stocks: Dealer, kind: dealer.Kind) {
+  require stocks.dealt == stocks.whole
+  claim stocks.stock(kind).given == stocks.stock(kind).held
 }
 
 proof fn a_run_is_fair(bags: [Mix], from: Int, to: Int, whole: Mix) {
