@@ -179,6 +179,7 @@ pub fn Ledger.split(edit self, id: LotId, amount: Grams) -> (LotId, LotId) {
   claim @weight(result.0) == amount and @weight(result.1) == @weight(id) - amount
   claim mix.add_up_to(@lots[result.0].mix, @lots[result.1].mix, @lots[id].mix)
   claim mix.is_fair_part(@lots[result.0].mix, @lots[id].mix)
+  claim mix.has_fair_grades(@lots[result.0].mix, @lots[id].mix)
   claim is_part_of(@lots[result.0], id, @lots) and is_part_of(@lots[result.1], id, @lots)
 
   (part, rest) = @lots[id].mix.split(amount)

@@ -20,10 +20,16 @@ pub spec fn total_of(shares: [Share], origin: Origin, grade: Grade) -> Int {
   shares.sum(share => if share.origin == origin and share.grade == grade { share.grams } else { 0 })
 }
 
+spec fn Share.is_before(self, origin: Int, grade: Int) -> Bool {
+  @origin < origin or (@origin == origin and @grade < grade)
+}
+
 // Keeping an origin's shares together is what lets `split` round it as a whole.
 pub type Mix { pub readonly shares: List<Share>, pub readonly weight: Grams }
   claim @weight == total(@shares)
-  claim every i in 1..@shares.size { @shares[i - 1].origin <= @shares[i].origin }
+  claim every i in 1..@shares.size {
+    @shares[i - 1].is_before(@shares[i].origin, @shares[i].grade)
+  }
 
 pub spec fn Mix.grams_from(self, origin: Origin) -> Int { total_from(@shares, origin) }
 
@@ -51,9 +57,13 @@ pub fn Mix.of(take shares: List<Share>) -> Mix {
       total_of(merged, origin, grade) == total_of(shares[..at], origin, grade)
     }
 
-    invariant every i in 1..merged.size { merged[i - 1].origin <= merged[i].origin }
+    invariant every i in 1..merged.size {
+      merged[i - 1].is_before(merged[i].origin, merged[i].grade)
+    }
+
     invariant merged.is_empty()
-      or (at > 0 and merged[merged.size - 1].origin <= shares[at - 1].origin)
+      or (at > 0
+        and merged[merged.size - 1].is_before(shares[at - 1].origin, shares[at - 1].grade + 1))
 
     weight += share.grams
     if merged.last() is some(last) and last.origin == share.origin and last.grade == share.grade {
@@ -99,6 +109,20 @@ pub spec fn is_fair_part(part: Mix, whole: Mix) -> Bool {
   }
 }
 
+// The same, for each grade of each origin.
+pub spec fn has_fair_grades(part: Mix, whole: Mix) -> Bool {
+  whole.weight == 0 or every origin: Origin, grade: Grade {
+    -whole.weight
+      < excess(
+        part.grams_of(origin, grade),
+        whole.grams_of(origin, grade),
+        part.weight,
+        whole.weight,
+      )
+      < whole.weight
+  }
+}
+
 // Whether the parts together are less than `grams` from their exact share of each origin.
 pub spec fn has_origins_within(grams: Int, parts: [Mix], whole: Mix) -> Bool {
   weight = parts.sum(part => part.weight)
@@ -139,7 +163,7 @@ pub fn Mix.split(self, amount: Grams) -> (Mix, Mix) {
   require amount <= @weight
   claim result.0.weight == amount
   claim add_up_to(result.0, result.1, self)
-  claim is_fair_part(result.0, self)
+  claim is_fair_part(result.0, self) and has_fair_grades(result.0, self)
 
   if @weight == 0 { return (self, self) }
 
@@ -165,6 +189,16 @@ pub fn Mix.split(self, amount: Grams) -> (Mix, Mix) {
         off == 0
       } else if origin == @shares[at - 1].origin {
         0 <= off + carry < @weight
+      } else {
+        -@weight < off < @weight
+      }
+    }
+
+    invariant every origin: Origin, grade: Grade {
+      held = total_of(@shares[..at], origin, grade)
+      off = excess(total_of(taken, origin, grade), held, amount, @weight)
+      if at == 0 or @shares[at - 1].is_before(origin, grade) {
+        off == 0
       } else {
         -@weight < off < @weight
       }
