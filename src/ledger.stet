@@ -134,7 +134,12 @@ pub fn Ledger.is_in_stock(self, id: LotId) -> Bool {
 
 pub fn Ledger.weight(self, id: LotId) -> Grams { @lots[id].mix.weight }
 
-pub fn Ledger.total_weight(self, ids: [LotId]) -> Grams { ids.sum(id => @weight(id)) }
+pub fn Ledger.total_weight(self, ids: [LotId]) -> Grams {
+  claim every id in ids { id < @lots.size }
+  claim result == weight_in(@lots, ids)
+
+  ids.sum(id => @weight(id))
+}
 
 // The grams of each origin that's present in these lots.
 pub fn Ledger.by_origin(self, ids: [LotId]) -> Map<Origin, Grams> {
@@ -145,6 +150,10 @@ pub fn Ledger.by_origin(self, ids: [LotId]) -> Map<Origin, Grams> {
   for id in ids { @lots[id].mix.add_by_origin(edit totals) }
 
   totals
+}
+
+pub spec fn weight_in(lots: [Lot], ids: [LotId]) -> Int {
+  ids.sum(id => if id < lots.size { lots[id].mix.weight } else { 0 })
 }
 
 pub spec fn grams_in(lots: [Lot], ids: [LotId], origin: Origin) -> Int {
@@ -163,6 +172,19 @@ pub spec fn is_part_of(lot: Lot, parent: LotId, lots: [Lot]) -> Bool {
   lot.parents == [parent] and lot.certifications == lots[parent].certifications
 }
 
+// Whether the two lots have all of the whole's coffee between them, and the first has its share of
+// each origin and grade to within a gram.
+pub spec fn is_split_into(part: LotId, rest: LotId, whole: LotId, lots: [Lot]) -> Bool {
+  part < lots.size
+    and rest < lots.size
+    and whole < lots.size
+    and is_part_of(lots[part], whole, lots)
+    and is_part_of(lots[rest], whole, lots)
+    and mix.add_up_to(lots[part].mix, lots[rest].mix, lots[whole].mix)
+    and mix.is_fair_part(lots[part].mix, lots[whole].mix)
+    and mix.has_fair_grades(lots[part].mix, lots[whole].mix)
+}
+
 // Adds a part of the parent, whose certifications it keeps.
 fn add_part(edit lots: List<Lot>, parent: LotId, take mix: Mix) -> LotId {
   lots.push(Lot { mix, certifications: lots[parent].certifications, parents: [parent] })
@@ -177,10 +199,7 @@ pub fn Ledger.split(edit self, id: LotId, amount: Grams) -> (LotId, LotId) {
     and result.0 == old @lots.size
     and result.1 == result.0 + 1
   claim @weight(result.0) == amount and @weight(result.1) == @weight(id) - amount
-  claim mix.add_up_to(@lots[result.0].mix, @lots[result.1].mix, @lots[id].mix)
-  claim mix.is_fair_part(@lots[result.0].mix, @lots[id].mix)
-  claim mix.has_fair_grades(@lots[result.0].mix, @lots[id].mix)
-  claim is_part_of(@lots[result.0], id, @lots) and is_part_of(@lots[result.1], id, @lots)
+  claim is_split_into(result.0, result.1, id, @lots)
 
   (part, rest) = @lots[id].mix.split(amount)
   @lots[id].status = :used_up
@@ -285,28 +304,32 @@ pub spec fn all_have(lots: [Lot], ids: [LotId], certification: Certification) ->
   }
 }
 
+// Whether the lot has just the ingredients' coffee, and the certifications that they all have. An
+// empty lot isn't an ingredient.
+pub spec fn is_blend_of(lot: Lot, ingredients: [LotId], lots: [Lot]) -> Bool {
+  (every id in ingredients { id < lots.size })
+    and lot.mix.weight == weight_in(lots, ingredients)
+    and (every origin: Origin {
+      lot.mix.grams_from(origin) == grams_in(lots, ingredients, origin)
+    })
+    and (every origin: Origin, grade: Grade {
+      lot.mix.grams_of(origin, grade) == graded_in(lots, ingredients, origin, grade)
+    })
+    and (every id: LotId {
+      lot.parents.has(id) == (ingredients.has(id) and lots[id].mix.weight > 0)
+    })
+    and every certification: Certification {
+      lot.certifications.has(certification) == all_have(lots, ingredients, certification)
+    }
+}
+
 // Consumes the ingredients, and returns one lot of all their coffee.
 pub fn Ledger.blend(edit self, ingredients: [LotId]) -> LotId {
   require every id in ingredients { @is_in_stock(id) }
   claim every id in ingredients { @lots[id].status is :used_up }
   claim changes_only(ingredients, old @lots, @lots)
   claim adds_to_stock(1, old @lots, @lots) and result == old @lots.size
-  claim every origin: Origin {
-    @lots[result].mix.grams_from(origin) == grams_in(old @lots, ingredients, origin)
-  }
-
-  claim every origin: Origin, grade: Grade {
-    @lots[result].mix.grams_of(origin, grade) == graded_in(old @lots, ingredients, origin, grade)
-  }
-
-  claim every id: LotId {
-    @lots[result].parents.has(id) == (ingredients.has(id) and @weight(id) > 0)
-  }
-
-  claim every certification: Certification {
-    @lots[result].certifications.has(certification)
-      == all_have(old @lots, ingredients, certification)
-  }
+  claim is_blend_of(@lots[result], ingredients, old @lots)
 
   certifications = @shared_certifications(ingredients)
   parents = ingredients.filter(id => @weight(id) > 0)
@@ -328,6 +351,7 @@ pub fn Ledger.blend(edit self, ingredients: [LotId]) -> LotId {
         == @opening.grams_of(origin, grade)
     }
 
+    invariant total(shares) == weight_in(old @lots, ingredients[..at])
     invariant weight_accounted(@lots) + total(shares) == @opening.weight
     invariant every origin: Origin {
       accounted_from(@lots, origin) + total_from(shares, origin) == @opening.grams_from(origin)

@@ -50,3 +50,15 @@ test "filling consumes the lot, and drawing nothing leaves the silo as it was" {
   expect not ledger.is_in_stock(0)
   expect ledger.weight(drawn) == 0 and silo.weight == 100
 }
+
+test "a fifo draw passes over empty layers, and stops at the end of the last one that it needs" {
+  var ledger = plain_stock([0, 100, 0, 50, 0, 70])
+  var silo = filled(:fifo, edit ledger, [0, 1, 2, 3, 4, 5])
+  first = silo.draw(edit ledger, 150)
+  expect origins(ledger, first) == [(1, 100), (3, 50)]
+  expect silo.lots().map(layer => origins(ledger, layer)) == [[], [(5, 70)]]
+
+  second = silo.draw(edit ledger, 1)
+  expect origins(ledger, second) == [(5, 1)]
+  expect silo.lots().map(layer => origins(ledger, layer)) == [[(5, 69)]]
+}

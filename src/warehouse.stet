@@ -38,6 +38,7 @@ pub type Warehouse {
   shipments: List<Holding> = [],
   waste: Map<Text, List<LotId>> = Map(),  // by reason
 }
+  claim every _, silo in @silos { silo.agrees_with(@ledger.lots) }
 
 pub fn Warehouse.new(take ledger: Ledger, take labels: Labels) -> Warehouse {
   Warehouse { ledger, labels }
