@@ -97,6 +97,8 @@ fn Checker.signature(self, name: Str) -> Signature? {
 }
 
 fn Checker.statement(edit self, statement: Statement) {
+  claim if succeeds { @scope.continues(old @scope) }
+
   match statement {
     :assign(names, value) => @assignment(names, value)
     :requirement(condition) => expect_type(condition, @one_result(condition), [:condition])
@@ -106,22 +108,38 @@ fn Checker.statement(edit self, statement: Statement) {
 }
 
 fn Checker.effect_of(edit self, block: [Statement]) -> Effect {
+  claim if succeeds { @scope.continues(old @scope) }
+
   mark = @scope.mark()
-  for statement in block { @statement(statement) }
+  for statement in block {
+    invariant @scope.continues(old @scope)
+
+    @statement(statement)
+  }
+
   @scope.rewind(mark)
 }
 
 // Either branch has to leave coffee under the same names. Other names outlive the `if` when both
 // branches give them a value of one type.
 fn Checker.choice(edit self, condition: Expression, if_so: [Statement], if_not: [Statement]) {
+  claim if succeeds { @scope.continues(old @scope) }
+
   expect_type(condition, @one_result(condition), [:condition])
   first = @effect_of(if_so)
   second = @effect_of(if_not)
   expect_matched(first, second)
   expect_matched(second, first)
 
-  for _, name in first.consumed { _ = @scope.hand_over(name) }
+  for _, name in first.consumed {
+    invariant @scope.continues(old @scope)
+
+    _ = @scope.hand_over(name)
+  }
+
   for _, binding in first.bound {
+    invariant @scope.continues(old @scope)
+
     if second.also_leaves(binding) { @scope.bind(binding.name, binding.type) }
   }
 }
@@ -144,6 +162,8 @@ fn expect_matched(branch: Effect, other: Effect) {
 }
 
 fn Checker.repeat(edit self, times: Expression, body: [Statement]) {
+  claim if succeeds { @scope.continues(old @scope) }
+
   expect_type(times, @one_result(times), [:count])
   effect = @effect_of(body)
   for text, name in effect.consumed {
@@ -164,6 +184,8 @@ fn Checker.repeat(edit self, times: Expression, body: [Statement]) {
 }
 
 fn Checker.assignment(edit self, names: [Name], value: Expression) {
+  claim if succeeds { @scope.continues(old @scope) }
+
   types = @results(value)
   if names.size != types.size {
     fail mistake(
@@ -172,11 +194,17 @@ fn Checker.assignment(edit self, names: [Name], value: Expression) {
     )
   }
 
-  for at, name in names { @scope.bind(name, types[at]) }
+  for at, name in names {
+    invariant @scope.continues(old @scope)
+
+    @scope.bind(name, types[at])
+  }
 }
 
 // Returns the types of all that the expression gives. A name that holds coffee is consumed.
 fn Checker.results(edit self, expression: Expression) -> List<Type> {
+  claim if succeeds { @scope.continues(old @scope) }
+
   match expression {
     :name(name) => [@scope.hand_over(name)]
     :literal(literal, _) => [type_of(literal)]
@@ -187,6 +215,8 @@ fn Checker.results(edit self, expression: Expression) -> List<Type> {
 }
 
 fn Checker.one_result(edit self, expression: Expression) -> Type {
+  claim if succeeds { @scope.continues(old @scope) }
+
   types = @results(expression)
   [type] = types
     else fail mistake(expression.at(), "this gives {listed(types)}, where one value is needed")
@@ -196,6 +226,7 @@ fn Checker.one_result(edit self, expression: Expression) -> Type {
 
 fn Checker.call(edit self, call: Call) -> List<Type> {
   max_depth 1000
+  claim if succeeds { @scope.continues(old @scope) }
 
   callee = call.callee
   signature = @signature(callee.text) else fail mistake(
@@ -215,8 +246,12 @@ fn Checker.call(edit self, call: Call) -> List<Type> {
 // Names are handed over last, when the call itself happens, so that another argument can still
 // weigh them, as in `split(a, weight(a))`.
 fn Checker.operands(edit self, operands: [Expression], consumes: Bool) -> List<Type> {
+  claim if succeeds { @scope.continues(old @scope) }
+
   var types = List<Type>()
   for operand in operands {
+    invariant @scope.continues(old @scope)
+
     type = if operand is :name(name) { @scope.look_at(name) } else { @one_result(operand) }
     if type.is_coffee and not consumes and operand is not :name(_) {
       fail mistake(
@@ -229,6 +264,8 @@ fn Checker.operands(edit self, operands: [Expression], consumes: Bool) -> List<T
   }
 
   for operand in operands {
+    invariant @scope.continues(old @scope)
+
     if operand is :name(name) {
       _ = if consumes { @scope.hand_over(name) } else { @scope.look_at(name) }
     }

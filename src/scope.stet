@@ -13,20 +13,90 @@ pub type Scope {
   locals: Map<Text, Binding> = Map(),
   consumed: List<Name> = [],
 }
+  claim every _, binding in @declared { not binding.type.is_coffee and binding.consumed_at is none }
+  claim every text, binding in @locals {
+    binding.name.text == text
+      and not @declared.has(text)
+      and (binding.type.is_coffee or binding.consumed_at is none)
+  }
 
-pub fn Scope.new() -> Scope { Scope {} }
+// The name's type, unless it hasn't been given or has been consumed.
+pub spec fn Scope.usable(self, text: Text) -> Type? {
+  binding = try (@locals.get(text) else @declared.get(text))
+  if binding.consumed_at is none { binding.type } else { none }
+}
+
+pub spec fn Scope.declared_type(self, text: Text) -> Type? { @declared.get(text)?.type }
+
+// Whether this is the earlier scope, after giving some names and consuming some.
+pub spec fn Scope.continues(self, earlier: Scope) -> Bool {
+  identical(@declared, earlier.declared)
+    and earlier.consumed.is_prefix_of(@consumed)
+    and earlier.locals.size <= @locals.size
+    and (every at in 0..earlier.locals.size { @locals.key_at(at) == earlier.locals.key_at(at) })
+    and every text, was in earlier.locals {
+      @locals.get(text) is some(now)
+        and now.name == was.name
+        and now.type == was.type
+        and if @has_consumed(text, earlier.consumed.size) {
+          was.holds_coffee() and not now.holds_coffee()
+        } else {
+          now == was
+        }
+    }
+}
+
+spec fn Scope.has_consumed(self, text: Text, since: Int) -> Bool {
+  any at in since..@consumed.size { at >= 0 and @consumed[at].text == text }
+}
+
+pub proof fn still_continues(first: Scope, second: Scope, third: Scope) {
+  about second.continues(first), third.continues(second)
+
+  require second.continues(first), third.continues(second)
+
+  claim third.continues(first)
+}
+
+pub fn Scope.new() -> Scope {
+  claim every text: Text {
+    result.usable(text) is none and result.declared_type(text) is none
+  }
+
+  Scope {}
+}
 
 // A procedure sees what has been declared, but no coffee except what it's given.
-pub fn Scope.for_procedure(self) -> Scope { Scope { declared: @declared } }
+pub fn Scope.for_procedure(self) -> Scope {
+  claim every text: Text { result.usable(text) == @declared_type(text) }
+
+  Scope { declared: @declared }
+}
+
+// Whether this is the earlier scope with one more name, which stood for nothing there.
+pub spec fn Scope.has_added(self, name: Text, type: Type, earlier: Scope) -> Bool {
+  earlier.usable(name) is none and every text: Text {
+    @usable(text) == if text == name { type } else { earlier.usable(text) }
+  }
+}
 
 pub fn Scope.declare(edit self, name: Name, type: Type) {
   require not type.is_coffee
+  claim if succeeds { @has_added(name.text, type, old self) }
+  claim every text: Text {
+    @declared_type(text)
+      == if succeeds and text == name.text { type } else { (old self).declared_type(text) }
+  }
 
   @refuse_if_taken(name)
   @declared[name.text] = Binding { name, type }
 }
 
 pub fn Scope.bind(edit self, name: Name, type: Type) {
+  claim if succeeds {
+    @has_added(name.text, type, old self) and @continues(old self)
+  }
+
   @refuse_if_taken(name)
   @locals[name.text] = Binding { name, type }
 }
@@ -40,6 +110,8 @@ fn Scope.refuse_if_taken(self, name: Name) {
 
 // Returns the name's type, without consuming it.
 pub fn Scope.look_at(self, name: Name) -> Type {
+  claim if @usable(name.text) is some(type) { succeeds and result == type } else { fails }
+
   binding = @locals.get(name.text)
     else @declared.get(name.text)
     else fail mistake(name.at, "nothing here is called `{name.text}`")
@@ -53,6 +125,15 @@ pub fn Scope.look_at(self, name: Name) -> Type {
 
 // Returns the name's type, and consumes it if it's coffee.
 pub fn Scope.hand_over(edit self, name: Name) -> Type {
+  claim if (old self).usable(name.text) is some(type) { succeeds and result == type } else { fails }
+  claim @continues(old self)
+  claim if succeeds {
+    every text: Text {
+      @usable(text)
+        == if text == name.text and result.is_coffee { none } else { (old self).usable(text) }
+    }
+  }
+
   type = @look_at(name)
   if type.is_coffee {
     @locals[name.text].consumed_at = name.at
@@ -64,11 +145,17 @@ pub fn Scope.hand_over(edit self, name: Name) -> Type {
 
 // The names that still hold coffee, in the order they were given.
 pub fn Scope.unconsumed(self) -> List<Name> {
+  claim every text: Text {
+    result.count(name => name.text == text)
+      == if @usable(text) is some(type) and type.is_coffee { 1 } else { 0 }
+  }
+
   @locals.filter_map((_, binding) => if binding.holds_coffee() { binding.name } else { none })
 }
 
 // How far a scope had got when a block began.
-pub type Mark { locals: Size, consumed: Size }
+pub type Mark { locals: Size, consumed: Size, pub readonly scope: ProofOnly<Scope> }
+  claim @locals == @scope.locals.size and @consumed == @scope.consumed.size
 
 // What a block did: the names from outside it that it consumed, and the names that it gave.
 pub data Effect { consumed: Map<Text, Name>, bound: Map<Text, Binding> }
@@ -79,15 +166,90 @@ pub fn Effect.also_leaves(self, binding: Binding) -> Bool {
   twin.type == binding.type and twin.consumed_at is none and binding.consumed_at is none
 }
 
-pub fn Scope.mark(self) -> Mark { Mark { locals: @locals.size, consumed: @consumed.size } }
+// Whether the effect lists just what differs between the two scopes.
+pub spec fn Effect.is_between(self, earlier: Scope, later: Scope) -> Bool {
+  (every text, name in @consumed {
+    name.text == text and earlier.usable(text) is some(type) and type.is_coffee
+  })
+    and (every text, binding in @bound {
+      binding.name.text == text
+        and earlier.usable(text) is none
+        and (binding.type.is_coffee or binding.consumed_at is none)
+    })
+    and every text: Text { later.usable(text) == @leaves(text, earlier.usable(text)) }
+}
+
+// What the name stands for after the block, given what it stood for before.
+pub spec fn Effect.leaves(self, text: Text, before: Type?) -> Type? {
+  if @consumed.has(text) { return none }
+  binding = @bound.get(text) else return before
+  if binding.consumed_at is none { binding.type } else { none }
+}
+
+pub fn Scope.mark(self) -> Mark {
+  claim identical(result.scope, self)
+
+  Mark { locals: @locals.size, consumed: @consumed.size, scope: proof_only(self) }
+}
 
 // Undoes everything since the mark, and returns what that was.
 pub fn Scope.rewind(edit self, mark: Mark) -> Effect {
-  var effect = Effect { consumed: Map(), bound: Map() }
-  for at in mark.locals..@locals.size { effect.bound[@locals.key_at(at)] = @locals.value_at(at) }
-  for name, _ in effect.bound { @locals.swap_remove(name) }
+  proved require @continues(mark.scope)
+  claim @continues(mark.scope) and every text: Text { @usable(text) == mark.scope.usable(text) }
+  claim result.is_between(mark.scope, old self)
 
-  for name in @consumed.split_off(mark.consumed) {
+  var effect = Effect { consumed: Map(), bound: Map() }
+  for at in mark.locals..@locals.size {
+    invariant every text: Text {
+      effect.bound.get(text)
+        == if @locals.position(text) is some(place) and mark.locals <= place < at {
+          @locals.get(text)
+        } else {
+          none
+        }
+    }
+
+    effect.bound[@locals.key_at(at)] = @locals.value_at(at)
+  }
+
+  prove every text: Text {
+    effect.bound.get(text) == if mark.scope.locals.has(text) { none } else { @locals.get(text) }
+  }
+
+  for name, _ in effect.bound {
+    invariant mark.locals <= @locals.size
+    invariant every at in 0..mark.locals { @locals.key_at(at) == mark.scope.locals.key_at(at) }
+    invariant every text: Text {
+      @locals.get(text)
+        == if effect.bound.has(text) and not _rest.has(text) {
+          none
+        } else {
+          (old @locals).get(text)
+        }
+    }
+
+    @locals.swap_remove(name)
+  }
+
+  for done, name in @consumed.split_off(mark.consumed) {
+    invariant mark.locals <= @locals.size
+    invariant every at in 0..mark.locals { @locals.key_at(at) == mark.scope.locals.key_at(at) }
+    invariant every text, each in effect.consumed { each.text == text }
+    invariant every text: Text {
+      effect.consumed.has(text)
+        == (mark.scope.locals.has(text)
+          and any at in mark.consumed..mark.consumed + done { (old @consumed)[at].text == text })
+    }
+
+    invariant every text: Text {
+      @locals.get(text)
+        == if effect.consumed.has(text) or not mark.scope.locals.has(text) {
+          mark.scope.locals.get(text)
+        } else {
+          (old @locals).get(text)
+        }
+    }
+
     edit binding = @locals.get(name.text) else continue
     binding.consumed_at = none
     effect.consumed[name.text] = name
