@@ -1,10 +1,13 @@
 // Checks a program before any of it runs: that its names and types are right, and that it neither
 // uses coffee twice nor loses any.
+part proofs/checker
+
 import ./mix { Grams }
 import ./operations { Operation, Signature, Type }
+import ./ownership { Known }
 import ./scope { Effect, Scope }
 import ./source { mistake }
-import ./syntax { Call, Expression, Item, Literal, LotDeclaration, Name, Procedure, Statement }
+import ./syntax { Call, Expression, Item, LotDeclaration, Name, Procedure, Statement }
 
 // Only `check` can make one, so the interpreter never sees a program that hasn't passed.
 pub type Program {
@@ -97,7 +100,7 @@ fn Checker.signature(self, name: Str) -> Signature? {
 }
 
 fn Checker.statement(edit self, statement: Statement) {
-  claim if succeeds { @scope.continues(old @scope) }
+  claim if succeeds { @continues(old self) }
 
   match statement {
     :assign(names, value) => @assignment(names, value)
@@ -108,11 +111,11 @@ fn Checker.statement(edit self, statement: Statement) {
 }
 
 fn Checker.effect_of(edit self, block: [Statement]) -> Effect {
-  claim if succeeds { @scope.continues(old @scope) }
+  claim if succeeds { @continues(old self) }
 
   mark = @scope.mark()
   for statement in block {
-    invariant @scope.continues(old @scope)
+    invariant @continues(old self)
 
     @statement(statement)
   }
@@ -123,7 +126,7 @@ fn Checker.effect_of(edit self, block: [Statement]) -> Effect {
 // Either branch has to leave coffee under the same names. Other names outlive the `if` when both
 // branches give them a value of one type.
 fn Checker.choice(edit self, condition: Expression, if_so: [Statement], if_not: [Statement]) {
-  claim if succeeds { @scope.continues(old @scope) }
+  claim if succeeds { @continues(old self) }
 
   expect_type(condition, @one_result(condition), [:condition])
   first = @effect_of(if_so)
@@ -132,13 +135,13 @@ fn Checker.choice(edit self, condition: Expression, if_so: [Statement], if_not: 
   expect_matched(second, first)
 
   for _, name in first.consumed {
-    invariant @scope.continues(old @scope)
+    invariant @continues(old self)
 
     _ = @scope.hand_over(name)
   }
 
   for _, binding in first.bound {
-    invariant @scope.continues(old @scope)
+    invariant @continues(old self)
 
     if second.also_leaves(binding) { @scope.bind(binding.name, binding.type) }
   }
@@ -162,7 +165,7 @@ fn expect_matched(branch: Effect, other: Effect) {
 }
 
 fn Checker.repeat(edit self, times: Expression, body: [Statement]) {
-  claim if succeeds { @scope.continues(old @scope) }
+  claim if succeeds { @continues(old self) }
 
   expect_type(times, @one_result(times), [:count])
   effect = @effect_of(body)
@@ -184,7 +187,7 @@ fn Checker.repeat(edit self, times: Expression, body: [Statement]) {
 }
 
 fn Checker.assignment(edit self, names: [Name], value: Expression) {
-  claim if succeeds { @scope.continues(old @scope) }
+  claim if succeeds { @continues(old self) }
 
   types = @results(value)
   if names.size != types.size {
@@ -195,7 +198,7 @@ fn Checker.assignment(edit self, names: [Name], value: Expression) {
   }
 
   for at, name in names {
-    invariant @scope.continues(old @scope)
+    invariant @continues(old self)
 
     @scope.bind(name, types[at])
   }
@@ -203,11 +206,18 @@ fn Checker.assignment(edit self, names: [Name], value: Expression) {
 
 // Returns the types of all that the expression gives. A name that holds coffee is consumed.
 fn Checker.results(edit self, expression: Expression) -> List<Type> {
-  claim if succeeds { @scope.continues(old @scope) }
+  claim if succeeds { @continues(old self) }
+  claim every known: Known {
+    if succeeds and (old self).knows(known) {
+      known.allows(expression)
+        and result == known.results(expression)
+        and @knows(known.after(expression))
+    }
+  }
 
   match expression {
     :name(name) => [@scope.hand_over(name)]
-    :literal(literal, _) => [type_of(literal)]
+    :literal(literal, _) => [literal.type()]
     :call(call) => @call(call) catch TooDeep(_) {
       fail mistake(call.callee.at, "this is nested too deeply")
     }
@@ -215,7 +225,14 @@ fn Checker.results(edit self, expression: Expression) -> List<Type> {
 }
 
 fn Checker.one_result(edit self, expression: Expression) -> Type {
-  claim if succeeds { @scope.continues(old @scope) }
+  claim if succeeds { @continues(old self) }
+  claim every known: Known {
+    if succeeds and (old self).knows(known) {
+      known.allows(expression)
+        and [result] == known.results(expression)
+        and @knows(known.after(expression))
+    }
+  }
 
   types = @results(expression)
   [type] = types
@@ -226,7 +243,14 @@ fn Checker.one_result(edit self, expression: Expression) -> Type {
 
 fn Checker.call(edit self, call: Call) -> List<Type> {
   max_depth 1000
-  claim if succeeds { @scope.continues(old @scope) }
+  claim if succeeds { @continues(old self) }
+  claim every known: Known {
+    if succeeds and (old self).knows(known) {
+      known.allows(:call(call))
+        and result == known.results_of(call)
+        and @knows(known.after(:call(call)))
+    }
+  }
 
   callee = call.callee
   signature = @signature(callee.text) else fail mistake(
@@ -246,11 +270,26 @@ fn Checker.call(edit self, call: Call) -> List<Type> {
 // Names are handed over last, when the call itself happens, so that another argument can still
 // weigh them, as in `split(a, weight(a))`.
 fn Checker.operands(edit self, operands: [Expression], consumes: Bool) -> List<Type> {
-  claim if succeeds { @scope.continues(old @scope) }
+  claim if succeeds { @continues(old self) }
+  claim every known: Known {
+    if succeeds and (old self).knows(known) {
+      known.allows_operands(operands, consumes)
+        and known.has_types(operands, result)
+        and @knows(known.at_turn(operands, operands.size, consumes))
+    }
+  }
 
   var types = List<Type>()
-  for operand in operands {
-    invariant @scope.continues(old @scope)
+  for at, operand in operands {
+    invariant @continues(old self) and types.size == at
+    invariant every known: Known {
+      if (old self).knows(known) {
+        @knows(known.after_nested(operands, at)) and every done in 0..at {
+          known.results(operands[done]) == [types[done]]
+            and (operands[done] is :name(_) or known.allows_nested(operands, done, consumes))
+        }
+      }
+    }
 
     type = if operand is :name(name) { @scope.look_at(name) } else { @one_result(operand) }
     if type.is_coffee and not consumes and operand is not :name(_) {
@@ -263,8 +302,17 @@ fn Checker.operands(edit self, operands: [Expression], consumes: Bool) -> List<T
     types.push(type)
   }
 
-  for operand in operands {
-    invariant @scope.continues(old @scope)
+  for at, operand in operands {
+    invariant @continues(old self)
+    invariant every known: Known {
+      if (old self).knows(known) {
+        @knows(known.at_turn(operands, at, consumes)) and every done in 0..at {
+          if operands[done] is :name(name) {
+            known.at_turn(operands, done, consumes).types.has(name.text)
+          }
+        }
+      }
+    }
 
     if operand is :name(name) {
       _ = if consumes { @scope.hand_over(name) } else { @scope.look_at(name) }
@@ -290,15 +338,6 @@ fn expect_type(expression: Expression, found: Type, accepted: [Type]) {
   if accepted.has(found) { return }
   wanted = accepted.map(type => type.description).join(" or ")
   fail mistake(expression.at(), "expected {wanted}, but found {found.description}")
-}
-
-fn type_of(literal: Literal) -> Type {
-  match literal {
-    :weight(_) => :weight
-    :percent(_) => :percent
-    :count(_) => :count
-    :text(_) => :text
-  }
 }
 
 fn listed(types: [Type]) -> Text {

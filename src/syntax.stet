@@ -9,6 +9,15 @@ pub data Name { text: Text, at: Position }
 
 pub type Literal = weight(Grams) | percent(Percent) | count(Int) | text(Text)
 
+pub fn Literal.type(self) -> Type {
+  match self {
+    :weight(_) => :weight
+    :percent(_) => :percent
+    :count(_) => :count
+    :text(_) => :text
+  }
+}
+
 // An operator is a call too, of the operation that's spelled like it.
 pub data Call { callee: Name, arguments: List<Expression> }
 

@@ -1,0 +1,128 @@
+// The rules that keep a program from using coffee twice or losing any. They're only for proofs: the
+// checker is proved to enforce them, and the interpreter to be safe with any program that keeps
+// them.
+import ./operations { Operation, Type }
+import ./syntax { Call, Expression, Item, Name, Procedure, Statement }
+
+// What's known at some point in a program: the type of each name that can be used there, and the
+// items above it. A name is taken out once its coffee has been handed over.
+pub spec data Known { types: SpecMap<Text, Type>, above: List<Item> }
+
+pub spec fn Known.has_coffee(self, name: Text) -> Bool {
+  @types.get(name) is some(type) and type.is_coffee
+}
+
+pub spec fn Known.handing_over(self, name: Text) -> Known {
+  if @has_coffee(name) { Known { ..self, types: @types.without(name) } } else { self }
+}
+
+// Whether this is the earlier knowledge, less some names that held coffee.
+pub spec fn Known.is_left_of(self, earlier: Known) -> Bool {
+  @above == earlier.above and every name: Text {
+    @types.get(name) == earlier.types.get(name)
+      or (earlier.has_coffee(name) and not @types.has(name))
+  }
+}
+
+pub spec fn find_procedure(items: [Item], name: Text) -> Int? {
+  items.find_where(item => item is :procedure(procedure) and procedure.name.text == name)
+}
+
+pub spec fn procedure_in(items: [Item], name: Text) -> Procedure? {
+  :procedure(procedure) = items[try find_procedure(items, name)] else return none
+  procedure
+}
+
+pub spec fn consumes(call: Call) -> Bool {
+  operation = Operation.spelled(call.callee.text) else return true
+  operation.signature().consumes
+}
+
+// The types of all that the expression gives.
+pub spec fn Known.results(self, expression: Expression) -> [Type] {
+  match expression {
+    :name(name) => if @types.get(name.text) is some(type) { [type] } else { [] }
+    :literal(literal, _) => [literal.type()]
+    :call(call) => @results_of(call)
+  }
+}
+
+pub spec fn Known.results_of(self, call: Call) -> [Type] {
+  if Operation.spelled(call.callee.text) is some(operation) { return operation.signature().results }
+  procedure = procedure_in(@above, call.callee.text) else return []
+  procedure.results
+}
+
+// Whether the operands give one value each, of these types.
+pub spec fn Known.has_types(self, operands: [Expression], types: [Type]) -> Bool {
+  operands.size == types.size and every at, operand in operands { @results(operand) == [types[at]] }
+}
+
+pub spec fn Known.after(self, expression: Expression) -> Known {
+  claim result.is_left_of(self)
+
+  match expression {
+    :name(name) => @handing_over(name.text)
+    :literal(_, _) => self
+    :call(call) => @at_turn(call.arguments, call.arguments.size, consumes(call))
+  }
+}
+
+// Nested calls are made first, in order, and the operands that are names take their turns last.
+// This is what's known at that operand's turn.
+pub spec fn Known.at_turn(self, operands: [Expression], at: Int, consumes: Bool) -> Known {
+  claim result.is_left_of(self)
+
+  nested = @after_nested(operands, operands.size)
+  if consumes { nested.after_named(operands, at) } else { nested }
+}
+
+pub spec fn Known.after_nested(self, operands: [Expression], count: Int) -> Known {
+  claim result.is_left_of(self)
+
+  if not 0 < count <= operands.size { return self }
+  earlier = @after_nested(operands, count - 1)
+  if operands[count - 1] is :name(_) { earlier } else { earlier.after(operands[count - 1]) }
+}
+
+pub spec fn Known.after_named(self, operands: [Expression], count: Int) -> Known {
+  claim result.is_left_of(self)
+
+  if not 0 < count <= operands.size { return self }
+  earlier = @after_named(operands, count - 1)
+  if operands[count - 1] is :name(name) { earlier.handing_over(name.text) } else { earlier }
+}
+
+// Whether each name in the expression can still be used when its turn comes, and all the coffee
+// that a nested call gives is passed on.
+pub spec fn Known.allows(self, expression: Expression) -> Bool {
+  match expression {
+    :name(name) => @types.has(name.text)
+    :literal(_, _) => true
+    :call(call) => @allows_operands(call.arguments, consumes(call)) and @suits_callee(call)
+  }
+}
+
+pub spec fn Known.allows_operands(self, operands: [Expression], consumes: Bool) -> Bool {
+  every at, operand in operands {
+    if operand is :name(name) {
+      @at_turn(operands, at, consumes).types.has(name.text)
+    } else {
+      @allows_nested(operands, at, consumes)
+    }
+  }
+}
+
+pub spec fn Known.allows_nested(self, operands: [Expression], at: Int, consumes: Bool) -> Bool {
+  0 <= at < operands.size
+    and @after_nested(operands, at).allows(operands[at])
+    and @results(operands[at]) is [type]
+    and (consumes or not type.is_coffee)
+}
+
+// An operation tests its own arguments, but a procedure relies on getting what it asks for.
+pub spec fn Known.suits_callee(self, call: Call) -> Bool {
+  if Operation.spelled(call.callee.text) is not none { return true }
+  procedure = procedure_in(@above, call.callee.text) else return false
+  @has_types(call.arguments, procedure.parameters.map(((_, type)) => type))
+}
