@@ -62,7 +62,7 @@ fn Checker.procedure(edit self, procedure: Procedure) {
 
   outer = replace(edit @scope, @scope.for_procedure())
   for (parameter, type) in procedure.parameters { @scope.bind(parameter, type) }
-  for statement in procedure.body { @statement(statement) }
+  @block(procedure.body)
 
   returned = if procedure.returned is [only] {
     @results(only)
@@ -101,6 +101,11 @@ fn Checker.signature(self, name: Str) -> Signature? {
 
 fn Checker.statement(edit self, statement: Statement) {
   claim if succeeds { @continues(old self) }
+  claim every known: Known {
+    if succeeds and (old self).knows(known) {
+      known.allows_statement(statement) and @knows(known.after_statement(statement))
+    }
+  }
 
   match statement {
     :assign(names, value) => @assignment(names, value)
@@ -111,43 +116,121 @@ fn Checker.statement(edit self, statement: Statement) {
 }
 
 fn Checker.effect_of(edit self, block: [Statement]) -> Effect {
-  claim if succeeds { @continues(old self) }
+  claim if succeeds { @continues(old self) and fits(result, @scope) }
+  claim if succeeds {
+    every text: Text { @scope.usable(text) == (old @scope).usable(text) }
+  }
+
+  claim every known: Known {
+    if succeeds and (old self).knows(known) {
+      known.allows_block(block)
+        and @knows(known)
+        and leads_to(result, known, known.after_block(block, block.size))
+    }
+  }
 
   mark = @scope.mark()
-  for statement in block {
+  @block(block)
+  @scope.rewind(mark)
+}
+
+fn Checker.block(edit self, block: [Statement]) {
+  claim if succeeds { @continues(old self) }
+  claim every known: Known {
+    if succeeds and (old self).knows(known) {
+      known.allows_block(block) and @knows(known.after_block(block, block.size))
+    }
+  }
+
+  for at, statement in block {
     invariant @continues(old self)
+    invariant every known: Known {
+      if (old self).knows(known) {
+        @knows(known.after_block(block, at))
+          and every done in 0..at { known.after_block(block, done).allows_statement(block[done]) }
+      }
+    }
 
     @statement(statement)
   }
-
-  @scope.rewind(mark)
 }
 
 // Either branch has to leave coffee under the same names. Other names outlive the `if` when both
 // branches give them a value of one type.
 fn Checker.choice(edit self, condition: Expression, if_so: [Statement], if_not: [Statement]) {
   claim if succeeds { @continues(old self) }
+  claim every known: Known {
+    if succeeds and (old self).knows(known) {
+      known.allows_statement(:choice(condition, if_so, if_not))
+        and @knows(known.after_statement(:choice(condition, if_so, if_not)))
+    }
+  }
 
   expect_type(condition, @one_result(condition), [:condition])
+  spec start = self
   first = @effect_of(if_so)
   second = @effect_of(if_not)
+  join(edit @scope, first, second)
+  prove every known: Known {
+    if start.knows(known) {
+      known.allows_either(if_so, if_not) and @knows(known.after_either(if_so, if_not))
+    }
+  }
+}
+
+fn join(edit scope: Scope, first: Effect, second: Effect) {
+  proved require fits(first, scope), fits(second, scope)
+  claim if succeeds { scope.continues(old scope) }
+  claim if succeeds {
+    every text: Text {
+      are_matched(first, second, text, (old scope).usable(text))
+        and scope.usable(text) == left_by_both(first, second, text, (old scope).usable(text))
+    }
+  }
+
   expect_matched(first, second)
   expect_matched(second, first)
 
   for _, name in first.consumed {
-    invariant @continues(old self)
+    invariant scope.continues(old scope)
+    invariant every text: Text {
+      scope.usable(text)
+        == if first.consumed.has(text) and not _rest.has(text) {
+          none
+        } else {
+          (old scope).usable(text)
+        }
+    }
 
-    _ = @scope.hand_over(name)
+    _ = scope.hand_over(name)
   }
 
   for _, binding in first.bound {
-    invariant @continues(old self)
+    invariant scope.continues(old scope)
+    invariant every text: Text {
+      scope.usable(text)
+        == if _rest.has(text) {
+          none
+        } else {
+          left_by_both(first, second, text, (old scope).usable(text))
+        }
+    }
 
-    if second.also_leaves(binding) { @scope.bind(binding.name, binding.type) }
+    if second.also_leaves(binding) { scope.bind(binding.name, binding.type) }
   }
 }
 
 fn expect_matched(branch: Effect, other: Effect) {
+  claim if succeeds {
+    every text, _ in branch.consumed { other.consumed.has(text) }
+  }
+
+  claim if succeeds {
+    every _, binding in branch.bound {
+      if binding.holds_coffee() { other.also_leaves(binding) }
+    }
+  }
+
   for text, name in branch.consumed {
     if not other.consumed.has(text) {
       fail mistake(name.at, "`{text}` is consumed here, but not if the `if` goes the other way")
@@ -166,6 +249,12 @@ fn expect_matched(branch: Effect, other: Effect) {
 
 fn Checker.repeat(edit self, times: Expression, body: [Statement]) {
   claim if succeeds { @continues(old self) }
+  claim every known: Known {
+    if succeeds and (old self).knows(known) {
+      known.allows_statement(:repeat(times, body))
+        and @knows(known.after_statement(:repeat(times, body)))
+    }
+  }
 
   expect_type(times, @one_result(times), [:count])
   effect = @effect_of(body)
@@ -188,6 +277,12 @@ fn Checker.repeat(edit self, times: Expression, body: [Statement]) {
 
 fn Checker.assignment(edit self, names: [Name], value: Expression) {
   claim if succeeds { @continues(old self) }
+  claim every known: Known {
+    if succeeds and (old self).knows(known) {
+      known.allows_statement(:assign(names, value))
+        and @knows(known.after_statement(:assign(names, value)))
+    }
+  }
 
   types = @results(value)
   if names.size != types.size {
@@ -197,8 +292,13 @@ fn Checker.assignment(edit self, names: [Name], value: Expression) {
     )
   }
 
+  spec start = self
+  spec given = ownership.paired(names, types)
   for at, name in names {
     invariant @continues(old self)
+    invariant every known: Known {
+      if start.knows(known) { @has_given(known, given, at) }
+    }
 
     @scope.bind(name, types[at])
   }

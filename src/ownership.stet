@@ -126,3 +126,84 @@ pub spec fn Known.suits_callee(self, call: Call) -> Bool {
   procedure = procedure_in(@above, call.callee.text) else return false
   @has_types(call.arguments, procedure.parameters.map(((_, type)) => type))
 }
+
+// What's known once the first `count` of these names have been given.
+pub spec fn Known.giving(self, names: [(Name, Type)], count: Int) -> Known {
+  claim result.above == @above
+
+  if not 0 < count <= names.size { return self }
+  (name, type) = names[count - 1]
+  Known { ..self, types: @giving(names, count - 1).types.with_entry(name.text, type) }
+}
+
+// A name that's in use can't be given again, since its coffee would be lost.
+pub spec fn Known.can_give(self, names: [(Name, Type)]) -> Bool {
+  every at, (name, _) in names { not @giving(names, at).types.has(name.text) }
+}
+
+pub spec fn paired(names: [Name], types: [Type]) -> [(Name, Type)] {
+  range_list(0, min(names.size, types.size)).map(at => (names[at], types[at]))
+}
+
+pub spec fn Known.has_same_coffee(self, other: Known) -> Bool {
+  every name: Text {
+    if @has_coffee(name) or other.has_coffee(name) { @types.get(name) == other.types.get(name) }
+  }
+}
+
+pub spec fn Known.after_statement(self, statement: Statement) -> Known {
+  claim result.above == @above
+
+  match statement {
+    :assign(names, value) => @after(value).giving(paired(names, @results(value)), names.size)
+    :requirement(condition) => @after(condition)
+    :choice(condition, if_so, if_not) => @after(condition).after_either(if_so, if_not)
+    :repeat(times, _) => @after(times)
+  }
+}
+
+// A name outlives an `if` when both branches leave it with the same type.
+pub spec fn Known.after_either(self, if_so: [Statement], if_not: [Statement]) -> Known {
+  first = @after_block(if_so, if_so.size).types
+  second = @after_block(if_not, if_not.size).types
+  Known { ..self, types: first.filter((name, type) => second.get(name) == type) }
+}
+
+pub spec fn Known.after_block(self, block: [Statement], count: Int) -> Known {
+  claim result.above == @above
+
+  if not 0 < count <= block.size { return self }
+  @after_block(block, count - 1).after_statement(block[count - 1])
+}
+
+pub spec fn Known.allows_statement(self, statement: Statement) -> Bool {
+  match statement {
+    // Every result gets a name.
+    :assign(names, value) => @allows(value)
+      and names.size == @results(value).size
+      and @after(value).can_give(paired(names, @results(value)))
+    :requirement(condition) => @allows(condition)
+    :choice(condition, if_so, if_not) =>
+      @allows(condition) and @after(condition).allows_either(if_so, if_not)
+    :repeat(times, body) => @allows(times) and @after(times).allows_rounds(body)
+  }
+}
+
+// Whichever way an `if` goes, the same names are left holding coffee.
+pub spec fn Known.allows_either(self, if_so: [Statement], if_not: [Statement]) -> Bool {
+  @allows_block(if_so)
+    and @allows_block(if_not)
+    and @after_block(if_so, if_so.size).has_same_coffee(@after_block(if_not, if_not.size))
+}
+
+// A round leaves things as it found them, so there can be any number.
+pub spec fn Known.allows_rounds(self, body: [Statement]) -> Bool {
+  end = @after_block(body, body.size)
+  @allows_block(body) and @has_same_coffee(end) and every name: Text {
+    if @types.has(name) { end.types.get(name) == @types.get(name) }
+  }
+}
+
+pub spec fn Known.allows_block(self, block: [Statement]) -> Bool {
+  every at, statement in block { @after_block(block, at).allows_statement(statement) }
+}

@@ -166,17 +166,20 @@ pub fn Effect.also_leaves(self, binding: Binding) -> Bool {
   twin.type == binding.type and twin.consumed_at is none and binding.consumed_at is none
 }
 
-// Whether the effect lists just what differs between the two scopes.
-pub spec fn Effect.is_between(self, earlier: Scope, later: Scope) -> Bool {
-  (every text, name in @consumed {
-    name.text == text and earlier.usable(text) is some(type) and type.is_coffee
+// Whether it could have happened to a name that stood for this before the block.
+pub spec fn Effect.fits(self, text: Text, before: Type?) -> Bool {
+  (if @consumed.get(text) is some(name) {
+    name.text == text and before is some(type) and type.is_coffee
+  } else {
+    true
   })
-    and (every text, binding in @bound {
+    and if @bound.get(text) is some(binding) {
       binding.name.text == text
-        and earlier.usable(text) is none
+        and before is none
         and (binding.type.is_coffee or binding.consumed_at is none)
-    })
-    and every text: Text { later.usable(text) == @leaves(text, earlier.usable(text)) }
+    } else {
+      true
+    }
 }
 
 // What the name stands for after the block, given what it stood for before.
@@ -196,7 +199,12 @@ pub fn Scope.mark(self) -> Mark {
 pub fn Scope.rewind(edit self, mark: Mark) -> Effect {
   proved require @continues(mark.scope)
   claim @continues(mark.scope) and every text: Text { @usable(text) == mark.scope.usable(text) }
-  claim result.is_between(mark.scope, old self)
+
+  // The effect has just what the block changed.
+  claim every text: Text {
+    result.fits(text, mark.scope.usable(text))
+      and (old self).usable(text) == result.leaves(text, mark.scope.usable(text))
+  }
 
   var effect = Effect { consumed: Map(), bound: Map() }
   for at in mark.locals..@locals.size {

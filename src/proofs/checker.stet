@@ -29,3 +29,32 @@ spec fn is_signature_of(signature: Signature, procedure: Procedure) -> Bool {
     and signature.parameters.size == procedure.parameters.size
     and every at, accepted in signature.parameters { accepted == [procedure.parameters[at].1] }
 }
+
+spec fn Checker.has_given(self, known: Known, names: [(Name, Type)], count: Int) -> Bool {
+  count <= names.size
+    and @knows(known.giving(names, count))
+    and every at in 0..count { not known.giving(names, at).types.has(names[at].0.text) }
+}
+
+spec fn leads_to(effect: Effect, start: Known, end: Known) -> Bool {
+  every name: Text {
+    end.types.get(name) == effect.leaves(name, start.types.get(name))
+  }
+}
+
+spec fn left_by_both(first: Effect, second: Effect, name: Text, before: Type?) -> Type? {
+  if first.leaves(name, before) == second.leaves(name, before) {
+    first.leaves(name, before)
+  } else {
+    none
+  }
+}
+
+spec fn fits(effect: Effect, scope: Scope) -> Bool {
+  every name: Text { effect.fits(name, scope.usable(name)) }
+}
+
+spec fn are_matched(first: Effect, second: Effect, name: Text, before: Type?) -> Bool {
+  (one, other) = (first.leaves(name, before), second.leaves(name, before))
+  one == other or not ((one?.is_coffee else false) or (other?.is_coffee else false))
+}
