@@ -4,7 +4,7 @@ part proofs/checker
 
 import ./mix { Grams }
 import ./operations { Operation, Signature, Type }
-import ./ownership { Known }
+import ./ownership { Known, known_after }
 import ./scope { Effect, Scope }
 import ./source { mistake }
 import ./syntax { Call, Expression, Item, LotDeclaration, Name, Procedure, Statement }
@@ -14,23 +14,68 @@ pub type Program {
   pub readonly items: List<Item>,
   pub readonly left_in_stock: List<Name>,  // the names that still hold coffee at the end
 }
+  claim ownership.keeps_the_rules(@items)
+  claim known_after(@items).has_coffee_in(@left_in_stock)
 
 pub fn check(take items: List<Item>) -> Program {
+  claim if succeeds { result.items == old items }
+
   var checker = Checker { scope: Scope() }
-  for item in items { checker.item(item) }
+  for at, item in items {
+    invariant checker.knows_outermost(known_after(items[..at]))
+      and ownership.keeps_the_rules(items[..at])
+
+    checker.item(item)
+  }
+
   Program { items, left_in_stock: checker.scope.unconsumed() }
 }
 
 type Checker { scope: Scope, procedures: Map<Text, Signature> = Map(), opening_weight: Grams = 0 }
 
 fn Checker.item(edit self, item: Item) {
+  claim every known: Known {
+    if succeeds and (old self).knows_outermost(known) {
+      known.allows_item(item) and @knows_outermost(known.after_item(item))
+    }
+  }
+
   match item {
-    :grades(names) => for name in names { @scope.declare(name, :grade) }
-    :certifications(names) => for name in names { @scope.declare(name, :certification) }
+    :grades(names) => @declare(names, :grade)
+    :certifications(names) => @declare(names, :certification)
     :silo(name, _) => @scope.declare(name, :silo)
     :lot(lot) => @opening_lot(lot)
     :procedure(procedure) => @procedure(procedure)
     :statement(statement) => @statement(statement)
+  }
+}
+
+fn Checker.declare(edit self, names: [Name], type: Type) {
+  require not type.is_coffee
+  claim every known: Known {
+    if succeeds and (old self).knows(known) {
+      @has_given(known, ownership.all_as(names, type), names.size)
+    }
+  }
+
+  claim if succeeds {
+    every text: Text {
+      @scope.is_declared(text)
+        == ((old @scope).is_declared(text) or names.any(name => name.text == text))
+    }
+  }
+
+  for at, name in names {
+    invariant every known: Known {
+      if (old self).knows(known) { @has_given(known, ownership.all_as(names, type), at) }
+    }
+
+    invariant every text: Text {
+      @scope.is_declared(text)
+        == ((old @scope).is_declared(text) or names[..at].any(each => each.text == text))
+    }
+
+    @scope.declare(name, type)
   }
 }
 
@@ -55,21 +100,33 @@ fn Checker.distinct_names(self, names: [Name], type: Type) {
 // A procedure is checked once, for any arguments, and whether or not it's called. It can only call
 // those above it, so none can call itself and every run ends.
 fn Checker.procedure(edit self, procedure: Procedure) {
+  claim if succeeds { identical(@scope, old @scope) }
+  claim every known: Known {
+    if succeeds and (old self).knows_outermost(known) {
+      known.allows_item(:procedure(procedure))
+        and are_signatures_of(@procedures, known.above + [:procedure(procedure)])
+    }
+  }
+
   name = procedure.name
   if @signature(name.text) is not none {
     fail mistake(name.at, "there's already an operation or a procedure called `{name.text}`")
   }
 
   outer = replace(edit @scope, @scope.for_procedure())
-  for (parameter, type) in procedure.parameters { @scope.bind(parameter, type) }
-  @block(procedure.body)
+  for at, (parameter, type) in procedure.parameters {
+    invariant every known: Known {
+      if (old self).knows_outermost(known) {
+        @has_given(known.for_procedure(), procedure.parameters, at)
+      }
+    }
 
-  returned = if procedure.returned is [only] {
-    @results(only)
-  } else {
-    @operands(procedure.returned, true)
+    @scope.bind(parameter, type)
   }
 
+  @block(procedure.body)
+
+  returned = @returned(procedure.returned)
   if returned != procedure.results {
     fail mistake(
       procedure.end,
@@ -84,11 +141,36 @@ fn Checker.procedure(edit self, procedure: Procedure) {
     )
   }
 
+  prove every text: Text { not (@scope.usable(text)?.is_coffee else false) }
+  prove every known: Known {
+    if (old self).knows_outermost(known) { known.allows_procedure(procedure) }
+  }
+
   @scope = outer
   @procedures[name.text] = Signature {
     parameters: procedure.parameters.map(((_, type)) => List.filled(1, type)),
     results: procedure.results,
   }
+
+  prove every known: Known {
+    if (old self).knows(known) {
+      ownership.procedure_in(known.above, name.text) is none
+        and are_signatures_of(@procedures, known.above + [:procedure(procedure)])
+    }
+  } by {
+    one_more_signature(old @procedures, @procedures, known.above, procedure)
+  }
+}
+
+fn Checker.returned(edit self, returned: [Expression]) -> List<Type> {
+  claim if succeeds { @continues(old self) }
+  claim every known: Known {
+    if succeeds and (old self).knows(known) {
+      known.allows_return(returned, result) and @knows(known.after_return(returned))
+    }
+  }
+
+  if returned is [only] { @results(only) } else { @operands(returned, true) }
 }
 
 fn Checker.signature(self, name: Str) -> Signature? {

@@ -207,3 +207,89 @@ pub spec fn Known.allows_rounds(self, body: [Statement]) -> Bool {
 pub spec fn Known.allows_block(self, block: [Statement]) -> Bool {
   every at, statement in block { @after_block(block, at).allows_statement(statement) }
 }
+
+pub spec fn given_by(item: Item) -> [(Name, Type)] {
+  match item {
+    :grades(names) => all_as(names, :grade)
+    :certifications(names) => all_as(names, :certification)
+    :silo(name, _) => [(name, :silo)]
+    :lot(lot) => [(lot.name, :lot)]
+    :procedure(_) | :statement(_) => []
+  }
+}
+
+pub spec fn all_as(names: [Name], type: Type) -> [(Name, Type)] { names.map(name => (name, type)) }
+
+pub spec fn declares(item: Item, text: Text) -> Bool {
+  match item {
+    :grades(names) | :certifications(names) => names.any(name => name.text == text)
+    :silo(name, _) => name.text == text
+    :lot(_) | :procedure(_) | :statement(_) => false
+  }
+}
+
+// A procedure sees what has been declared, but no coffee.
+pub spec fn Known.for_procedure(self) -> Known {
+  types =
+    @types.filter((name, type) => not type.is_coffee and @above.any(item => declares(item, name)))
+  Known { ..self, types }
+}
+
+// A procedure has to consume or return all the coffee that it holds.
+pub spec fn Known.allows_procedure(self, procedure: Procedure) -> Bool {
+  (parameters, body) = (procedure.parameters, procedure.body)
+  start = @for_procedure().giving(parameters, parameters.size)
+  end = start.after_block(body, body.size)
+  @for_procedure().can_give(parameters)
+    and start.allows_block(body)
+    and end.allows_return(procedure.returned, procedure.results)
+    and every name: Text { not end.after_return(procedure.returned).has_coffee(name) }
+}
+
+// A lone expression may give several results.
+pub spec fn Known.allows_return(self, returned: [Expression], results: [Type]) -> Bool {
+  if returned is [only] { return @allows(only) and @results(only) == results }
+  @allows_operands(returned, true) and @has_types(returned, results)
+}
+
+pub spec fn Known.after_return(self, returned: [Expression]) -> Known {
+  if returned is [only] { @after(only) } else { @at_turn(returned, returned.size, true) }
+}
+
+pub spec fn Known.allows_item(self, item: Item) -> Bool {
+  match item {
+    :procedure(procedure) =>
+      procedure_in(@above, procedure.name.text) is none and @allows_procedure(procedure)
+    :statement(statement) => @allows_statement(statement)
+    :grades(_) | :certifications(_) | :silo(_, _) | :lot(_) => @can_give(given_by(item))
+  }
+}
+
+pub spec fn Known.after_item(self, item: Item) -> Known {
+  later = if item is :statement(statement) {
+    @after_statement(statement)
+  } else {
+    @giving(given_by(item), given_by(item).size)
+  }
+
+  Known { ..later, above: @above + [item] }
+}
+
+// What's known at the end of these items.
+pub spec fn known_after(items: [Item]) -> Known {
+  claim result.above == items
+
+  last = items.last() else return Known { types: SpecMap<Text, Type>(), above: [] }
+  known_after(items[..items.size - 1]).after_item(last)
+}
+
+pub spec fn keeps_the_rules(items: [Item]) -> Bool {
+  every at, item in items { known_after(items[..at]).allows_item(item) }
+}
+
+// Whether these are just the names that hold coffee, once each.
+pub spec fn Known.has_coffee_in(self, names: [Name]) -> Bool {
+  every text: Text {
+    names.count(name => name.text == text) == if @has_coffee(text) { 1 } else { 0 }
+  }
+}

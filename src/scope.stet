@@ -26,7 +26,7 @@ pub spec fn Scope.usable(self, text: Text) -> Type? {
   if binding.consumed_at is none { binding.type } else { none }
 }
 
-pub spec fn Scope.declared_type(self, text: Text) -> Type? { @declared.get(text)?.type }
+pub spec fn Scope.is_declared(self, text: Text) -> Bool { @declared.has(text) }
 
 // Whether this is the earlier scope, after giving some names and consuming some.
 pub spec fn Scope.continues(self, earlier: Scope) -> Bool {
@@ -59,16 +59,16 @@ pub proof fn still_continues(first: Scope, second: Scope, third: Scope) {
 }
 
 pub fn Scope.new() -> Scope {
-  claim every text: Text {
-    result.usable(text) is none and result.declared_type(text) is none
-  }
+  claim every text: Text { result.usable(text) is none and not result.is_declared(text) }
 
   Scope {}
 }
 
 // A procedure sees what has been declared, but no coffee except what it's given.
 pub fn Scope.for_procedure(self) -> Scope {
-  claim every text: Text { result.usable(text) == @declared_type(text) }
+  claim every text: Text {
+    result.usable(text) == if @is_declared(text) { @usable(text) } else { none }
+  }
 
   Scope { declared: @declared }
 }
@@ -84,8 +84,7 @@ pub fn Scope.declare(edit self, name: Name, type: Type) {
   require not type.is_coffee
   claim if succeeds { @has_added(name.text, type, old self) }
   claim every text: Text {
-    @declared_type(text)
-      == if succeeds and text == name.text { type } else { (old self).declared_type(text) }
+    @is_declared(text) == ((old self).is_declared(text) or (succeeds and text == name.text))
   }
 
   @refuse_if_taken(name)

@@ -10,6 +10,12 @@ spec fn Checker.knows(self, known: Known) -> Bool {
     and are_signatures_of(@procedures, known.above)
 }
 
+spec fn Checker.knows_outermost(self, known: Known) -> Bool {
+  @knows(known) and every name: Text {
+    @scope.is_declared(name) == known.above.any(item => ownership.declares(item, name))
+  }
+}
+
 spec fn are_signatures_of(signatures: Map<Text, Signature>, items: [Item]) -> Bool {
   opaque
 
@@ -28,6 +34,23 @@ spec fn is_signature_of(signature: Signature, procedure: Procedure) -> Bool {
     and signature.results == procedure.results
     and signature.parameters.size == procedure.parameters.size
     and every at, accepted in signature.parameters { accepted == [procedure.parameters[at].1] }
+}
+
+proof fn one_more_signature(
+  earlier: Map<Text, Signature>,
+  later: Map<Text, Signature>,
+  items: [Item],
+  procedure: Procedure,
+) {
+  require are_signatures_of(earlier, items), not earlier.has(procedure.name.text)
+  require later.get(procedure.name.text) is some(signature)
+    and is_signature_of(signature, procedure)
+  require every name: Text {
+    name == procedure.name.text or later.get(name) == earlier.get(name)
+  }
+
+  claim ownership.procedure_in(items, procedure.name.text) is none
+  claim are_signatures_of(later, items + [:procedure(procedure)])
 }
 
 spec fn Checker.has_given(self, known: Known, names: [(Name, Type)], count: Int) -> Bool {
