@@ -96,6 +96,27 @@ pub spec fn adds_to_stock(count: Int, earlier: [Lot], later: [Lot]) -> Bool {
     and every id in earlier.size..later.size { later[id].status is :in_stock }
 }
 
+// 1 if there's such a lot and it has that status, and otherwise 0. Comparing this with how many
+// times a lot is held shows at once that it's neither copied nor lost.
+pub spec fn tally(status: Status, lots: [Lot], id: LotId) -> Int {
+  if id < lots.size and lots[id].status == status { 1 } else { 0 }
+}
+
+pub spec fn ships_and_wastes_nothing(earlier: [Lot], later: [Lot]) -> Bool {
+  every id: LotId {
+    tally(:shipped, later, id) == tally(:shipped, earlier, id)
+      and tally(:wasted, later, id) == tally(:wasted, earlier, id)
+  }
+}
+
+// Whether the stock has lost these lots, and gained those that are new.
+pub spec fn exchanges(ids: [LotId], earlier: [Lot], later: [Lot]) -> Bool {
+  ships_and_wastes_nothing(earlier, later) and every id: LotId {
+    gained = if earlier.size <= id < later.size { 1 } else { 0 }
+    tally(:in_stock, later, id) == tally(:in_stock, earlier, id) - ids.count_of(id) + gained
+  }
+}
+
 pub spec fn is_as_declared(lot: Lot, origin: Origin, opening: OpeningLot) -> Bool {
   lot.status is :in_stock
     and lot.parents.is_empty()
@@ -195,6 +216,7 @@ fn add_part(edit lots: List<Lot>, parent: LotId, take mix: Mix) -> LotId {
 pub fn Ledger.split(edit self, id: LotId, amount: Grams) -> (LotId, LotId) {
   require @is_in_stock(id), amount <= @weight(id)
   claim @lots[id].status is :used_up and changes_only([id], old @lots, @lots)
+  claim exchanges([id], old @lots, @lots)
   claim adds_to_stock(2, old @lots, @lots)
     and result.0 == old @lots.size
     and result.1 == result.0 + 1
@@ -210,6 +232,7 @@ pub fn Ledger.split(edit self, id: LotId, amount: Grams) -> (LotId, LotId) {
 pub fn Ledger.sort_out(edit self, id: LotId, grade: Grade) -> (LotId, LotId) {
   require @is_in_stock(id)
   claim @lots[id].status is :used_up and changes_only([id], old @lots, @lots)
+  claim exchanges([id], old @lots, @lots)
   claim adds_to_stock(2, old @lots, @lots)
     and result.0 == old @lots.size
     and result.1 == result.0 + 1
@@ -232,6 +255,7 @@ pub spec fn mixes_in(lots: [Lot], range: LotRange) -> [Mix] {
 pub fn Ledger.bag(edit self, id: LotId, size: Grams) -> (LotRange, LotId) {
   require @is_in_stock(id), size > 0
   claim @lots[id].status is :used_up and changes_only([id], old @lots, @lots)
+  claim exchanges([id], old @lots, @lots)
   claim adds_to_stock(result.0.count() + 1, old @lots, @lots)
   claim result.0.start == old @lots.size and result.1 == result.0.end
   claim every bag in result.0.start..result.0.end { @weight(bag) == size }
@@ -329,6 +353,7 @@ pub fn Ledger.blend(edit self, ingredients: [LotId]) -> LotId {
   claim every id in ingredients { @lots[id].status is :used_up }
   claim changes_only(ingredients, old @lots, @lots)
   claim adds_to_stock(1, old @lots, @lots) and result == old @lots.size
+  claim exchanges(ingredients, old @lots, @lots)
   claim is_blend_of(@lots[result], ingredients, old @lots)
 
   certifications = @shared_certifications(ingredients)
@@ -336,6 +361,7 @@ pub fn Ledger.blend(edit self, ingredients: [LotId]) -> LotId {
   var shares = List<Share>()
   for at, id in ingredients {
     invariant @lots.size == (old @lots).size and is_continued(old @lots, @lots)
+    invariant every each: LotId { ingredients[..at].count_of(each) <= 1 }
     invariant changes_only(ingredients[..at], old @lots, @lots)
     invariant every done in ingredients[..at] { @lots[done].status is :used_up }
     invariant every origin: Origin {

@@ -2,7 +2,8 @@
 part proofs/silo
 
 import ./ledger {
-  Ledger, Lot, LotId, changes_only, is_blend_of, is_continued, is_split_into, weight_in,
+  Ledger, Lot, LotId, changes_only, is_blend_of, is_continued, is_split_into,
+  ships_and_wastes_nothing, tally, weight_in,
 }
 import ./mix { Grams }
 
@@ -29,6 +30,11 @@ pub spec fn Silo.agrees_with(self, lots: [Lot]) -> Bool {
   (every layer in @layers { layer < lots.size }) and @weight == weight_in(lots, @layers.items())
 }
 
+// 1 if the lot is in stock outside this silo, and otherwise 0.
+pub spec fn Silo.outside(self, lots: [Lot], id: LotId) -> Int {
+  tally(:in_stock, lots, id) - @layers.items().count_of(id)
+}
+
 pub fn Silo.new(kind: SiloKind) -> Silo { Silo { kind } }
 
 pub fn Silo.lots(self) -> List<LotId> {
@@ -43,6 +49,11 @@ pub fn Silo.fill(edit self, edit ledger: Ledger, lots: [LotId]) {
   proved require @agrees_with(ledger.lots)
   claim @agrees_with(ledger.lots) and @weight == old @weight + weight_in(old ledger.lots, lots)
   claim is_continued(old ledger.lots, ledger.lots)
+  claim changes_only(lots + (old @layers).items(), old ledger.lots, ledger.lots)
+  claim ships_and_wastes_nothing(old ledger.lots, ledger.lots)
+  claim every id: LotId {
+    @outside(ledger.lots, id) == (old self).outside(old ledger.lots, id) - lots.count_of(id)
+  }
 
   // Each lot becomes a layer of its own, above those that were there.
   claim if @kind is :fifo {
@@ -63,6 +74,13 @@ pub fn Silo.fill(edit self, edit ledger: Ledger, lots: [LotId]) {
     :fifo => for at, lot in lots {
       invariant is_continued(old ledger.lots, ledger.lots)
         and ledger.lots.size == old ledger.lots.size + at
+      invariant changes_only(lots, old ledger.lots, ledger.lots)
+      invariant ships_and_wastes_nothing(old ledger.lots, ledger.lots)
+      invariant every id: LotId {
+        @outside(ledger.lots, id)
+          == (old self).outside(old ledger.lots, id) - lots[..at].count_of(id)
+      }
+
       invariant @kind is :fifo and (old @ever_held).is_prefix_of(@ever_held)
       invariant @weight == old @weight + weight_in(old ledger.lots, lots)
       invariant @layers.size == old @layers.size + at
@@ -77,7 +95,16 @@ pub fn Silo.fill(edit self, edit ledger: Ledger, lots: [LotId]) {
       spec earlier = ledger.lots
       layer = ledger.blend([lot])
       proof weights_stay(@layers.items(), earlier, ledger.lots)
+      spec below = @layers.items()
       @add_layer(layer)
+      prove every id: LotId {
+        @layers.items().count_of(id) == below.count_of(id) + [layer].count_of(id)
+      }
+
+      prove every id: LotId {
+        lots[..at + 1].count_of(id) == lots[..at].count_of(id) + [lot].count_of(id)
+      }
+
       prove range_list(old ledger.lots.size, ledger.lots.size)
         == range_list(old ledger.lots.size, layer) + [layer]
     }
@@ -116,6 +143,13 @@ pub fn Silo.draw(edit self, edit ledger: Ledger, amount: Grams) -> LotId {
   proved require @agrees_with(ledger.lots)
   claim @agrees_with(ledger.lots) and @weight == old @weight - amount
   claim is_continued(old ledger.lots, ledger.lots)
+  claim changes_only((old @layers).items(), old ledger.lots, ledger.lots)
+  claim ships_and_wastes_nothing(old ledger.lots, ledger.lots)
+  claim every id: LotId {
+    @outside(ledger.lots, id) == (old self).outside(old ledger.lots, id) + [result].count_of(id)
+  }
+
+  claim result >= old ledger.lots.size and ledger.is_in_stock(result)
   claim ledger.weight(result) == amount
   claim is_oldest_first(ledger.lots[result], (old @layers).items(), @layers.items(), ledger.lots)
 
@@ -151,6 +185,10 @@ pub fn Silo.draw(edit self, edit ledger: Ledger, amount: Grams) -> LotId {
 
   @weight -= amount
   prove @agrees_with(ledger.lots) and weight_in(ledger.lots, drawn) == amount
+  prove every id: LotId {
+    @outside(ledger.lots, id) == (old self).outside(old ledger.lots, id) + drawn.count_of(id)
+  }
+
   spec earlier = ledger.lots
   lot = ledger.blend(drawn)
   proof weights_stay(@layers.items(), earlier, ledger.lots)
