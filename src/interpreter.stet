@@ -72,9 +72,7 @@ fn open(items: [Item]) -> Interpreter {
     }
   }
 
-  var warehouse = Warehouse(Ledger(stock), labels)
-  for name, kind in silos { warehouse.add_silo(name, kind) }
-  Interpreter { warehouse, declared }
+  Interpreter { warehouse: Warehouse(Ledger(stock), labels, silos), declared }
 }
 
 fn opening_lot(lot: LotDeclaration, declared: Map<Text, Value>) -> OpeningLot {

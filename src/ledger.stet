@@ -12,7 +12,13 @@ pub data LotRange { start: LotId, end: LotId } where start <= end
 
 pub fn LotRange.count(self) -> Size { @end - @start }
 
-pub fn LotRange.ids(self) -> List<LotId> { List.filled_by(@count(), at => LotId(@start + at)) }
+pub fn LotRange.ids(self) -> List<LotId> {
+  claim every id: LotId {
+    result.count_of(id) == if @start <= id < @end { 1 } else { 0 }
+  }
+
+  List.filled_by(@count(), at => LotId(@start + at))
+}
 
 pub type Status = in_stock | shipped | wasted | used_up
 

@@ -1,8 +1,10 @@
 // Carries out the built-in operations, on values whose types have been checked.
+part proofs/warehouse
+
 import ./books { Books, Holding, Labels }
-import ./ledger { Certification, Ledger, LotId, LotRange }
+import ./ledger { Certification, Ledger, Lot, LotId, LotRange, Status, is_continued, tally }
 import ./mix { Grade, Grams }
-import ./operations { Operation }
+import ./operations { Operation, Type }
 import ./quantity { Percent, show_weight }
 import ./silo { Silo, SiloKind }
 
@@ -24,7 +26,28 @@ pub fn Value.coffee(self) -> LotRange? {
   range
 }
 
+pub spec fn Value.is_coffee(self) -> Bool { self is :lot(_) | :bags(_) }
+
+// 1 if the value is that lot or has it among its bags, and otherwise 0.
+pub spec fn Value.holds(self, id: LotId) -> Int {
+  match self {
+    :lot(lot) => if lot == id { 1 } else { 0 }
+    :bags(range) => if range.start <= id < range.end { 1 } else { 0 }
+    else => 0
+  }
+}
+
+pub spec fn times_held(values: [Value], id: LotId) -> Int { values.sum(value => value.holds(id)) }
+
+// Whether the values are coffee just where the types are.
+pub spec fn are_like(values: [Value], types: [Type]) -> Bool {
+  values.size == types.size
+    and every at, value in values { value.is_coffee() == types[at].is_coffee }
+}
+
 fn lots_in(values: [Value]) -> List<LotId> {
+  claim every id: LotId { result.count_of(id) == times_held(values, id) }
+
   values.flat_map(value => (value.coffee() else panic("the checker saw coffee here")).ids())
 }
 
@@ -34,17 +57,49 @@ pub data Refusal { message: Text }
 pub type Warehouse {
   ledger: Ledger,
   labels: Labels,
-  silos: Map<Text, Silo> = Map(),
+  silos: Map<Text, Silo>,
   shipments: List<Holding> = [],
   waste: Map<Text, List<LotId>> = Map(),  // by reason
 }
   claim every _, silo in @silos { silo.agrees_with(@ledger.lots) }
 
-pub fn Warehouse.new(take ledger: Ledger, take labels: Labels) -> Warehouse {
-  Warehouse { ledger, labels }
+  // Each lot that has been shipped or wasted is on record once, and no other is.
+  claim every id: LotId {
+    @shipments.sum(shipment => shipment.lots.count_of(id)) == tally(:shipped, @ledger.lots, id)
+  }
+  claim every shipment in @shipments { shipment.place is :shipment(_, _) }
+  claim every id: LotId {
+    @waste.values().sum(lots => lots.count_of(id)) == tally(:wasted, @ledger.lots, id)
+  }
+
+// 1 if the lot is in stock and in no silo, so that it's the program's to account for.
+pub spec fn Warehouse.loose(self, id: LotId) -> Int {
+  tally(:in_stock, @ledger.lots, id) - in_silos(@silos, id)
 }
 
-pub fn Warehouse.add_silo(edit self, name: Str, kind: SiloKind) { @silos[name] = Silo(kind) }
+spec fn in_silos(silos: Map<Text, Silo>, id: LotId) -> Int {
+  silos.values().sum(silo => silo.layers.items().count_of(id))
+}
+
+pub fn Warehouse.new(
+  take ledger: Ledger,
+  take labels: Labels,
+  kinds: Map<Text, SiloKind>,
+) -> Warehouse {
+  proved require every lot in ledger.lots { lot.status is :in_stock }
+  claim every id: LotId {
+    result.loose(id) == if id < (old ledger).lots.size { 1 } else { 0 }
+  }
+
+  var silos = Map<Text, Silo>()
+  for name, kind in kinds {
+    invariant every _, silo in silos { silo.layers.is_empty() and silo.weight == 0 }
+
+    silos[name] = Silo(kind)
+  }
+
+  Warehouse { ledger, labels, silos }
+}
 
 // Remembers what a name stood for, so that a recall can ask for it after it's consumed.
 pub fn Warehouse.label(edit self, name: Str, value: Value) {
@@ -52,6 +107,17 @@ pub fn Warehouse.label(edit self, name: Str, value: Value) {
 }
 
 pub fn Warehouse.perform(edit self, operation: Operation, arguments: [Value]) -> List<Value> {
+  claim if succeeds { are_like(result, operation.signature().results) }
+
+  // It takes just the lots that it's given, and hands back all that it makes outside a silo.
+  claim if succeeds {
+    every id: LotId {
+      @loose(id) - times_held(result, id)
+        == (old self).loose(id)
+          - if operation.signature().consumes { times_held(arguments, id) } else { 0 }
+    }
+  }
+
   match operation {
     :blend => [:lot(@ledger.blend(lots_in(arguments)))]
     :split => {
@@ -93,14 +159,14 @@ pub fn Warehouse.perform(edit self, operation: Operation, arguments: [Value]) ->
     :ship => {
       [:text(customer), ..] = arguments else mistyped()
       lots = lots_in(arguments[1..])
-      for id in lots { @ledger.ship(id) }
+      send_off(edit @ledger, lots, :shipped)
       @shipments.push(Holding { place: :shipment(@shipments.size + 1, customer), lots })
       []
     }
     :waste => {
       [:text(reason), ..] = arguments else mistyped()
       lots = lots_in(arguments[1..])
-      for id in lots { @ledger.waste(id) }
+      send_off(edit @ledger, lots, :wasted)
       @waste.get_or_insert(reason, []).append(lots)
       []
     }
@@ -131,6 +197,17 @@ pub fn Warehouse.perform(edit self, operation: Operation, arguments: [Value]) ->
     :at_least => [:condition(difference(arguments) >= 0)]
     :equal => [:condition(difference(arguments) == 0)]
     :unequal => [:condition(difference(arguments) != 0)]
+  }
+}
+
+fn send_off(edit ledger: Ledger, lots: [LotId], status: Status) {
+  require status is :shipped | :wasted
+  claim are_sent_off(lots, status, old ledger.lots, ledger.lots)
+
+  for at, id in lots {
+    invariant are_sent_off(lots[..at], status, old ledger.lots, ledger.lots)
+
+    if status is :shipped { ledger.ship(id) } else { ledger.waste(id) }
   }
 }
 
