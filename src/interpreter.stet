@@ -1,13 +1,16 @@
 // Runs a checked program over its opening stock.
+part proofs/interpreter
+
 import ./books { Books, Labels }
 import ./checker { Program }
 import ./ledger { Ledger, LotId, OpeningLot }
 import ./mix { Grade }
-import ./operations { Operation }
+import ./operations { Operation, Type }
+import ./ownership { Known, known_after }
 import ./silo { SiloKind }
 import ./source { Mistake, mistake }
 import ./syntax { Call, Expression, Item, Literal, LotDeclaration, Name, Procedure, Statement }
-import ./warehouse { Value, Warehouse }
+import ./warehouse { Value, Warehouse, are_like, times_held }
 
 // Beans that the opening stock gives no grade. Declared grades are numbered from 1.
 const ungraded: Grade = 0
@@ -16,22 +19,23 @@ pub fn run(program: Program) -> Books {
   var interpreter = open(program.items)
   var frame = Frame { is_outermost: true }
   var next_origin: LotId = 0
-  for item in program.items {
-    match item {
-      // A block above may have left a value under the same name, which would hide the declaration.
-      :grades(names) | :certifications(names) => for name in names {
-        frame.values.swap_remove(name.text)
-      }
-      :silo(name, _) => frame.values.swap_remove(name.text)
-      :lot(lot) => {
-        interpreter.bind(edit frame, lot.name, :lot(next_origin))
-        next_origin += 1
-      }
-      :procedure(procedure) => interpreter.procedures[procedure.name.text] = Frozen.of(procedure)
-      :statement(statement) => interpreter.execute(edit frame, statement) catch TooDeep(_) {
-        panic("the parser limits how deep blocks go, outside a call")
-      }
+  for at, item in program.items {
+    invariant next_origin == count_lots(program.items[..at])
+    invariant frame.fits(known_after(program.items[..at]))
+      and are_procedures_of(interpreter.procedures, program.items[..at])
+
+    // Only the opening lots that are yet to be declared have no name.
+    invariant every id: LotId {
+      interpreter.spare(frame, known_after(program.items[..at]), id)
+        == if next_origin <= id < count_lots(program.items) { 1 } else { 0 }
     }
+
+    spec known = known_after(program.items[..at])
+    spec procedures = interpreter.procedures
+    prove known.allows_item(item) and known_after(program.items[..at + 1]) == known.after_item(item)
+    interpreter.follow_item(edit frame, item, next_origin, proof_only(known))
+    if item is :lot(_) { next_origin += 1 }
+    proof one_more_item(procedures, interpreter.procedures, program.items[..at], item)
   }
 
   floor = program.left_in_stock.map(name => (name.text, frame.values[name.text]))
@@ -43,14 +47,22 @@ type Interpreter {
   declared: Map<Text, Value>,
   procedures: Map<Text, Frozen<Procedure>> = Map(),
 }
+  claim every _, value in @declared { not value.is_coffee() }
 
 type Frame { values: Map<Text, Value> = Map(), is_outermost: Bool = false }
 
 // Takes in all the declarations first, since the ledger has to start with the whole opening stock.
 fn open(items: [Item]) -> Interpreter {
+  claim every id: LotId {
+    result.warehouse.loose(id) == if id < count_lots(items) { 1 } else { 0 }
+  }
+
   var declared = Map<Text, Value>(), labels = Labels {}, last_grade = ungraded
   var stock = List<OpeningLot>(), silos = Map<Text, SiloKind>()
-  for item in items {
+  for at, item in items {
+    invariant stock.size == count_lots(items[..at])
+    invariant every _, value in declared { not value.is_coffee() }
+
     match item {
       :grades(names) => for name in names {
         last_grade += 1
@@ -91,76 +103,328 @@ fn opening_lot(lot: LotDeclaration, declared: Map<Text, Value>) -> OpeningLot {
   opening
 }
 
+// If the item is an opening lot, `origin` is its number.
+fn Interpreter.follow_item(
+  edit self,
+  edit frame: Frame,
+  item: Item,
+  origin: LotId,
+  known: ProofOnly<Known>,
+) {
+  proved require @is_ready(frame, known), known.allows_item(item)
+  claim if succeeds {
+    frame.fits(known.after_item(item)) and has_added(item, old @procedures, @procedures)
+  }
+
+  claim if succeeds {
+    every id: LotId {
+      @spare(frame, known.after_item(item), id)
+        == (old self).spare(old frame, known, id)
+          - if item is :lot(_) and id == origin { 1 } else { 0 }
+    }
+  }
+
+  match item {
+    :grades(names) => frame.forget(names, known, proof_only(Type.grade))
+    :certifications(names) => frame.forget(names, known, proof_only(Type.certification))
+    :silo(name, _) => frame.forget([name], known, proof_only(Type.silo))
+    :lot(lot) => {
+      @bind(edit frame, lot.name, :lot(origin))
+      proof a_name_holds_it(old frame, frame, known, (lot.name, :lot), :lot(origin))
+    }
+    :procedure(procedure) => @procedures[procedure.name.text] = Frozen.of(procedure)
+    :statement(statement) => @execute(edit frame, statement, known) catch TooDeep(_) {
+      panic("the parser limits how deep blocks go, outside a call")
+    }
+  }
+}
+
+// A block above may have left a value under the same name, which would hide the declaration.
+fn Frame.forget(edit self, names: [Name], known: ProofOnly<Known>, type: ProofOnly<Type>) {
+  proved require @fits(known), known.can_give(ownership.all_as(names, type)), not type.is_coffee
+  claim @holds_the_same(known.giving(ownership.all_as(names, type), names.size), old self, known)
+
+  for at, name in names {
+    invariant @holds_the_same(known.giving(ownership.all_as(names, type), at), old self, known)
+
+    @values.swap_remove(name.text)
+  }
+}
+
 fn Interpreter.bind(edit self, edit frame: Frame, name: Name, take value: Value) {
+  claim identical(@procedures, old @procedures)
+  claim every id: LotId { @warehouse.loose(id) == (old @warehouse).loose(id) }
+  claim frame.has_put(name.text, old value, old frame)
+
   if frame.is_outermost { @warehouse.label(name.text, value) }
   frame.values[name.text] = value
 }
 
-fn Interpreter.execute(edit self, edit frame: Frame, statement: Statement) {
+fn Interpreter.execute(
+  edit self,
+  edit frame: Frame,
+  statement: Statement,
+  known: ProofOnly<Known>,
+) {
   max_depth 2000
+  proved require @is_ready(frame, known), known.allows_statement(statement)
+  claim if succeeds {
+    @has_stepped(frame, known.after_statement(statement), old self, old frame, known)
+  }
 
   match statement {
-    :assign(names, expression) => for at, value in @evaluate(frame, expression) {
-      @bind(edit frame, names[at], value)
+    :assign(names, expression) => {
+      values = @evaluate(frame, expression, known)
+      spec given = ownership.paired(names, known.results(expression))
+      for at, value in values {
+        invariant identical(@procedures, old @procedures)
+          and frame.fits(known.after(expression).giving(given, at))
+        invariant every id: LotId {
+          @spare(frame, known.after(expression).giving(given, at), id)
+              - times_held(values[at..], id)
+            == (old self).spare(old frame, known, id)
+        }
+
+        spec before = frame
+        @bind(edit frame, names[at], value)
+        proof a_name_holds_it(
+          before,
+          frame,
+          known.after(expression).giving(given, at),
+          given[at],
+          value,
+        )
+      }
     }
-    :requirement(condition) => if not @holds(frame, condition) {
+    :requirement(condition) => if not @holds(frame, condition, known) {
       fail mistake(condition.at(), "this is required, but isn't so")
     }
     :choice(condition, if_so, if_not) => {
-      branch = if @holds(frame, condition) { if_so[..] } else { if_not[..] }
-      for step in branch { @execute(edit frame, step) }
+      branch = if @holds(frame, condition, known) { if_so[..] } else { if_not[..] }
+      @execute_all(edit frame, branch, proof_only(known.after(condition)))
+      proof same_coffee_is_held(
+        frame,
+        known.after(condition).after_block(branch, branch.size),
+        known.after_statement(statement),
+      )
     }
     :repeat(times, body) => {
-      values = @evaluate(frame, times)
+      values = @evaluate(frame, times, known)
       [:count(count)] = values else panic("the checker saw a count here")
       for _ in 0..count {
-        for step in body { @execute(edit frame, step) }
+        invariant @has_stepped(frame, known.after(times), old self, old frame, known)
+
+        @execute_all(edit frame, body, proof_only(known.after(times)))
+        proof same_coffee_is_held(
+          frame,
+          known.after(times).after_block(body, body.size),
+          known.after(times),
+        )
       }
     }
   }
 }
 
-fn Interpreter.holds(edit self, frame: Frame, condition: Expression) -> Bool {
-  values = @evaluate(frame, condition)
+fn Interpreter.execute_all(
+  edit self,
+  edit frame: Frame,
+  block: [Statement],
+  known: ProofOnly<Known>,
+) {
+  proved require @is_ready(frame, known), known.allows_block(block)
+  claim if succeeds {
+    @has_stepped(frame, known.after_block(block, block.size), old self, old frame, known)
+  }
+
+  for at, statement in block {
+    invariant @has_stepped(frame, known.after_block(block, at), old self, old frame, known)
+
+    @execute(edit frame, statement, proof_only(known.after_block(block, at)))
+  }
+}
+
+fn Interpreter.holds(
+  edit self,
+  frame: Frame,
+  condition: Expression,
+  known: ProofOnly<Known>,
+) -> Bool {
+  proved require @is_ready(frame, known), known.allows(condition)
+  claim if succeeds {
+    @has_stepped(frame, known.after(condition), old self, frame, known)
+  }
+
+  values = @evaluate(frame, condition, known)
   [:condition(holds)] = values else panic("the checker saw a condition here")
   holds
 }
 
-fn Interpreter.evaluate(edit self, frame: Frame, expression: Expression) -> List<Value> {
+fn Interpreter.evaluate(
+  edit self,
+  frame: Frame,
+  expression: Expression,
+  known: ProofOnly<Known>,
+) -> List<Value> {
+  proved require @is_ready(frame, known), known.allows(expression)
+  claim if succeeds { are_like(result, known.results(expression)) }
+  claim if succeeds {
+    @has_given(result, frame, known.after(expression), old self, known)
+  }
+
   match expression {
-    :name(name) => [frame.values.get(name.text) else @declared[name.text]]
+    :name(name) => {
+      proof handing_over_takes_it(frame, known, name.text)
+      [@look_up(frame, name)]
+    }
     :literal(literal, _) => [value_of(literal)]
-    :call(call) => @call(frame, call) catch TooDeep(_) {
+    :call(call) => @call(frame, call, known) catch TooDeep(_) {
       fail mistake(call.callee.at, "calls are nested too deeply here")
     }
   }
 }
 
-fn Interpreter.call(edit self, frame: Frame, call: Call) -> List<Value> {
+fn Interpreter.look_up(self, frame: Frame, name: Name) -> Value {
+  frame.values.get(name.text) else @declared[name.text]
+}
+
+fn Interpreter.call(edit self, frame: Frame, call: Call, known: ProofOnly<Known>) -> List<Value> {
   max_depth 1000
+  proved require @is_ready(frame, known), known.allows(:call(call))
+  claim if succeeds { are_like(result, known.results_of(call)) }
+  claim if succeeds {
+    @has_given(result, frame, known.after(:call(call)), old self, known)
+  }
 
   callee = call.callee
-  arguments = @evaluate_all(frame, call.arguments)
+  arguments = @evaluate_all(frame, call.arguments, known, proof_only(ownership.consumes(call)))
   if Operation.spelled(callee.text) is some(operation) {
     return @warehouse.perform(operation, arguments) catch e { fail mistake(callee.at, e.message) }
   }
 
-  @follow(@procedures[callee.text], arguments) catch Mistake(problem) {
+  proof a_callee_keeps_the_rules(@procedures, known.above, callee.text)
+  @follow(
+    @procedures[callee.text],
+    arguments,
+    proof_only(known_at(callee.text, known.above)),
+  ) catch Mistake(problem) {
     fail problem.noting(callee.at, "in this call of `{callee.text}`")
   }
 }
 
-fn Interpreter.evaluate_all(edit self, frame: Frame, expressions: [Expression]) -> List<Value> {
+fn Interpreter.evaluate_all(
+  edit self,
+  frame: Frame,
+  operands: [Expression],
+  known: ProofOnly<Known>,
+  consumes: ProofOnly<Bool>,
+) -> List<Value> {
+  proved require @is_ready(frame, known), known.allows_operands(operands, consumes)
+  claim if succeeds {
+    result.size == operands.size and @warehouse.can_take(result, consumes)
+  }
+
+  claim if succeeds {
+    every at, value in result { are_like([value], known.results(operands[at])) }
+  }
+
+  claim if succeeds {
+    @has_given(
+      if consumes { result[..] } else { [] },
+      frame,
+      known.at_turn(operands, operands.size, consumes),
+      old self,
+      known,
+    )
+  }
+
   var values = List<Value>()
-  for expression in expressions { values.append(@evaluate(frame, expression)) }
+  for at, operand in operands {
+    invariant identical(@procedures, old @procedures) and values.size == at
+    invariant every done, value in values { are_like([value], known.results(operands[done])) }
+    invariant every id: LotId {
+      times_held(values, id) >= frame.holds_in_names(operands[..at], id)
+    }
+
+    invariant consumes or every id: LotId {
+      times_held(values, id) == frame.holds_in_names(operands[..at], id)
+    }
+
+    invariant every id: LotId {
+      @spare(frame, known.after_nested(operands, at), id)
+          - times_held(values, id)
+          + frame.holds_in_names(operands[..at], id)
+        == (old self).spare(frame, known, id)
+    }
+
+    if operand is :name(name) {
+      values.push(@look_up(frame, name))
+    } else {
+      prove known.allows_nested(operands, at, consumes)
+      prove known.after_nested(operands, at).results(operand) == known.results(operand)
+      given = @evaluate(frame, operand, proof_only(known.after_nested(operands, at)))
+      prove given.size == 1 and (consumes or not given[0].is_coffee())
+      values.append(given)
+    }
+  }
+
+  spec nested = known.after_nested(operands, operands.size)
+  proof if consumes {
+    names_are_handed_over(frame, nested, operands, operands.size)
+  } else {
+    names_are_held(frame, nested, operands)
+  }
+
   values
 }
 
-fn Interpreter.follow(edit self, procedure: Frozen<Procedure>, arguments: [Value]) -> List<Value> {
+// `known` is what's known where the procedure was declared.
+fn Interpreter.follow(
+  edit self,
+  procedure: Frozen<Procedure>,
+  arguments: [Value],
+  known: ProofOnly<Known>,
+) -> List<Value> {
+  proved require known.allows_procedure(procedure), are_procedures_of(@procedures, known.above)
+  proved require are_like(arguments, procedure.parameters.map(((_, type)) => type)),
+    @warehouse.can_take(arguments, true)
+  claim if succeeds {
+    are_like(result, procedure.results) and identical(@procedures, old @procedures)
+  }
+
+  claim if succeeds {
+    every id: LotId {
+      @warehouse.loose(id) - times_held(result, id)
+        == (old @warehouse).loose(id) - times_held(arguments, id)
+    }
+  }
+
   var frame = Frame {}
-  for at, (name, _) in procedure.parameters { @bind(edit frame, name, arguments[at]) }
-  for statement in procedure.body { @execute(edit frame, statement) }
-  @evaluate_all(frame, procedure.returned)
+  for at, (name, _) in procedure.parameters {
+    invariant identical(@procedures, old @procedures)
+      and frame.fits(known.for_procedure().giving(procedure.parameters, at))
+    invariant every id: LotId {
+      @spare(frame, known.for_procedure().giving(procedure.parameters, at), id)
+          - times_held(arguments[at..], id)
+        == (old @warehouse).loose(id) - times_held(arguments, id)
+    }
+
+    spec before = frame
+    @bind(edit frame, name, arguments[at])
+    proof a_name_holds_it(
+      before,
+      frame,
+      known.for_procedure().giving(procedure.parameters, at),
+      procedure.parameters[at],
+      arguments[at],
+    )
+  }
+
+  spec start = known.for_procedure().giving(procedure.parameters, procedure.parameters.size)
+  spec end = start.after_block(procedure.body, procedure.body.size)
+  @execute_all(edit frame, procedure.body, proof_only(start))
+  proof nothing_is_held(frame, end.after_return(procedure.returned))
+  if procedure.returned is [only] { return @evaluate(frame, only, proof_only(end)) }
+  @evaluate_all(frame, procedure.returned, proof_only(end), proof_only(true))
 }
 
 fn value_of(literal: Literal) -> Value {

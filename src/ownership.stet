@@ -127,13 +127,17 @@ pub spec fn Known.suits_callee(self, call: Call) -> Bool {
   @has_types(call.arguments, procedure.parameters.map(((_, type)) => type))
 }
 
+pub spec fn Known.with_name(self, name: Text, type: Type) -> Known {
+  Known { ..self, types: @types.with_entry(name, type) }
+}
+
 // What's known once the first `count` of these names have been given.
 pub spec fn Known.giving(self, names: [(Name, Type)], count: Int) -> Known {
   claim result.above == @above
 
   if not 0 < count <= names.size { return self }
   (name, type) = names[count - 1]
-  Known { ..self, types: @giving(names, count - 1).types.with_entry(name.text, type) }
+  @giving(names, count - 1).with_name(name.text, type)
 }
 
 // A name that's in use can't be given again, since its coffee would be lost.

@@ -77,6 +77,17 @@ pub spec fn Warehouse.loose(self, id: LotId) -> Int {
   tally(:in_stock, @ledger.lots, id) - in_silos(@silos, id)
 }
 
+// Whether the values hold only loose lots, and none twice if they're to be consumed.
+pub spec fn Warehouse.can_take(self, values: [Value], consumes: Bool) -> Bool {
+  every id: LotId {
+    if consumes {
+      times_held(values, id) <= @loose(id)
+    } else {
+      times_held(values, id) == 0 or @loose(id) > 0
+    }
+  }
+}
+
 spec fn in_silos(silos: Map<Text, Silo>, id: LotId) -> Int {
   silos.values().sum(silo => silo.layers.items().count_of(id))
 }
@@ -103,10 +114,13 @@ pub fn Warehouse.new(
 
 // Remembers what a name stood for, so that a recall can ask for it after it's consumed.
 pub fn Warehouse.label(edit self, name: Str, value: Value) {
+  claim every id: LotId { @loose(id) == (old self).loose(id) }
+
   if value.coffee() is some(range) { @labels.names.get_or_insert(name, []).push(range) }
 }
 
 pub fn Warehouse.perform(edit self, operation: Operation, arguments: [Value]) -> List<Value> {
+  proved require @can_take(arguments, operation.signature().consumes)
   claim if succeeds { are_like(result, operation.signature().results) }
 
   // It takes just the lots that it's given, and hands back all that it makes outside a silo.
