@@ -1,5 +1,6 @@
 // The record of every lot that has ever existed, what it was made from and what became of it.
-// Only this module can make or consume a lot, so its claims hold for the whole program.
+// Only this module can make or consume a lot, so its claims hold for the whole program. That a lot
+// is in stock when it's consumed is required twice: callers prove it, and it's still tested.
 import ./bagging
 import ./mix { Grade, Grams, Mix, Origin, Share, total, total_from, total_of }
 
@@ -106,6 +107,11 @@ pub spec fn adds_to_stock(count: Int, earlier: [Lot], later: [Lot]) -> Bool {
 // times a lot is held shows at once that it's neither copied nor lost.
 pub spec fn tally(status: Status, lots: [Lot], id: LotId) -> Int {
   if id < lots.size and lots[id].status == status { 1 } else { 0 }
+}
+
+// Whether the lots are all in stock, and none is listed twice.
+pub spec fn can_consume(ids: [LotId], lots: [Lot]) -> Bool {
+  every id: LotId { ids.count_of(id) <= tally(:in_stock, lots, id) }
 }
 
 pub spec fn ships_and_wastes_nothing(earlier: [Lot], later: [Lot]) -> Bool {
@@ -221,6 +227,7 @@ fn add_part(edit lots: List<Lot>, parent: LotId, take mix: Mix) -> LotId {
 // Consumes the lot, and returns a lot of `amount` grams and a lot of the rest.
 pub fn Ledger.split(edit self, id: LotId, amount: Grams) -> (LotId, LotId) {
   require @is_in_stock(id), amount <= @weight(id)
+  proved require @is_in_stock(id)
   claim @lots[id].status is :used_up and changes_only([id], old @lots, @lots)
   claim exchanges([id], old @lots, @lots)
   claim adds_to_stock(2, old @lots, @lots)
@@ -237,6 +244,7 @@ pub fn Ledger.split(edit self, id: LotId, amount: Grams) -> (LotId, LotId) {
 // Consumes the lot, and returns its beans of one grade and the rest.
 pub fn Ledger.sort_out(edit self, id: LotId, grade: Grade) -> (LotId, LotId) {
   require @is_in_stock(id)
+  proved require @is_in_stock(id)
   claim @lots[id].status is :used_up and changes_only([id], old @lots, @lots)
   claim exchanges([id], old @lots, @lots)
   claim adds_to_stock(2, old @lots, @lots)
@@ -260,6 +268,7 @@ pub spec fn mixes_in(lots: [Lot], range: LotRange) -> [Mix] {
 // Consumes the lot, and returns as many full bags as it fills, and what's left over.
 pub fn Ledger.bag(edit self, id: LotId, size: Grams) -> (LotRange, LotId) {
   require @is_in_stock(id), size > 0
+  proved require @is_in_stock(id)
   claim @lots[id].status is :used_up and changes_only([id], old @lots, @lots)
   claim exchanges([id], old @lots, @lots)
   claim adds_to_stock(result.0.count() + 1, old @lots, @lots)
@@ -356,6 +365,7 @@ pub spec fn is_blend_of(lot: Lot, ingredients: [LotId], lots: [Lot]) -> Bool {
 // Consumes the ingredients, and returns one lot of all their coffee.
 pub fn Ledger.blend(edit self, ingredients: [LotId]) -> LotId {
   require every id in ingredients { @is_in_stock(id) }
+  proved require can_consume(ingredients, @lots)
   claim every id in ingredients { @lots[id].status is :used_up }
   claim changes_only(ingredients, old @lots, @lots)
   claim adds_to_stock(1, old @lots, @lots) and result == old @lots.size
@@ -406,6 +416,7 @@ pub fn Ledger.blend(edit self, ingredients: [LotId]) -> LotId {
 
 pub fn Ledger.ship(edit self, id: LotId) {
   require @is_in_stock(id)
+  proved require @is_in_stock(id)
   claim @lots[id].status is :shipped and changes_only([id], old @lots, @lots)
   claim @lots.size == old @lots.size
 
@@ -414,6 +425,7 @@ pub fn Ledger.ship(edit self, id: LotId) {
 
 pub fn Ledger.waste(edit self, id: LotId) {
   require @is_in_stock(id)
+  proved require @is_in_stock(id)
   claim @lots[id].status is :wasted and changes_only([id], old @lots, @lots)
   claim @lots.size == old @lots.size
 

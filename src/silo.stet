@@ -47,6 +47,7 @@ pub fn Silo.lots(self) -> List<LotId> {
 // if nothing was mixed, so that the ledger refuses any later use of the ones that went in.
 pub fn Silo.fill(edit self, edit ledger: Ledger, lots: [LotId]) {
   proved require @agrees_with(ledger.lots)
+  proved require every id: LotId { lots.count_of(id) <= @outside(ledger.lots, id) }
   claim @agrees_with(ledger.lots) and @weight == old @weight + weight_in(old ledger.lots, lots)
   claim is_continued(old ledger.lots, ledger.lots)
   claim changes_only(lots + (old @layers).items(), old ledger.lots, ledger.lots)
@@ -141,6 +142,7 @@ pub spec fn is_oldest_first(drawn: Lot, before: [LotId], after: [LotId], lots: [
 pub fn Silo.draw(edit self, edit ledger: Ledger, amount: Grams) -> LotId {
   require amount <= @weight
   proved require @agrees_with(ledger.lots)
+  proved require every id: LotId { @outside(ledger.lots, id) >= 0 }
   claim @agrees_with(ledger.lots) and @weight == old @weight - amount
   claim is_continued(old ledger.lots, ledger.lots)
   claim changes_only((old @layers).items(), old ledger.lots, ledger.lots)

@@ -2,7 +2,9 @@
 part proofs/warehouse
 
 import ./books { Books, Holding, Labels }
-import ./ledger { Certification, Ledger, Lot, LotId, LotRange, Status, is_continued, tally }
+import ./ledger {
+  Certification, Ledger, Lot, LotId, LotRange, Status, can_consume, is_continued, tally,
+}
 import ./mix { Grade, Grams }
 import ./operations { Operation, Type }
 import ./quantity { Percent, show_weight }
@@ -62,6 +64,9 @@ pub type Warehouse {
   waste: Map<Text, List<LotId>> = Map(),  // by reason
 }
   claim every _, silo in @silos { silo.agrees_with(@ledger.lots) }
+
+  // Each layer is in stock, and is in only one silo, once.
+  claim every id: LotId { in_silos(@silos, id) <= tally(:in_stock, @ledger.lots, id) }
 
   // Each lot that has been shipped or wasted is on record once, and no other is.
   claim every id: LotId {
@@ -162,13 +167,13 @@ pub fn Warehouse.perform(edit self, operation: Operation, arguments: [Value]) ->
     }
     :fill => {
       [:silo(name), ..] = arguments else mistyped()
-      @silos[name].fill(edit @ledger, lots_in(arguments[1..]))
+      @fill(name, lots_in(arguments[1..]))
       []
     }
     :draw => {
       [:silo(name), amount] = arguments else mistyped()
       grams = portion(amount, @silos[name].weight, "silo `{name}`")
-      [:lot(@silos[name].draw(edit @ledger, grams))]
+      [:lot(@draw(name, grams))]
     }
     :ship => {
       [:text(customer), ..] = arguments else mistyped()
@@ -214,8 +219,25 @@ pub fn Warehouse.perform(edit self, operation: Operation, arguments: [Value]) ->
   }
 }
 
+fn Warehouse.fill(edit self, name: Str, lots: [LotId]) {
+  proved require every id: LotId { lots.count_of(id) <= @loose(id) }
+  claim every id: LotId { @loose(id) == (old self).loose(id) - lots.count_of(id) }
+
+  @silos[name].fill(edit @ledger, lots)
+  prove every id: LotId { @loose(id) == (old self).loose(id) - lots.count_of(id) }
+}
+
+fn Warehouse.draw(edit self, name: Str, amount: Grams) -> LotId {
+  claim every id: LotId { @loose(id) == (old self).loose(id) + [result].count_of(id) }
+
+  lot = @silos[name].draw(edit @ledger, amount)
+  prove every id: LotId { @loose(id) == (old self).loose(id) + [lot].count_of(id) }
+  lot
+}
+
 fn send_off(edit ledger: Ledger, lots: [LotId], status: Status) {
   require status is :shipped | :wasted
+  proved require can_consume(lots, ledger.lots)
   claim are_sent_off(lots, status, old ledger.lots, ledger.lots)
 
   for at, id in lots {
