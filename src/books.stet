@@ -1,5 +1,5 @@
 // How a run ends: the ledger, and where each lot in it is.
-import ./ledger { Ledger, LotId, LotRange, Status }
+import ./ledger { Ledger, LotId, LotRange, Status, tally }
 import ./silo { SiloKind }
 
 pub type Place =
@@ -27,11 +27,34 @@ pub data Labels {
   silo_history: Map<Text, List<LotId>> = Map(),  // every lot that each silo has held
 }
 
-pub data Books { ledger: Ledger, holdings: List<Holding>, labels: Labels }
-  where accounts_for_every_lot(ledger, holdings)
+pub type Books {
+  pub readonly ledger: Ledger,
+  pub readonly holdings: List<Holding>,
+  pub readonly labels: Labels,
+} where accounts_for_every_lot(ledger, holdings)
+
+// How many times the lot is listed in places of that kind.
+pub spec fn times_listed(status: Status, holdings: [Holding], id: LotId) -> Int {
+  holdings.sum(holding => if holding.place.status() == status {
+    holding.lots.count_of(id)
+  } else {
+    0
+  })
+}
+
+pub fn Books.new(take ledger: Ledger, take holdings: List<Holding>, take labels: Labels) -> Books {
+  // No lot has disappeared: each that isn't used up is listed once, where the ledger says it went.
+  proved require every id: LotId {
+    times_listed(:shipped, holdings, id) == tally(:shipped, ledger.lots, id)
+      and times_listed(:wasted, holdings, id) == tally(:wasted, ledger.lots, id)
+      and times_listed(:in_stock, holdings, id) == tally(:in_stock, ledger.lots, id)
+  }
+
+  Books { ledger, holdings, labels }
+}
 
 // Whether each lot that isn't used up is in exactly one holding, of the kind that the ledger says.
-// Only a bug in the checker or the interpreter could make this false.
+// That's proved too, and this is a second check on what's about to be reported.
 fn accounts_for_every_lot(ledger: Ledger, holdings: [Holding]) -> Bool {
   var listed = List.filled(ledger.lots.size, false)
   for holding in holdings {

@@ -10,7 +10,7 @@ import ./ownership { Known, known_after }
 import ./silo { SiloKind }
 import ./source { Mistake, mistake }
 import ./syntax { Call, Expression, Item, Literal, LotDeclaration, Name, Procedure, Statement }
-import ./warehouse { Value, Warehouse, are_like, times_held }
+import ./warehouse { Value, Warehouse, are_like, times_held, times_on_floor }
 
 // Beans that the opening stock gives no grade. Declared grades are numbered from 1.
 const ungraded: Grade = 0
@@ -39,6 +39,7 @@ pub fn run(program: Program) -> Books {
   }
 
   floor = program.left_in_stock.map(name => (name.text, frame.values[name.text]))
+  proof the_floor_has_it_all(frame, known_after(program.items), program.left_in_stock, floor)
   (take interpreter.warehouse).close(floor)
 }
 

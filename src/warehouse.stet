@@ -1,7 +1,7 @@
 // Carries out the built-in operations, on values whose types have been checked.
 part proofs/warehouse
 
-import ./books { Books, Holding, Labels }
+import ./books { Books, Holding, Labels, times_listed }
 import ./ledger {
   Certification, Ledger, Lot, LotId, LotRange, Status, can_consume, is_continued, tally,
 }
@@ -274,20 +274,49 @@ fn portion(amount: Value, available: Grams, holder: Str) -> Grams {
   grams
 }
 
+pub spec fn times_on_floor(floor: [(Text, Value)], id: LotId) -> Int {
+  floor.sum(((_, value)) => value.holds(id))
+}
+
 // `floor` is the coffee that the program still has names for.
 pub fn Warehouse.close(take self, floor: [(Text, Value)]) -> Books {
+  proved require every id: LotId { times_on_floor(floor, id) == @loose(id) }
+
   for name, silo in @silos { @labels.silo_history[name] = silo.ever_held }
 
   Warehouse { ledger, labels, silos, shipments, waste } = take self
   var holdings = shipments
-  for reason, lots in waste { holdings.push(Holding { place: :waste(reason), lots }) }
-  for (name, value) in floor {
+  for reason, lots in waste {
+    invariant every id: LotId {
+      times_listed(:shipped, holdings, id) == tally(:shipped, ledger.lots, id)
+        and times_listed(:in_stock, holdings, id) == 0
+        and times_listed(:wasted, holdings, id)
+            + _rest.entry_list().sum(each => each.value.count_of(id))
+          == tally(:wasted, ledger.lots, id)
+    }
+
+    holdings.push(Holding { place: :waste(reason), lots })
+  }
+
+  for at, (name, value) in floor {
+    invariant lists_all_that_left(holdings, ledger.lots)
+    invariant every id: LotId {
+      times_listed(:in_stock, holdings, id) == times_on_floor(floor[..at], id)
+    }
+
     holdings.push(Holding { place: :floor(name), lots: lots_in([value]) })
   }
 
   for name, silo in silos {
+    invariant lists_all_that_left(holdings, ledger.lots)
+    invariant every id: LotId {
+      times_listed(:in_stock, holdings, id)
+          + _rest.entry_list().sum(each => each.value.layers.items().count_of(id))
+        == tally(:in_stock, ledger.lots, id)
+    }
+
     holdings.push(Holding { place: :silo(name, silo.kind), lots: silo.lots() })
   }
 
-  Books { ledger, holdings, labels }
+  Books(ledger, holdings, labels)
 }

@@ -196,3 +196,22 @@ proof fn one_more_item(
     known_after(items).allows_item(item)
   claim are_procedures_of(later, items + [item])
 }
+
+proof fn the_floor_has_it_all(frame: Frame, known: Known, names: [Name], floor: [(Text, Value)]) {
+  require frame.fits(known), known.has_coffee_in(names), floor.size == names.size
+  require every at, name in names { frame.values.get(name.text) == floor[at].1 }
+  claim every id: LotId { times_on_floor(floor, id) == frame.holds(known, id) }
+
+  if names.last() is some(last) {
+    prove names.count(name => name.text == last.text) > 0
+    handing_over_takes_it(frame, known, last.text)
+    the_floor_has_it_all(
+      frame,
+      known.handing_over(last.text),
+      names[..names.size - 1],
+      floor[..floor.size - 1],
+    )
+  } else {
+    nothing_is_held(frame, known)
+  }
+}

@@ -10,3 +10,10 @@ spec fn are_sent_off(ids: [LotId], status: Status, earlier: [Lot], later: [Lot])
         == tally(:wasted, earlier, id) + if status is :wasted { ids.count_of(id) } else { 0 }
   }
 }
+
+spec fn lists_all_that_left(holdings: [Holding], lots: [Lot]) -> Bool {
+  every id: LotId {
+    times_listed(:shipped, holdings, id) == tally(:shipped, lots, id)
+      and times_listed(:wasted, holdings, id) == tally(:wasted, lots, id)
+  }
+}
