@@ -1,0 +1,119 @@
+// Writes programs that account for all their coffee, through nested blocks and procedures. The
+// proofs would also hold of a checker that refused everything, so this is what shows that it
+// doesn't.
+import random
+import ./checker
+import ./interpreter
+import ./parser
+import ./source { Mistake, Source }
+
+// Each procedure takes two lots and returns two.
+type Author { rng: random.Rng, lines: List<Text> = [], names: Int = 0, procedures: Int = 0 }
+
+fn Author.new_name(edit self) -> Text {
+  @names += 1
+  "v{@names}"
+}
+
+// Returns an expression that gives a lot, and may consume some of those that are held.
+fn Author.lot(edit self, edit held: List<Text>) -> Text {
+  if held.is_empty() { return "draw(s, 10%)" }
+  if @rng.below(4) == 0 { return "blend({@lot(edit held)}, {@lot(edit held)})" }
+  held.remove(@rng.below(held.size))
+}
+
+// Returns an expression that gives two lots.
+fn Author.two_lots(edit self, edit held: List<Text>) -> Text {
+  if @procedures > 0 and @rng.below(2) == 0 {
+    return "p{@rng.below(@procedures)}({@lot(edit held)}, {@lot(edit held)})"
+  }
+
+  name = held.pop() else return "split(draw(s, 10%), 30%)"
+  "split({name}, weight({name}))"
+}
+
+fn Author.statements(edit self, edit held: List<Text>, depth: Int) {
+  for _ in 0..@rng.below(5) {
+    match @rng.below(if depth > 0 { 6 } else { 3 }) {
+      0 => @lines.push("ship(\"X\", {@lot(edit held)})")
+      1 => @lines.push("fill(s, {@lot(edit held)})")
+      2 => {
+        (first, second) = (@new_name(), @new_name())
+        @lines.push("{first}, {second} = {@two_lots(edit held)}")
+        held.extend([first, second])
+      }
+      3 => {
+        @lines.push("repeat {@rng.below(3)} \{")
+        @block([], [], depth - 1)
+        @lines.push("}")
+      }
+      else => {
+        @lines.push("if weight({held.last() else "s"}) > {@rng.below(200)} g \{")
+        given = held.split_off(@rng.below(held.size + 1))
+        left = List.filled_by(@rng.below(3), _ => @new_name())
+        @block(given, left, depth - 1)
+        @lines.push("} else \{")
+        @block(given, left, depth - 1)
+        @lines.push("}")
+        held.append(left)
+      }
+    }
+  }
+}
+
+// Writes statements that consume the given lots, and leave coffee under just those other names.
+fn Author.block(edit self, given: [Text], left: [Text], depth: Int) {
+  var held = copy given
+  @statements(edit held, depth)
+  for name in left { @lines.push("{name} = {@lot(edit held)}") }
+  for name in held { @lines.push("waste(\"X\", {name})") }
+}
+
+// Returns the lines of a program that leaves only `kept` in stock, apart from the silo.
+fn program(seed: Int) -> List<Text> {
+  var author = Author { rng: random.new(seed) }
+  author.lines.push(`lot a: 900 g from "A"`)
+  author.lines.push(`lot b: 500 g from "B"`)
+  author.lines.push("silo s: {if seed % 2 == 0 { "fifo" } else { "mixing" }} holding b")
+  for number in 0..2 {
+    author.lines.push("procedure p{number}(a: lot, b: lot) -> lot, lot \{")
+    author.block(["a", "b"], ["c", "d"], 2)
+    author.lines.push("return d, c }")
+    author.procedures += 1
+  }
+
+  author.block(["a"], ["kept"], 3)
+  author.lines
+}
+
+fn checked(lines: [Text]) -> checker.Program {
+  checker.check(parser.parse([Source { name: "test", text: lines.join("\n") }]))
+}
+
+fn left_in_stock(lines: [Text]) -> List<Text> {
+  checked(lines).left_in_stock.map(name => name.text)
+}
+
+test "a program that accounts for its coffee is accepted, and its report has every gram" {
+  lines = program(each(0..200))
+  expect left_in_stock(lines) == ["kept"]
+
+  books = interpreter.run(checked(lines))
+  expect books.holdings.sum(holding => books.ledger.total_weight(holding.lots)) == 1400
+}
+
+test "it's refused if a lot is wasted twice, and if one isn't wasted, unless that leaves it in stock" {
+  lines = program(each(0..40))
+  for at, line in lines {
+    name = line.strip_prefix(`waste("X", `)?.trim_suffix(")") else continue
+    expect checked(lines[..at] + [line] + lines[at..]) fails Mistake { .. }
+
+    is_outermost = not lines[at..].any(later => later.contains("}"))
+    without = lines[..at] + lines[at + 1..]
+    if is_outermost {
+      expect left_in_stock(without) == [name, "kept"]
+    } else {
+      expect checked(without) fails Mistake { .. }
+    }
+  }
+}
