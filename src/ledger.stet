@@ -21,6 +21,16 @@ pub fn LotRange.ids(self) -> List<LotId> {
   List.filled_by(@count(), at => LotId(@start + at))
 }
 
+// Returns the first `count` lots, and the others.
+pub fn LotRange.pick(self, count: Size) -> (LotRange, LotRange) {
+  require count <= @count()
+  claim result.0.start == @start and result.0.count() == count
+  claim result.1.start == result.0.end and result.1.end == @end
+
+  middle = @start + count
+  (LotRange { ..self, end: middle }, LotRange { ..self, start: middle })
+}
+
 pub type Status = in_stock | shipped | wasted | used_up
 
 pub data Lot {

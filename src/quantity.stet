@@ -62,9 +62,10 @@ pub fn read_percent(number: Str) -> Percent {
   Percent.of(millionths) else fail BadNumber.above_100
 }
 
-// Rounds to the nearest gram.
+// Rounds to the nearest gram, and a half goes up.
 pub fn percent_of(percent: Percent, weight: Grams) -> Grams {
   claim result <= weight
+  claim -1_000_000 < 2 * (result * 1_000_000 - weight * percent) <= 1_000_000
 
   Int((i128(weight) * percent + whole / 2) / whole)
 }

@@ -162,8 +162,8 @@ pub fn Warehouse.perform(edit self, operation: Operation, arguments: [Value]) ->
         fail Refusal { message: "can't pick {count} from {bags.count().with_noun("bag", "bags")}" }
       }
 
-      middle = bags.start + count
-      [:bags(LotRange { ..bags, end: middle }), :bags(LotRange { ..bags, start: middle })]
+      (first, others) = bags.pick(Size(count))
+      [:bags(first), :bags(others)]
     }
     :fill => {
       [:silo(name), ..] = arguments else mistyped()
