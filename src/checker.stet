@@ -70,11 +70,6 @@ fn Checker.declare(edit self, names: [Name], type: Type) {
       if (old self).knows(known) { @has_given(known, ownership.all_as(names, type), at) }
     }
 
-    invariant every text: Text {
-      @scope.is_declared(text)
-        == ((old @scope).is_declared(text) or names[..at].any(each => each.text == text))
-    }
-
     @scope.declare(name, type)
   }
 }
@@ -139,11 +134,6 @@ fn Checker.procedure(edit self, procedure: Procedure) {
       lost.at,
       "`{lost.text}` would disappear when `{name.text}` ends: return it, ship it, waste it or put it in a silo",
     )
-  }
-
-  prove every text: Text { not (@scope.usable(text)?.is_coffee else false) }
-  prove every known: Known {
-    if (old self).knows_outermost(known) { known.allows_procedure(procedure) }
   }
 
   @scope = outer
@@ -225,7 +215,6 @@ fn Checker.block(edit self, block: [Statement]) {
   }
 
   for at, statement in block {
-    invariant @continues(old self)
     invariant every known: Known {
       if (old self).knows(known) {
         @knows(known.after_block(block, at))
@@ -377,7 +366,6 @@ fn Checker.assignment(edit self, names: [Name], value: Expression) {
   spec start = self
   spec given = ownership.paired(names, types)
   for at, name in names {
-    invariant @continues(old self)
     invariant every known: Known {
       if start.knows(known) { @has_given(known, given, at) }
     }

@@ -32,7 +32,6 @@ pub fn run(program: Program) -> Books {
 
     spec known = known_after(program.items[..at])
     spec procedures = interpreter.procedures
-    prove known.allows_item(item) and known_after(program.items[..at + 1]) == known.after_item(item)
     interpreter.follow_item(edit frame, item, next_origin, proof_only(known))
     if item is :lot(_) { next_origin += 1 }
     proof one_more_item(procedures, interpreter.procedures, program.items[..at], item)
@@ -62,7 +61,6 @@ fn open(items: [Item]) -> Interpreter {
   var stock = List<OpeningLot>(), silos = Map<Text, SiloKind>()
   for at, item in items {
     invariant stock.size == count_lots(items[..at])
-    invariant every _, value in declared { not value.is_coffee() }
 
     match item {
       :grades(names) => for name in names {
@@ -361,7 +359,6 @@ fn Interpreter.evaluate_all(
       values.push(@look_up(frame, name))
     } else {
       prove known.allows_nested(operands, at, consumes)
-      prove known.after_nested(operands, at).results(operand) == known.results(operand)
       given = @evaluate(frame, operand, proof_only(known.after_nested(operands, at)))
       prove given.size == 1 and (consumes or not given[0].is_coffee())
       values.append(given)

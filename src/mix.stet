@@ -57,6 +57,7 @@ pub fn Mix.of(take shares: List<Share>) -> Mix {
       total_of(merged, origin, grade) == total_of(shares[..at], origin, grade)
     }
 
+    // Sorting has put repeats side by side, so none is left.
     invariant every i in 1..merged.size {
       merged[i - 1].is_before(merged[i].origin, merged[i].grade)
     }

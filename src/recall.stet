@@ -20,6 +20,8 @@ pub fn touched_by(ledger: Ledger, faulty: [LotId]) -> List<Bool> {
   var touched = List<Bool>()
   for id, lot in ledger.lots {
     invariant touched.size == id
+
+    // A lot's parents are older than it, so one pass is enough.
     invariant every done in 0..id {
       touched[done]
         == (faulty.has(done) or any parent in ledger.lots[done].parents { touched[parent] })

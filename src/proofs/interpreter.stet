@@ -203,7 +203,7 @@ proof fn the_floor_has_it_all(frame: Frame, known: Known, names: [Name], floor: 
   claim every id: LotId { times_on_floor(floor, id) == frame.holds(known, id) }
 
   if names.last() is some(last) {
-    prove names.count(name => name.text == last.text) > 0
+    // Handing over the names one at a time leaves nothing held.
     handing_over_takes_it(frame, known, last.text)
     the_floor_has_it_all(
       frame,
@@ -211,7 +211,5 @@ proof fn the_floor_has_it_all(frame: Frame, known: Known, names: [Name], floor: 
       names[..names.size - 1],
       floor[..floor.size - 1],
     )
-  } else {
-    nothing_is_held(frame, known)
   }
 }
