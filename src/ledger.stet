@@ -420,6 +420,16 @@ pub fn Ledger.blend(edit self, ingredients: [LotId]) -> LotId {
     shares.extend(@lots[id].mix.shares)
   }
 
+  // Each origin came in through an ingredient, which has all of the blend's certifications.
+  prove every parent in parents { is_honestly_certified((old @lots)[parent], old @lots) }
+  prove every origin: Origin {
+    if total_from(shares, origin) > 0 {
+      origin < @lots.size and every certification in certifications {
+        (old @lots)[origin].certifications.has(certification)
+      }
+    }
+  }
+
   @lots.push(Lot { mix: Mix.of(shares), certifications, parents })
   @lots.size - 1
 }
