@@ -8,11 +8,13 @@ None.
 
 1. A lot that has been consumed is never used again.
 2. No lot disappears: each is used up by an operation, shipped, recorded as waste or listed as stock.
-3. Stock, shipments and waste add up to the starting weight in whole grams, for each origin too.
+3. Stock, shipments and waste add up to the starting weight in whole grams, for each origin and
+   grade too.
 4. However many bags are picked from a lot, they have their share of each origin to within 2 g.
    Every bag has its stated weight, and the bags and the leftover add up to the lot, origin by
    origin.
-5. A blend keeps a certification only if every ingredient has it.
+5. A blend keeps a certification only if every ingredient has it. The parts of a split, a sort or a
+   bagging have just the certifications of the lot that they came from.
 6. A recall finds everything that a faulty lot went into, however little, and nothing else.
 7. A mixing silo gives out a share of all that it holds, and the other kind gives out its oldest
    coffee first.
@@ -47,6 +49,8 @@ None.
 - A shipment is shown as certified only if all of its coffee is.
 - A recall gives the grams of the faulty coffee in each place only for an opening lot. A name that's
   given in a `repeat` stands for its lots of every round.
+- A name that doesn't outlive its `if` or `repeat` can be given again below it. A recall of that
+  name then covers every lot that has had it.
 - A procedure sees the silos, grades and certifications above it, and can't call itself.
 - Nesting is limited to protect the stack: about 200 levels of blocks, of parentheses or of terms in
   a sum, 1,000 calls, and 2,000 blocks across those calls.

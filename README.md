@@ -100,30 +100,75 @@ proportion of the lot that it came from, times its own weight.
 
 ## What's proved, and what's tested
 
-Every lot is kept in one ledger (src/ledger.stet), which nothing else can change. These are proved
-of it, for any sequence of operations:
+### Proved of every program that the checker accepts
 
-- Stock, shipments and waste add up to the starting weight in grams, in all and for each origin.
+These hold whichever way each `if` goes, for any number of rounds, and through procedures. The proof
+starts from the parsed program, and ends at the books that the report is written from.
+
+- No operation is given a lot that has been used up, shipped, wasted or put in a silo, not even to
+  weigh it. None consumes the same lot twice in one call.
+- When a run ends, each lot that isn't used up is listed in exactly one shipment, kind of waste,
+  silo or named stock, as the ledger says that it was shipped, wasted or kept.
+
+The checker is proved to enforce the rules in src/ownership.stet, and the interpreter to be safe
+with any program that keeps them. The result doesn't depend on those rules being right: it's stated
+as the `proved require` lines of the ledger's operations, `Warehouse.perform` and `Books.new`.
+
+The proof doesn't say that a correct program is accepted, or that a run reaches its end. It tells
+coffee from other values, but not a weight from a count, or a lot from bags. Those are only tested.
+
+### Proved of the ledger
+
+Every lot is kept in one ledger (src/ledger.stet), which nothing else can change. For any sequence
+of operations:
+
+- Stock, shipments and waste add up to the starting weight in grams: in all, for each origin, and
+  for each grade of each origin.
 - A lot that's used up, shipped or wasted stays that way, and no lot's contents ever change.
-- A blend has exactly its ingredients' grams of each origin. It has a certification if, and only
-  if, every ingredient that isn't empty has it, and there's at least one such ingredient.
+- An operation leaves every lot but those it's given alone. The lots that it returns are new and in
+  stock, and it makes no others.
+- A blend has exactly its ingredients' grams of each origin and grade. It has a certification if,
+  and only if, every ingredient that isn't empty has it, and there's at least one such ingredient.
+- The parts of a split or a sort, each bag and the leftover have just the certifications of the lot
+  that they came from, even where an uncertified origin has rounded to 0 g. Together they have just
+  its grams of each origin and grade.
 - No lot has a certification that any gram in it started without.
-- A split has the weight that was asked for, and each origin is less than a gram from its exact
-  share.
-- Every bag has its stated weight, less than a bag is left over, and the bags and the leftover add
-  up to the lot, origin by origin.
+- A split has the weight that was asked for. Each origin, and each grade of each origin, is less
+  than a gram from its exact share.
+- A sort takes all the beans of its grade, and no others.
+- Every bag has its stated weight, and less than a bag is left over. Picking N bags takes the first
+  N.
 - The first N bags are less than 1 g from their exact share of each origin, and less than 2 g from
   that of each grade of each origin. Any run of consecutive bags is less than 2 g from its share of
   each origin, and the leftover less than 1 g. There's always a way to fill the next bag like that.
 - The search behind a recall marks just the faulty lots and the lots made from them, and so misses
   no gram of a faulty opening lot.
 
-These are checked on every run: the ledger stops the program if it's asked to consume a lot twice, and
-no report is printed unless each lot that isn't used up is in exactly one shipment, kind of waste,
-silo or named stock.
+### Proved of silos
 
-The rest is only tested: parsing, the check that refuses a program before it runs, which ledger
-operations a program leads to, the order in which silos empty, which beans a sort takes, that `pick`
-takes consecutive bags, finding the lot that `--faulty` names, and the report's text. Generated
-programs are compared with a plain model of the warehouse (src/model.tests). test/season.py runs
-5,000 lots into 1,000 containers, and test/bags.py checks 100,000 bags of one blend.
+- A silo's weight is that of its layers. Each layer is in stock, and in no other silo.
+- A draw has the weight that was asked for, and the silo is that much lighter.
+- An oldest-first silo keeps each lot as a layer of its own, in the order they went in. A draw is a
+  blend of the oldest layers, taken whole, and then of a split of the next one if that's needed.
+  The rest of that layer stays at the bottom.
+- A mixing silo holds one blend of what it had and what's added. A draw is less than a gram from its
+  share of each origin, and of each grade of each origin.
+
+### Checked on every run
+
+The ledger stops the program if it's asked to consume a lot twice, and no report is printed unless
+every lot is accounted for. Both are proved too, so these are a second line of defense. An operation
+also stops the program if an argument has the wrong type, which the checker is tested to prevent.
+
+### Only tested
+
+- Parsing, and that the opening lots get the weights, grades and certifications that were written.
+- That each word of the language leads to the right operation, with the right amount, silo and
+  customer, and that each result goes to the right name.
+- Conditions, which branch of an `if` is taken, and how many rounds a `repeat` has.
+- Finding the lot that `--faulty` names, and the text of the report, the recall and each mistake.
+
+Generated programs are compared with a plain model of the warehouse (src/model.tests). Others, with
+nested blocks and procedures, have to be accepted, and then refused once they waste a lot twice or
+lose one (src/programs.tests). test/season.py runs 5,000 lots into 1,000 containers, and
+test/bags.py checks 100,000 bags of one blend.
