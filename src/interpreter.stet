@@ -339,7 +339,6 @@ fn Interpreter.evaluate_all(
   var values = List<Value>()
   for at, operand in operands {
     invariant identical(@procedures, old @procedures) and values.size == at
-    invariant every done, value in values { are_like([value], known.results(operands[done])) }
     invariant every id: LotId {
       times_held(values, id) >= frame.holds_in_names(operands[..at], id)
     }

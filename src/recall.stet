@@ -19,8 +19,6 @@ pub fn touched_by(ledger: Ledger, faulty: [LotId]) -> List<Bool> {
   is_faulty = Set.of(faulty)
   var touched = List<Bool>()
   for id, lot in ledger.lots {
-    invariant touched.size == id
-
     // A lot's parents are older than it, so one pass is enough.
     invariant every done in 0..id {
       touched[done]
