@@ -125,8 +125,8 @@ of operations:
 - Stock, shipments and waste add up to the starting weight in grams: in all, for each origin, and
   for each grade of each origin.
 - A lot that's used up, shipped or wasted stays that way, and no lot's contents ever change.
-- An operation leaves every lot but those it's given alone. The lots that it returns are new and in
-  stock, and it makes no others.
+- Splitting, sorting, bagging, blending, shipping and wasting change only the lots that they're
+  given. The lots that they return are new and in stock, and they make no others.
 - A blend has exactly its ingredients' grams of each origin and grade. It has a certification if,
   and only if, every ingredient that isn't empty has it, and there's at least one such ingredient.
 - The parts of a split or a sort, each bag and the leftover have just the certifications of the lot
