@@ -494,3 +494,76 @@ test "half of the bags have half of the defects" with scenarios {
     """
   expect_report(program, report)
 }
+
+fn expect_recall(program: Str, lot: Str, recall: Str) {
+  files: List<(Str, [u8])> = [("day.coffee", program.bytes)]
+  scenarios.run(main, autostart: false, files: files, () => {
+    expect recall_of("day.coffee --faulty {lot}") == recall
+  })
+}
+
+test "an opening lot's recall leaves out other coffee that once had its name" with scenarios {
+  program = """
+    lot cerrado: 600 kg from "Cerrado"
+    silo tower: fifo holding cerrado
+    repeat 1 \{
+      sul = draw(tower, 60 kg)
+      ship("Oslo", sul)
+    }
+    lot sul: 100 kg from "Sul de Minas"
+    ship("Kobe", sul)
+    """
+  expect_recall(
+    program,
+    "sul",
+    """
+      sul (named at day.coffee:4:3)
+        60 000 g loose (lot 6), uncertified
+          cerrado  Cerrado  60 000 g  100.00%
+        Shipment 1 to Oslo
+          60 000 g loose (lot 6), uncertified
+
+      Recall of sul (named at day.coffee:7:5)
+        100 000 g loose (lot 2), uncertified
+          sul  Sul de Minas  100 000 g  100.00%
+        Shipment 2 to Kobe
+          100 000 g loose (lot 2), uncertified
+          has 100 000 g of sul
+
+      """,
+  )
+}
+
+test "bags that get the same name twice aren't counted twice in a recall" with scenarios {
+  program = """
+    lot cerrado: 600 kg from "Cerrado"
+    sacks, leftover = bag(cerrado, 60 kg)
+    if weight(sacks) > 300 kg \{
+      order, rest = pick(sacks, 2)
+      ship("Oslo", order)
+      kept = rest
+    } else \{ kept = sacks }
+    order, rest = pick(kept, 3)
+    ship("Kobe", order)
+    """
+  expect_recall(
+    program,
+    "rest",
+    """
+      rest (named at day.coffee:4:10)
+        480 000 g in 8 bags (lots 4-11), uncertified
+          cerrado  Cerrado  480 000 g  100.00%
+        Shipment 2 to Kobe
+          180 000 g in 3 bags (lots 4-6), uncertified
+        Stock: rest
+          300 000 g in 5 bags (lots 7-11), uncertified
+
+      Recall of rest (named at day.coffee:8:8)
+        300 000 g in 5 bags (lots 7-11), uncertified
+          cerrado  Cerrado  300 000 g  100.00%
+        Stock: rest
+          300 000 g in 5 bags (lots 7-11), uncertified
+
+      """,
+  )
+}
