@@ -5,6 +5,7 @@ import random
 import ./checker
 import ./interpreter
 import ./parser
+import ./recall_report { NoSuchLot }
 import ./source { Mistake, Source }
 
 // Each procedure takes two lots and returns two.
@@ -116,4 +117,43 @@ test "it's refused if a lot is wasted twice, and if one isn't wasted, unless tha
       expect checked(without) fails Mistake { .. }
     }
   }
+}
+
+// The recall of that name, which is empty if no coffee had it outside a procedure.
+fn recall(lines: [Text], name: Str) -> Text {
+  recall_report.describe(interpreter.run(checked(lines)), name) catch NoSuchLot(_) { "" }
+}
+
+// The lines that say what's faulty and where it went, without those that name other variables.
+fn findings(recall: Str) -> List<Text> {
+  recall.lines()
+    .filter(line => line.starts_with(" "))
+    .map(line => Text(line.cut_text(", including").0))
+    .sorted()
+}
+
+fn renamed(lines: [Text], from: Str, to: Str) -> List<Text> {
+  lines.map(line => {
+    line.replace("{from},", "{to},").replace("{from} ", "{to} ").replace("{from})", "{to})")
+  })
+}
+
+test "what a recall says of some coffee doesn't depend on what other coffee was called" {
+  var compared = 0
+  for seed in 0..40 {
+    lines = program(seed)
+    names = List.filled_by(60, n => "v{n}").filter(name => recall(lines, name) != "")
+    for at, first in names {
+      for second in names[at + 1..] {
+        shared = renamed(lines, second, first)
+        _ = checked(shared) catch Mistake(_) { continue }  // The first name is still in use there.
+
+        expect findings(recall(shared, first))
+          == findings(recall(lines, first) + recall(lines, second))
+        compared += 1
+      }
+    }
+  }
+
+  expect compared >= 100
 }
