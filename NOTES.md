@@ -49,8 +49,6 @@ None.
 - A shipment is shown as certified only if all of its coffee is.
 - A recall gives the grams of the faulty coffee in each place only for an opening lot. A name that's
   given in a `repeat` stands for its lots of every round.
-- A name that doesn't outlive its `if` or `repeat` can be given again below it. A recall of that
-  name then covers every lot that has had it.
 - A procedure sees the silos, grades and certifications above it, and can't call itself.
 - Nesting is limited to protect the stack: about 200 levels of blocks, of parentheses or of terms in
   a sum, 1,000 calls, and 2,000 blocks across those calls.

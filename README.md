@@ -14,6 +14,7 @@ The files are read in order, as one program, so procedures can be kept apart fro
 
 - `--faulty LOT` adds a recall, and may be repeated. LOT is a name that was given outside any
   procedure, even if it has been consumed since, or a lot's number in the report, such as one bag's.
+  A name that was given in several places gets a separate recall for each, headed by that place.
 - `--bags` lists the origins of every single bag.
 
 It exits with 1 for a mistake in the program, and with 2 for a bad option or an unreadable file.
@@ -50,7 +51,8 @@ Add `ship("Oslo", sacks)`, and it's refused, because `sacks` has been consumed. 
 ## The language
 
 A statement ends with its line, except inside parentheses or after a comma. `#` begins a comment.
-Everything is declared above its first use, and a name is given only once.
+Everything is declared above its first use, and a name is given only once. But one that doesn't
+outlive its `if` or `repeat` can be given again below it.
 
 | Declaration | Meaning |
 |-|-|

@@ -1,6 +1,7 @@
 // How a run ends: the ledger, and where each lot in it is.
 import ./ledger { Ledger, LotId, LotRange, Status, tally }
 import ./silo { SiloKind }
+import ./source { Position }
 
 pub type Place =
   | shipment(number: Int, customer: Text)
@@ -18,12 +19,16 @@ pub fn Place.status(self) -> Status {
 
 pub data Holding { place: Place, lots: List<LotId> }
 
+// The lots that a name stood for, by where it was given. A name that ends with its block can be
+// given again to unrelated coffee, and one in a `repeat` has lots from each round.
+pub type Namings = Map<Position, List<LotRange>>
+
 // What the program calls the things that the ledger only numbers.
 pub data Labels {
   origins: List<(Text, Text)> = [],  // each opening lot's name and producer
   certifications: List<Text> = [],
   bags: Set<LotId> = Set(),
-  names: Map<Text, List<LotRange>> = Map(),      // those given outside any procedure
+  names: Map<Text, Namings> = Map(),             // those given outside any procedure
   silo_history: Map<Text, List<LotId>> = Map(),  // every lot that each silo has held
 }
 

@@ -155,7 +155,7 @@ fn Interpreter.bind(edit self, edit frame: Frame, name: Name, take value: Value)
   claim every id: LotId { @warehouse.loose(id) == (old @warehouse).loose(id) }
   claim frame.has_put(name.text, old value, old frame)
 
-  if frame.is_outermost { @warehouse.label(name.text, value) }
+  if frame.is_outermost { @warehouse.label(name, value) }
   frame.values[name.text] = value
 }
 

@@ -38,7 +38,7 @@ fn main() -> u8 {
     return mistake_in_program
   }
 
-  recalls = options.faulty.map(lot => recall_report.describe(books, lot)) catch e {
+  recalls = options.faulty.map(lot => recall_report.describe(books, lot, sources)) catch e {
     return io.report(
       bad_command,
       "coffee: --faulty {e.wanted}: no lot has that number, or had that name outside a procedure",

@@ -220,7 +220,8 @@ fn run(lines: [Text]) -> Books {
 
 // Each real holding's lots, as the model would describe them.
 fn observed(books: Books) -> List<List<Heap>> {
-  recalls = books.labels.names.map((name, ranges) => {
+  recalls = books.labels.names.map((name, namings) => {
+    [ranges] = namings.values() else panic("the model gives each name once")
     (name, touched_by(books.ledger, ranges.flat_map(range => range.ids())))
   })
 

@@ -87,9 +87,9 @@ fn program(seed: Int) -> List<Text> {
   author.lines
 }
 
-fn checked(lines: [Text]) -> checker.Program {
-  checker.check(parser.parse([Source { name: "test", text: lines.join("\n") }]))
-}
+fn sources(lines: [Text]) -> List<Source> { [Source { name: "test", text: lines.join("\n") }] }
+
+fn checked(lines: [Text]) -> checker.Program { checker.check(parser.parse(sources(lines))) }
 
 fn left_in_stock(lines: [Text]) -> List<Text> {
   checked(lines).left_in_stock.map(name => name.text)
@@ -121,7 +121,9 @@ test "it's refused if a lot is wasted twice, and if one isn't wasted, unless tha
 
 // The recall of that name, which is empty if no coffee had it outside a procedure.
 fn recall(lines: [Text], name: Str) -> Text {
-  recall_report.describe(interpreter.run(checked(lines)), name) catch NoSuchLot(_) { "" }
+  recall_report.describe(interpreter.run(checked(lines)), name, sources(lines)) catch NoSuchLot(_) {
+    ""
+  }
 }
 
 // The lines that say what's faulty and where it went, without those that name other variables.

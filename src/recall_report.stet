@@ -5,13 +5,28 @@ import ./ledger { LotId }
 import ./quantity { show_weight }
 import ./recall { touched_by }
 import ./report { origin_table, summary, title }
+import ./source { Source }
 
 pub data NoSuchLot { wanted: Text }
 
-// `wanted` is a lot's number in the report, or a name that was given outside any procedure.
-pub fn describe(books: Books, wanted: Str) -> Text {
-  named = find(books, wanted) else fail NoSuchLot { wanted }
-  heading = if wanted.to_int() is none { "Recall of {wanted}" } else { "Recall of lot {wanted}" }
+// `wanted` is a lot's number in the report, or a name that was given outside any procedure. A name
+// that was given in several places gets a recall for each, since only one may be the faulty coffee.
+pub fn describe(books: Books, wanted: Str, sources: [Source]) -> Text {
+  if wanted.to_int() is some(number) {
+    if not 1 <= number <= books.ledger.lots.size { fail NoSuchLot { wanted } }
+    return describe_lots(books, "Recall of lot {wanted}", [LotId(number - 1)])
+  }
+
+  namings = books.labels.names.get(unicode.nfc(wanted)) else fail NoSuchLot { wanted }
+  recalls = namings.map((at, ranges) => {
+    place = if namings.size > 1 { " (named at {at.describe(sources)})" } else { "" }
+    describe_lots(books, "Recall of {wanted}{place}", ranges.flat_map(range => range.ids()))
+  })
+
+  recalls.join("\n")
+}
+
+fn describe_lots(books: Books, heading: Str, named: [LotId]) -> Text {
   faulty = named.filter(id => books.ledger.weight(id) > 0)
   if faulty.is_empty() { return "{heading}\n  empty, so it touched nothing\n" }
 
@@ -27,15 +42,6 @@ pub fn describe(books: Books, wanted: Str) -> Text {
   }
 
   text + silos_visited(books, touched) + lots_used_up(books, touched)
-}
-
-fn find(books: Books, wanted: Str) -> List<LotId>? {
-  number = wanted.to_int() else {
-    ranges = try books.labels.names.get(unicode.nfc(wanted))
-    return ranges.flat_map(range => range.ids())
-  }
-
-  if 1 <= number <= books.ledger.lots.size { List.filled(1, LotId(number - 1)) } else { none }
 }
 
 // Only an opening lot's grams are followed through a blend.
@@ -62,10 +68,10 @@ fn lots_used_up(books: Books, touched: [Bool]) -> Text {
 
   if used_up.is_empty() { return "" }
 
-  names = books.labels.names.filter_map((name, ranges) => {
-    has_one = ranges.any(range => {
+  names = books.labels.names.filter_map((name, namings) => {
+    has_one = namings.any((_, ranges) => ranges.any(range => {
       used_up.get(used_up.partition_point(id => id < range.start)) is some(id) and id < range.end
-    })
+    }))
 
     if has_one { name } else { none }
   })

@@ -100,7 +100,7 @@ pub fn Scope.bind(edit self, name: Name, type: Type) {
   @locals[name.text] = Binding { name, type }
 }
 
-// Not even a consumed lot's name is free, so that a name means one thing in a recall.
+// Not even a consumed lot's name is free until its block ends.
 fn Scope.refuse_if_taken(self, name: Name) {
   earlier = @locals.get(name.text) else @declared.get(name.text) else return
   fail mistake(name.at, "the name `{name.text}` is taken")

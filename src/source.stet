@@ -27,17 +27,27 @@ pub fn Mistake.explain(self, sources: [Source]) -> Text {
   text
 }
 
+// As in "monday.coffee:12:5". The column counts characters.
+pub fn Position.describe(self, sources: [Source]) -> Text {
+  source = sources[@file]
+  above = source.text[..@offset]
+  "{source.name}:{above.count("\n") + 1}:{last_line(above).char_count() + 1}"
+}
+
+fn last_line(text: Str) -> Str {
+  (head, tail) = text.cut_last('\n')
+  tail else head
+}
+
 // Gives the position and the message, and then the line with a caret under that position.
 fn quote(sources: [Source], at: Position, message: Str) -> Text {
   source = sources[at.file]
-  above = source.text[..at.offset]
-  (head, tail) = above.cut_last('\n')
-  before = tail else head
+  before = last_line(source.text[..at.offset])
   (after, _) = source.text[at.offset..].cut('\n')
   indent = before.trim_start().replace("\t", " ")
   line = "{indent}{after}".replace("\t", " ")
   [
-    "{source.name}:{above.count("\n") + 1}:{before.char_count() + 1}: {message}",
+    "{at.describe(sources)}: {message}",
     "    {line.trim_end()}",
     "    {" ".repeat(unicode.display_width(indent))}^",
   ].join("\n")

@@ -9,6 +9,7 @@ import ./mix { Grade, Grams }
 import ./operations { Operation, Type }
 import ./quantity { Percent, show_weight }
 import ./silo { Silo, SiloKind }
+import ./syntax { Name }
 
 pub type Value =
   | lot(LotId)
@@ -118,10 +119,11 @@ pub fn Warehouse.new(
 }
 
 // Remembers what a name stood for, so that a recall can ask for it after it's consumed.
-pub fn Warehouse.label(edit self, name: Str, value: Value) {
+pub fn Warehouse.label(edit self, name: Name, value: Value) {
   claim every id: LotId { @loose(id) == (old self).loose(id) }
 
-  if value.coffee() is some(range) { @labels.names.get_or_insert(name, []).push(range) }
+  range = value.coffee() else return
+  @labels.names.get_or_insert(name.text, Map()).get_or_insert(name.at, []).push(range)
 }
 
 pub fn Warehouse.perform(edit self, operation: Operation, arguments: [Value]) -> List<Value> {
