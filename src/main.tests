@@ -567,3 +567,57 @@ test "bags that get the same name twice aren't counted twice in a recall" with s
       """,
   )
 }
+
+test "coffee that comes round again in a repeat isn't added to itself in a recall" with scenarios {
+  program = """
+    lot cerrado: 600 kg from "Cerrado"
+    lot sul: 100 kg from "Sul"
+    silo tank: mixing holding cerrado
+    silo tower: fifo holding sul
+    repeat 2 \{
+      order, rest = split(draw(tank, 100%), 100 kg)
+      ship("Oslo", order)
+      fill(tank, rest, draw(tower, 100%))
+    }
+    """
+  recall = """
+    rest
+      500 000 g loose (lot 7), uncertified
+        cerrado  Cerrado  500 000 g  100.00%
+      then, reusing some of that: 500 000 g loose (lot 12), uncertified
+        cerrado  Cerrado  416 667 g  83.33%
+        sul      Sul       83 333 g  16.67%
+      Shipment 2 to Oslo
+        100 000 g loose (lot 11), uncertified
+      Silo: tank (mixes completely)
+        500 000 g loose (lot 14), uncertified
+      Silos that it has been in: tank
+      Used up on the way: 4 lots, including rest
+
+    """
+  expect_recall(program, "rest", recall)
+}
+
+test "the heaviest stock can come round again, and still be recalled" with scenarios {
+  program = """
+    lot all: 9223372036854775807 g from "All"
+    silo tank: mixing holding all
+    repeat 2 \{
+      aired = draw(tank, 100%)
+      fill(tank, aired)
+    }
+    """
+  recall = """
+    aired
+      9 223 372 036 854 775 807 g loose (lot 3), uncertified
+        all  All  9 223 372 036 854 775 807 g  100.00%
+      then, reusing some of that: 9 223 372 036 854 775 807 g loose (lot 5), uncertified
+        all  All  9 223 372 036 854 775 807 g  100.00%
+      Silo: tank (mixes completely)
+        9 223 372 036 854 775 807 g loose (lot 6), uncertified
+      Silos that it has been in: tank
+      Used up on the way: 3 lots, including aired
+
+    """
+  expect_recall(program, "aired", recall)
+}
