@@ -4,7 +4,9 @@
 import random
 import ./checker
 import ./interpreter
+import ./ledger { LotId }
 import ./parser
+import ./recall { touched_by }
 import ./recall_report { NoSuchLot }
 import ./source { Mistake, Source }
 
@@ -120,7 +122,7 @@ test "it's refused if a lot is wasted twice, and if one isn't wasted, unless tha
 }
 
 // The recall of that name, which is empty if no coffee had it outside a procedure.
-fn recall(lines: [Text], name: Str) -> Text {
+fn recall_of(lines: [Text], name: Str) -> Text {
   recall_report.describe(interpreter.run(checked(lines)), name, sources(lines)) catch NoSuchLot(_) {
     ""
   }
@@ -144,18 +146,53 @@ test "what a recall says of some coffee doesn't depend on what other coffee was 
   var compared = 0
   for seed in 0..40 {
     lines = program(seed)
-    names = List.filled_by(60, n => "v{n}").filter(name => recall(lines, name) != "")
+    names = List.filled_by(60, n => "v{n}").filter(name => recall_of(lines, name) != "")
     for at, first in names {
       for second in names[at + 1..] {
         shared = renamed(lines, second, first)
         _ = checked(shared) catch Mistake(_) { continue }  // The first name is still in use there.
 
-        expect findings(recall(shared, first))
-          == findings(recall(lines, first) + recall(lines, second))
+        expect findings(recall_of(shared, first))
+          == findings(recall_of(lines, first) + recall_of(lines, second))
         compared += 1
       }
     }
   }
 
   expect compared >= 100
+}
+
+// The lots that a line of a report adds up, as in "120 000 g in 2 bags (lots 3, 7-9), uncertified".
+fn lots_weighed(line: Str) -> List<LotId> {
+  (_, some(rest)) = line.cut_text(" (lot") else return []
+  rest.trim_prefix("s").cut(')').0.split(',').list().flat_map(run => {
+    numbers = run.trim().split('-').map(number => number.to_int() else panic("it's a lot's number"))
+    List.filled_by(numbers[numbers.size - 1] - numbers[0] + 1, at => LotId(numbers[0] - 1 + at))
+  })
+}
+
+test "a recall weighs every faulty lot, and never together with coffee that was made from it" {
+  var came_round_again = 0
+  for seed in 0..200 {
+    lines = program(seed)
+    books = interpreter.run(checked(lines))
+    for name, namings in books.labels.names {
+      recall = recall_report.describe(books, name, sources(lines))
+      for line in recall.lines() {
+        lots = lots_weighed(line)
+        for lot in lots {
+          touched = touched_by(books.ledger, [lot])
+          expect lots.filter(other => touched[other]) == [lot]
+        }
+      }
+
+      // The places that it went to are indented further.
+      weighed = recall.lines().filter(line => not line.starts_with("    ")).flat_map(lots_weighed)
+      named = namings.values().flat_map(ranges => ranges.flat_map(range => range.ids()))
+      expect weighed.sorted() == named.filter(id => books.ledger.weight(id) > 0).sorted()
+      if recall.contains("reusing") { came_round_again += 1 }
+    }
+  }
+
+  expect came_round_again >= 10
 }
