@@ -48,7 +48,8 @@ None.
 - Waste is reported by reason. A shipment or a stock that weighs nothing is reported as empty.
 - A shipment is shown as certified only if all of its coffee is.
 - A recall gives the grams of the faulty coffee in each place only for an opening lot. A name that's
-  given in a `repeat` stands for its lots of every round.
+  given in a `repeat` stands for its lots of every round. If one of those was made from another, the
+  recall weighs it apart, after "then, reusing some of that", so that no coffee is counted twice.
 - A procedure sees the silos, grades and certifications above it, and can't call itself.
 - Nesting is limited to protect the stack: about 200 levels of blocks, of parentheses or of terms in
   a sum, 1,000 calls, and 2,000 blocks across those calls.

@@ -145,6 +145,8 @@ of operations:
   each origin, and the leftover less than 1 g. There's always a way to fill the next bag like that.
 - The search behind a recall marks just the faulty lots and the lots made from them, and so misses
   no gram of a faulty opening lot.
+- A recall weighs the faulty lots in groups. None is left out, and none is in a group with a lot
+  that it was made from.
 
 ### Proved of silos
 

@@ -1,5 +1,5 @@
 // Finds what a faulty lot went into.
-import ./ledger { Ledger, LotId }
+import ./ledger { Ledger, Lot, LotId }
 
 // Says of each lot whether it's the faulty one, or was made from it in any number of steps. This
 // follows parents and not grams, so it also finds a lot whose share was rounded to nothing.
@@ -29,4 +29,39 @@ pub fn touched_by(ledger: Ledger, faulty: [LotId]) -> List<Bool> {
   }
 
   touched
+}
+
+// Whether the lot was made from the earlier one, in one step or more.
+pub spec fn is_made_from(id: LotId, earlier: LotId, lots: [Lot]) -> Bool {
+  decreases id
+
+  id < lots.size and any parent in lots[id].parents {
+    parent < id and (parent == earlier or is_made_from(parent, earlier, lots))
+  }
+}
+
+// Divides the lots into groups that can each be weighed without counting any coffee twice. A lot is
+// in a later group than any that it was made from.
+pub fn generations(ledger: Ledger, ids: [LotId]) -> List<List<LotId>> {
+  require every id in ids { id < ledger.lots.size }
+  claim every id: LotId { ids.has(id) == result.any(group => group.has(id)) }
+  claim every group in result, one in group, other in group {
+    not is_made_from(one, other, ledger.lots)
+  }
+
+  // For each lot, the most of these that any of its coffee has been in.
+  is_listed = Set.of(ids)
+  var depths = List<Int>()
+  for id, lot in ledger.lots {
+    invariant every done in 0..id, earlier: LotId {
+      if is_made_from(done, earlier, ledger.lots) {
+        earlier < done and depths[earlier] + (if ids.has(done) { 1 } else { 0 }) <= depths[done]
+      }
+    }
+
+    inherited = lot.parents.map(parent => depths[parent]).max() else 0
+    depths.push(if is_listed.has(id) { inherited + 1 } else { inherited })
+  }
+
+  ids.group_by(id => depths[id]).values()
 }

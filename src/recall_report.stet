@@ -3,7 +3,7 @@ import unicode
 import ./books { Books }
 import ./ledger { LotId }
 import ./quantity { show_weight }
-import ./recall { touched_by }
+import ./recall { generations, touched_by }
 import ./report { origin_table, summary, title }
 import ./source { Source }
 
@@ -30,8 +30,14 @@ fn describe_lots(books: Books, heading: Str, named: [LotId]) -> Text {
   faulty = named.filter(id => books.ledger.weight(id) > 0)
   if faulty.is_empty() { return "{heading}\n  empty, so it touched nothing\n" }
 
+  // A later round of a `repeat` can draw the same coffee again, so its lots can't just be added up.
+  var text = "{heading}\n"
+  for at, lots in generations(books.ledger, faulty) {
+    again = if at > 0 { "then, reusing some of that: " } else { "" }
+    text.add("  {again}{summary(books, lots)}\n{origin_table(books, lots)}")
+  }
+
   touched = touched_by(books.ledger, faulty)
-  var text = "{heading}\n  {summary(books, faulty)}\n{origin_table(books, faulty)}"
   for holding in books.holdings {
     lots = holding.lots.filter(id => touched[id] and books.ledger.weight(id) > 0)
     if lots.is_empty() { continue }
