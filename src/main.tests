@@ -621,3 +621,17 @@ test "the heaviest stock can come round again, and still be recalled" with scena
     """
   expect_recall(program, "aired", recall)
 }
+
+test "a day's work isn't lost in a comment when its lines end in CR alone" with scenarios {
+  files: List<(Str, [u8])> = [
+    ("stock", stock.bytes),
+    ("day", "# Monday\rship(\"Oslo\", a)\r".bytes),
+  ]
+  scenarios.run(main, autostart: false, files: files, () => {
+    result = run_command("stock day --faulty a")
+    expect result.exit_code == 1 and result.stdout == ""
+    expect result.stderr.starts_with(
+      "day:1:9: error: this line break (U+000D) doesn't end the comment, so save the file with LF or CR LF line ends\n"
+    )
+  })
+}
