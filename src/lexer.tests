@@ -39,3 +39,30 @@ test "a bad character or text is a mistake" {
   expect tokenize(0, "\"a\nb\"") fails Mistake { at: Position { offset: 0, .. }, .. }
   expect tokenize(0, "a \"\u{1b}[2J\"") fails Mistake { at: Position { offset: 2, .. }, .. }
 }
+
+// All that Unicode says must begin a new line, so an editor may show the text after it as code.
+const new_lines: List<Text> = [
+  "\n",
+  "\r\n",
+  "\r",
+  "\u{b}",
+  "\u{c}",
+  "\u{85}",
+  "\u{2028}",
+  "\u{2029}",
+]
+
+test "what follows a comment on a new line is read or refused, and never skipped" {
+  comment = each("#", "# café", "a # one # two ", "f(a, # three")
+  new_line = each(new_lines)
+  text = "{comment}{new_line}{each("", " \t", new_line)}code{each("", "\n")}"
+  if new_line.has('\n') {
+    expect spelled(text).words().has("code")
+  } else {
+    expect tokenize(0, text) fails Mistake { .. }
+  }
+
+  // It does no harm where there's nothing after it to skip.
+  expect spelled("{comment}{new_line} {new_line}\ncode").words().has("code")
+  expect spelled("{comment}{new_line}").ends_with(".")
+}
