@@ -40,6 +40,8 @@ None.
 - A bag's odd grams go to the origins that would soonest fall a whole gram behind their share, and
   not to those that are nearest. So the one gram of a trace tends to be in a late bag, or the
   leftover.
+- A line ends with LF or CR LF. Any other line break in a comment is refused if there's text after
+  it, since that text would look like code.
 - Only the first mistake is reported. A run that fails, as by drawing more than a silo has, prints
   no report.
 - Every `lot` line counts as opening stock, wherever it stands. Silos have no capacity.

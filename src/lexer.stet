@@ -37,7 +37,7 @@ pub fn tokenize(file: Size, text: Str) -> List<Token> {
   var input = scan.new(text), tokens = List<Token>(), open_parentheses = 0
   loop {
     input.skip_while(blanks)
-    if input.eat("#") { _ = input.eat_until('\n') }
+    if input.eat("#") { skip_comment(edit input, file) }
 
     token = read_token(edit input, Position { file, offset: input.offset() })
     if token.is_symbol("(") { open_parentheses += 1 }
@@ -51,6 +51,25 @@ pub fn tokenize(file: Size, text: Str) -> List<Token> {
     if token.kind is :file_end { return tokens }
   }
 }
+
+// Only LF ends a line. An editor may show what follows any other line break as code, so that's
+// refused and not skipped.
+fn skip_comment(edit input: scan.Scanner, file: Size) {
+  _ = input.eat_chars_while(character => not is_line_break(character))
+  at = Position { file, offset: input.offset() }
+  line_break = input.peek() else return
+  if unicode.trim(input.eat_until('\n')).is_empty() { return }
+  fail mistake(
+    at,
+    "this line break ({code_point(line_break)}) doesn't end the comment, so save the file with LF or CR LF line ends",
+  )
+}
+
+fn is_line_break(character: Char) -> Bool {
+  character is '\n' | '\u{b}' | '\u{c}' | '\r' | '\u{85}' | '\u{2028}' | '\u{2029}'
+}
+
+fn code_point(character: Char) -> Text { "U+{Int(character).hex(4).upper_ascii()}" }
 
 pub fn Token.is_symbol(self, symbol: Str) -> Bool { @kind is :symbol and @text == symbol }
 
@@ -74,7 +93,7 @@ fn read_token(edit input: scan.Scanner, at: Position) -> Token {
     if input.eat(symbol) { return Token { kind: :symbol, text: symbol, at } }
   }
 
-  fail mistake(at, "this character (U+{Int(next).hex(4).upper_ascii()}) can't be used here")
+  fail mistake(at, "this character ({code_point(next)}) can't be used here")
 }
 
 fn is_word_part(character: Char) -> Bool {
