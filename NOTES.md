@@ -2,7 +2,17 @@
 
 ## Open questions about the spec
 
-None.
+- **Does rule 4 cover bags that weren't filled one after another?** Here it holds for each `pick`,
+  but not for several picks that are shipped together. Bag 998 kg and 2 kg in 250 g bags, and send
+  every other bag to Oslo: Oslo gets 0 g of the small lot and Kobe all 2 000 g. Bags of whole grams
+  can't be fair for every choice. They could hold fractions of a gram, and be rounded in the report.
+- **Should many small draws from a mixing silo be as fair as bags?** Here each is rounded on its
+  own, as the owner asked. But mix 999 kg with 1 kg and draw 250 g 2,000 times: that half of the
+  coffee gets 0 g of the small lot, and not 500 g. A recall still finds it. A silo could carry its
+  rounding from one draw to the next.
+- **May a lot's name be given again once its `if` or `repeat` has ended?** Here it may, and
+  `--faulty` gives a separate recall for each place that gave it. Refusing it would make a name mean
+  one thing, but two loops could then no longer both call their bags `sacks`.
 
 ## Rules that must always hold
 
@@ -31,12 +41,13 @@ None.
   silo of either kind is clean once it's empty. A recall names every silo that the faulty coffee has
   been in, so that staff can judge that for themselves.
 - A lot of 0 g isn't an ingredient. It has to be accounted for like any other, but it costs a blend
-  no certification, and passes on no fault.
+  no certification, and passes on no fault. `is_certified` is false of it, and of an empty silo.
 - A fault doesn't reach backward. If a blend is found faulty, the recall covers what was made from
   it, and lists its origins so that they can be recalled too.
 - A weight that isn't whole grams is refused. So is a weight or a count like `1.200`, where the dot
   would mark thousands in Brazil. Digits may be grouped with `_`.
-- A percentage has up to 4 decimal places, and is rounded to the nearest gram, halves up.
+- A percentage has up to 4 decimal places, and is rounded to the nearest gram, halves up. For a
+  lot's grades it's their running total that's rounded, so that they never outweigh the lot.
 - A bag's odd grams go to the origins that would soonest fall a whole gram behind their share, and
   not to those that are nearest. So the one gram of a trace tends to be in a late bag, or the
   leftover.
@@ -56,3 +67,4 @@ None.
 - Nesting is limited to protect the stack: about 200 levels of blocks, of parentheses or of terms in
   a sum, 1,000 calls, and 2,000 blocks across those calls.
 - Every bag is kept in memory with its origins. 316,000 bags of some 40 origins take about 750 MB.
+  So is each state of a mixing silo: 4,000 lots through one that's never emptied take about 1 GB.

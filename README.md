@@ -17,7 +17,8 @@ The files are read in order, as one program, so procedures can be kept apart fro
   A name that was given in several places gets a separate recall for each, headed by that place.
 - `--bags` lists the origins of every single bag.
 
-It exits with 1 for a mistake in the program, and with 2 for a bad option or an unreadable file.
+It exits with 1 for a mistake in the program, with 2 for a bad option or an unreadable file, and
+with 101 if the report can't be written.
 
 ## A program
 
@@ -145,7 +146,7 @@ of operations:
   each origin, and the leftover less than 1 g. There's always a way to fill the next bag like that.
 - The search behind a recall marks just the faulty lots and the lots made from them, and so misses
   no gram of a faulty opening lot.
-- A recall weighs the faulty lots in groups. None is left out, and none is in a group with a lot
+- When a recall groups the faulty lots to weigh them, it leaves none out, and puts none with a lot
   that it was made from.
 
 ### Proved of silos
@@ -170,9 +171,11 @@ also stops the program if an argument has the wrong type, which the checker is t
 - That each word of the language leads to the right operation, with the right amount, silo and
   customer, and that each result goes to the right name.
 - Conditions, which branch of an `if` is taken, and how many rounds a `repeat` has.
-- Finding the lot that `--faulty` names, and the text of the report, the recall and each mistake.
+- Finding the lots that `--faulty` names, and the silos and names that a recall says they reached.
+- The text of the report, the recall and each mistake, including which column a total is put in.
 
 Generated programs are compared with a plain model of the warehouse (src/model.tests). Others, with
 nested blocks and procedures, have to be accepted, and then refused once they waste a lot twice or
-lose one (src/programs.tests). test/season.py runs 5,000 lots into 1,000 containers, and
-test/bags.py checks 100,000 bags of one blend.
+lose one. Their recalls mustn't depend on what other coffee was called, or count any twice
+(src/programs.tests). test/season.py runs 5,000 lots into 1,000 containers, and test/bags.py checks
+100,000 bags of one blend.
