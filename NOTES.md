@@ -2,32 +2,30 @@
 
 ## Open questions about the spec
 
-- **Does rule 4 cover bags that weren't filled one after another?** Here it holds for each `pick`,
-  but not for several picks that are shipped together. Bag 998 kg and 2 kg in 250 g bags, and send
-  every other bag to Oslo: Oslo gets 0 g of the small lot and Kobe all 2 000 g. Bags of whole grams
-  can't be fair for every choice. They could hold fractions of a gram, and be rounded in the report.
-- **Should many small draws from a mixing silo be as fair as bags?** Here each is rounded on its
-  own, as the owner asked. But mix 999 kg with 1 kg and draw 250 g 2,000 times: that half of the
-  coffee gets 0 g of the small lot, and not 500 g. A recall still finds it. A silo could carry its
-  rounding from one draw to the next.
-- **May a lot's name be given again once its `if` or `repeat` has ended?** Here it may, and
-  `--faulty` gives a separate recall for each place that gave it. Refusing it would make a name mean
-  one thing, but two loops could then no longer both call their bags `sacks`.
+- **In what order does a `--day` report list its waste?** Here the reasons come in the order that
+  the days covered first gave them, so that earlier days don't affect it.
+- **Should a report without `--day` leave out an origin whose row is all 0 g?** Here it doesn't, with
+  days or without, since the ticket asks that only of `--day`. It takes a lot declared as 0 g.
 
 ## Rules that must always hold
 
-1. A lot that has been consumed is never used again.
-2. No lot disappears: each is used up by an operation, shipped, recorded as waste or listed as stock.
-3. Stock, shipments and waste add up to the starting weight in whole grams, for each origin and
-   grade too.
-4. However many bags are picked from a lot, they have their share of each origin to within 2 g.
-   Every bag has its stated weight, and the bags and the leftover add up to the lot, origin by
+1. A lot that has been consumed is never used again, on that day or any other.
+2. No lot disappears, overnight or otherwise: each is used up by an operation, shipped, recorded as
+   waste or listed as stock.
+3. Stock, shipments and waste add up to the opening stock and what was received, in whole grams, for
+   each origin and grade too.
+4. However many bags one `pick` takes from a lot, they have their share of each origin to within
+   2 g. Every bag has its stated weight, and the bags and the leftover add up to the lot, origin by
    origin.
 5. A blend keeps a certification only if every ingredient has it. The parts of a split, a sort or a
    bagging have just the certifications of the lot that they came from.
 6. A recall finds everything that a faulty lot went into, however little, and nothing else.
 7. A mixing silo gives out a share of all that it holds, and the other kind gives out its oldest
    coffee first.
+8. Adding later days never changes an earlier day's report, recalls aside. A lot's number, once
+   printed, means that lot for good.
+9. For each origin, a day opens with just the stock that the day before closed with, and opening
+   plus received equals shipped plus waste plus stock.
 
 ## Other rules that a user would notice
 
@@ -35,7 +33,21 @@
   gram, and the other part gets exactly the rest. Bags are rounded as README.md says. So an origin
   can round to 0 g in a bag, and then isn't listed there. A recall doesn't depend on that rounding,
   and still finds the bag.
-- An opening lot declares its grades, and sorting takes out all of one grade. So a farm with more
+- Rule 4 doesn't cover several picks that are shipped together. Bag 998 kg and 2 kg in 250 g bags,
+  and send every other bag to Oslo: Oslo gets 0 g of the small lot and Kobe all 2 000 g.
+- Each draw from a mixing silo is rounded on its own. Mix 999 kg with 1 kg and draw 250 g 2,000
+  times: that half of the coffee gets 0 g of the small lot, and not 500 g. A recall still finds it.
+- A lot's name may be given again once its `if` or `repeat` has ended, and `--faulty` gives a
+  separate recall for each place that gave it.
+- A name given with `=` ends with its day, unless it still holds coffee, even 0 g. Then it ends with
+  the day that consumes it. Declared names, those of lots included, stay taken for good.
+- A line starts a day if it begins with `day` and a number. Anywhere else, `day` is an ordinary name.
+  The date is a real one, written YYYY-MM-DD, and later than the one before. Only declarations may
+  stand above the first day.
+- `--day` reports the days that it covers: their shipments and waste, and the stock and silos at the
+  close of the last. A recall ignores it. A bad date is refused before the program is read, but a
+  mistake in the program is reported before a `--day` that covers no day.
+- A declared lot gives its grades, and sorting takes out all of one grade. So a farm with more
   defects bears more of the waste.
 - The layers of an oldest-first silo don't touch each other, until one draw takes from several. A
   silo of either kind is clean once it's empty. A recall names every silo that the faulty coffee has
@@ -55,14 +67,17 @@
   it, since that text would look like code.
 - Only the first mistake is reported. A run that fails, as by drawing more than a silo has, prints
   no report.
-- Every `lot` line counts as opening stock, wherever it stands. Silos have no capacity.
-- Lots are numbered from 1 in the order they're made, opening stock first. Editing the program can
-  change the numbers.
+- A `lot` line in a day is received that day. Any other is opening stock, wherever it stands. Silos
+  have no capacity.
+- Lots are numbered from 1 in the order they're made or received, opening stock first. Editing the
+  opening stock or a day can change the numbers from there on, and so can adding to a program that
+  has no days.
 - Waste is reported by reason. A shipment or a stock that weighs nothing is reported as empty.
 - A shipment is shown as certified only if all of its coffee is.
-- A recall gives the grams of the faulty coffee in each place only for an opening lot. A name that's
-  given in a `repeat` stands for its lots of every round. If one of those was made from another, the
-  recall weighs it apart, after "then, reusing some of that", so that no coffee is counted twice.
+- A recall gives the grams of the faulty coffee in each place only for an opening or a received lot.
+  A name that's given in a `repeat` stands for its lots of every round. If one of those was made from
+  another, the recall weighs it apart, after "then, reusing some of that", so that no coffee is
+  counted twice.
 - A procedure sees the silos, grades and certifications above it, and can't call itself.
 - Nesting is limited to protect the stack: about 200 levels of blocks, of parentheses or of terms in
   a sum, 1,000 calls, and 2,000 blocks across those calls.
