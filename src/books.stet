@@ -1,17 +1,18 @@
 // How a run ends: the ledger, and where each lot in it is.
+import time { Date }
 import ./ledger { Ledger, LotId, LotRange, Status, tally }
 import ./silo { SiloKind }
 import ./source { Position }
 
 pub type Place =
-  | shipment(number: Int, customer: Text)
+  | shipment(number: Int, customer: Text, date: Date?)
   | waste(reason: Text)
   | floor(name: Text)
   | silo(name: Text, kind: SiloKind)
 
 pub fn Place.status(self) -> Status {
   match self {
-    :shipment(_, _) => :shipped
+    :shipment(_, _, _) => :shipped
     :waste(_) => :wasted
     :floor(_) | :silo(_, _) => :in_stock
   }

@@ -47,6 +47,7 @@ fn Checker.item(edit self, item: Item) {
     :lot(lot) => @opening_lot(lot)
     :procedure(procedure) => @procedure(procedure)
     :statement(statement) => @statement(statement)
+    :day(_) => {}
   }
 }
 

@@ -79,7 +79,7 @@ fn open(items: [Item]) -> Interpreter {
         stock.push(opening_lot(lot, declared))
         labels.origins.push((lot.name.text, lot.producer))
       }
-      :procedure(_) | :statement(_) => {}
+      :procedure(_) | :statement(_) | :day(_) => {}
     }
   }
 
@@ -135,6 +135,7 @@ fn Interpreter.follow_item(
     :statement(statement) => @execute(edit frame, statement, known) catch TooDeep(_) {
       panic("the parser limits how deep blocks go, outside a call")
     }
+    :day(day) => @warehouse.start_day(day.date)
   }
 }
 

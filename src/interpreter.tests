@@ -16,7 +16,7 @@ fn outcome(lines: [Str]) -> Text {
   books.holdings
     .map(holding => {
       label = match holding.place {
-        :shipment(_, name) | :waste(name) | :floor(name) | :silo(name, _) => name
+        :shipment(_, name, _) | :waste(name) | :floor(name) | :silo(name, _) => name
       }
 
       lots = holding.lots.map(id => {

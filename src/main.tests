@@ -635,3 +635,19 @@ test "a day's work isn't lost in a comment when its lines end in CR alone" with 
     )
   })
 }
+
+test "a shipment is dated by its day, which lasts across files" with scenarios {
+  files: List<(Str, [u8])> = [
+    ("stock", stock.bytes),
+    ("first", "day 2027-01-11\nship(\"Oslo\", a)\nday 2027-01-12\nday 2027-01-14".bytes),
+    ("second", "ship(\"Kobe\", b)".bytes),
+  ]
+  scenarios.run(main, autostart: false, files: files, () => {
+    lines = run_command("stock first second --faulty b").stdout
+    expect lines.lines().filter(line => line.contains("Shipment")) == [
+      "Shipment 1 to Oslo on 2027-01-11",
+      "Shipment 2 to Kobe on 2027-01-14",
+      "  Shipment 2 to Kobe on 2027-01-14",
+    ]
+  })
+}

@@ -218,7 +218,7 @@ pub spec fn given_by(item: Item) -> [(Name, Type)] {
     :certifications(names) => all_as(names, :certification)
     :silo(name, _) => [(name, :silo)]
     :lot(lot) => [(lot.name, :lot)]
-    :procedure(_) | :statement(_) => []
+    :procedure(_) | :statement(_) | :day(_) => []
   }
 }
 
@@ -228,7 +228,7 @@ pub spec fn declares(item: Item, text: Text) -> Bool {
   match item {
     :grades(names) | :certifications(names) => names.any(name => name.text == text)
     :silo(name, _) => name.text == text
-    :lot(_) | :procedure(_) | :statement(_) => false
+    :lot(_) | :procedure(_) | :statement(_) | :day(_) => false
   }
 }
 
@@ -266,6 +266,7 @@ pub spec fn Known.allows_item(self, item: Item) -> Bool {
       procedure_in(@above, procedure.name.text) is none and @allows_procedure(procedure)
     :statement(statement) => @allows_statement(statement)
     :grades(_) | :certifications(_) | :silo(_, _) | :lot(_) => @can_give(given_by(item))
+    :day(_) => true
   }
 }
 

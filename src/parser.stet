@@ -1,11 +1,12 @@
 // Parses files into a program. README.md describes the language.
+import time { Date }
 import ./lexer { Token, tokenize }
 import ./mix { Grams }
 import ./operations { Type }
 import ./quantity { Percent, Unit }
 import ./silo { SiloKind }
-import ./source { Mistake, Source, mistake }
-import ./syntax { Call, Expression, Item, Literal, LotDeclaration, Name, Procedure, Statement }
+import ./source { Mistake, Position, Source, mistake }
+import ./syntax { Call, Day, Expression, Item, Literal, LotDeclaration, Name, Procedure, Statement }
 
 const declarations: List<Text> = ["certifications", "grades", "lot", "procedure", "silo"]
 
@@ -16,19 +17,43 @@ const comparisons: List<Text> = ["<", "<=", ">", ">=", "==", "!="]
 
 // The files are one program, in the order given.
 pub fn parse(sources: [Source]) -> List<Item> {
-  var items = List<Item>()
+  var items = List<Item>(), calendar = Calendar {}
   for file, source in sources {
     var parser = Parser { tokens: tokenize(file, source.text) }
     while parser.peek().kind is not :file_end {
-      items.append(parser.items() catch TooDeep(_) {
+      at = parser.peek().at
+      line = parser.items() catch TooDeep(_) {
         fail mistake(parser.peek().at, "this is nested too deeply")
-      })
+      }
 
       parser.expect_line_end()
+      calendar.admit(line[0], at)
+      items.append(line)
     }
   }
 
   items
+}
+
+// What decides whether a day may start here.
+type Calendar { today: Day? = none, first_statement: Position? = none }
+
+// `item` is the first of its line, so the `fill` that `holding` stands for isn't a statement here.
+fn Calendar.admit(edit self, item: Item, at: Position) {
+  if item is :statement(_) and @first_statement is none { @first_statement = at }
+
+  :day(day) = item else return
+  if @today is some(previous) {
+    if day.date <= previous.date {
+      fail mistake(day.at, "{day.date} isn't later than the day before it, {previous.date}")
+        .noting(previous.at, "that day starts here")
+    }
+  } else if @first_statement is some(statement) {
+    fail mistake(statement, "only declarations may stand above the first day")
+      .noting(day.at, "the first day starts here")
+  }
+
+  @today = day
 }
 
 type Parser { tokens: List<Token>, next: Size = 0 }
@@ -106,7 +131,25 @@ fn Parser.items(edit self) -> List<Item> {
   if @eat("lot") { return [:lot(@lot())] }
   if @eat("silo") { return @silo() }
   if @eat("procedure") { return [:procedure(@procedure())] }
+  if @sees_day() { return [:day(@day())] }
   [:statement(@statement())]
+}
+
+// `day` isn't a keyword, since programs use it as a name. No statement has a number after a name.
+fn Parser.sees_day(self) -> Bool { @sees("day") and @tokens[@next + 1].kind is :number }
+
+// The lexer takes a date for a subtraction, so this joins the tokens that touch each other.
+fn Parser.day(edit self) -> Day {
+  @need("day")
+  at = @peek().at
+  var written = ""
+  while (@peek().kind is :number or @sees("-")) and @peek().at.offset == at.offset + written.size {
+    written.add(@peek().text)
+    @next += 1
+  }
+
+  date = Date.parse(written) else fail mistake(at, "this isn't a real date, written YYYY-MM-DD")
+  Day { date, at }
 }
 
 fn Parser.lot(edit self) -> LotDeclaration {
@@ -220,6 +263,7 @@ fn Parser.statement(edit self) -> Statement {
     fail mistake(at, "`{@peek().text}` begins a declaration, which can't be inside braces")
   }
 
+  if @sees_day() { fail mistake(at, "a day can't start inside braces") }
   if @eat("if") { return @choice() }
   if @eat("repeat") { return :repeat(@expression(), @block()) }
   if @eat("require") { return :requirement(@expression()) }

@@ -49,3 +49,64 @@ test "a mistake says what was expected" {
   expect complaint("a = lot") == "`lot` is a keyword, and can't be used here"
   expect complaint("f(".repeat(1000)) == "this is nested too deeply"
 }
+
+test "a day has a real date, written in full" {
+  [:day(day)] = parse_text("day 2028-02-29  # a leap day") else panic("that's one day")
+  expect "{day.date}" == "2028-02-29"
+
+  date = each(
+    "2027-02-29",
+    "2100-02-29",
+    "2027-13-01",
+    "2027-01-00",
+    "2027-1-11",
+    "27-01-11",
+    "2027-01",
+    "20270111",
+    "2027 - 01 - 11",
+    "2027-01- 11",
+    "2_027-01-11",
+    "2027-01-11-1",
+    "2027-01-11.",
+  )
+  expect complaint("day {date}") == "this isn't a real date, written YYYY-MM-DD"
+  expect complaint("day 2027-01-11 x") == "expected the end of the line, but found `x`"
+}
+
+test "each day is later than the one before, across files too" {
+  expect complaint("day 2026-12-31\nday 2027-01-01\nday 9999-12-31") == "none"
+
+  date = each("2027-01-11", "2027-01-10", "2026-12-31")
+  message = "{date} isn't later than the day before it, 2027-01-11"
+  expect complaint("day 2026-01-01\nday 2027-01-11\nday {date}") == message
+
+  files = [Source { name: "a", text: "day 2027-01-11" }, Source { name: "b", text: "day {date}" }]
+  expect parse(files) fails Mistake { at: Position { file: 1, .. }, .. }
+}
+
+test "a day can't start inside braces" {
+  start = each("procedure p()", "if a", "if a \{} else", "repeat 2")
+  expect complaint("day 2027-01-10\n{start} \{\nday 2027-01-11\n}")
+    == "a day can't start inside braces"
+}
+
+test "only declarations stand above the first day" {
+  declared = """
+    grades defects
+    certifications organic
+    lot a: 1 g from "A"
+    silo s: fifo holding a
+    procedure p() \{ fill(s, draw(s, 1 g)) }
+    """
+  expect complaint("{declared}\nday 2027-01-11\np()\nday 2027-01-12") == "none"
+
+  statement = each("fill(s, a)", "w = 1 g", "p()", "require a", "if a \{}", "repeat 0 \{}")
+  expect complaint("{statement}\n{declared}\nday 2027-01-11")
+    == "only declarations may stand above the first day"
+}
+
+test "`day` is still a name" {
+  line = each("day = 2027-01-11", "day, b = f(day)", "day(1)", "repeat day \{ day = 1 }")
+  expect parse_text(line)[..] is [:statement(_)]
+  expect complaint("day") == "expected `=`, but found the end of the file"
+}

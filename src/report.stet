@@ -15,7 +15,8 @@ pub fn describe(books: Books, each_lot: Bool) -> Text {
 
 pub fn title(place: Place) -> Text {
   match place {
-    :shipment(number, customer) => "Shipment {number} to {customer}"
+    :shipment(number, customer, none) => "Shipment {number} to {customer}"
+    :shipment(number, customer, some(date)) => "Shipment {number} to {customer} on {date}"
     :waste(reason) => "Waste: {reason}"
     :floor(name) => "Stock: {name}"
     :silo(name, kind) => "Silo: {name} ({kind.description})"

@@ -1,4 +1,5 @@
 // A program, as it's written.
+import time { Date }
 import ./mix { Grams }
 import ./operations { Type }
 import ./quantity { Percent }
@@ -55,6 +56,9 @@ pub data Procedure {
   end: Position,  // of its `return`, or else its closing brace
 }
 
+// The line that starts a day, which lasts until the next one.
+pub data Day { date: Date, at: Position }
+
 // What may be written at the top of a file.
 pub type Item =
   | grades(List<Name>)
@@ -63,3 +67,4 @@ pub type Item =
   | silo(Name, SiloKind)
   | procedure(Procedure)
   | statement(Statement)
+  | day(Day)

@@ -1,6 +1,7 @@
 // Carries out the built-in operations, on values whose types have been checked.
 part proofs/warehouse
 
+import time { Date }
 import ./books { Books, Holding, Labels, times_listed }
 import ./ledger {
   Certification, Ledger, Lot, LotId, LotRange, Status, can_consume, is_continued, tally,
@@ -63,6 +64,7 @@ pub type Warehouse {
   silos: Map<Text, Silo>,
   shipments: List<Holding> = [],
   waste: Map<Text, List<LotId>> = Map(),  // by reason
+  today: Date? = none,
 }
   claim every _, silo in @silos { silo.agrees_with(@ledger.lots) }
 
@@ -73,7 +75,7 @@ pub type Warehouse {
   claim every id: LotId {
     @shipments.sum(shipment => shipment.lots.count_of(id)) == tally(:shipped, @ledger.lots, id)
   }
-  claim every shipment in @shipments { shipment.place is :shipment(_, _) }
+  claim every shipment in @shipments { shipment.place is :shipment(_, _, _) }
   claim every id: LotId {
     @waste.values().sum(lots => lots.count_of(id)) == tally(:wasted, @ledger.lots, id)
   }
@@ -116,6 +118,12 @@ pub fn Warehouse.new(
   }
 
   Warehouse { ledger, labels, silos }
+}
+
+pub fn Warehouse.start_day(edit self, date: Date) {
+  claim identical(self, Warehouse { ..old self, today: date })
+
+  @today = date
 }
 
 // Remembers what a name stood for, so that a recall can ask for it after it's consumed.
@@ -181,7 +189,7 @@ pub fn Warehouse.perform(edit self, operation: Operation, arguments: [Value]) ->
       [:text(customer), ..] = arguments else mistyped()
       lots = lots_in(arguments[1..])
       send_off(edit @ledger, lots, :shipped)
-      @shipments.push(Holding { place: :shipment(@shipments.size + 1, customer), lots })
+      @shipments.push(Holding { place: :shipment(@shipments.size + 1, customer, @today), lots })
       []
     }
     :waste => {
@@ -286,7 +294,7 @@ pub fn Warehouse.close(take self, floor: [(Text, Value)]) -> Books {
 
   for name, silo in @silos { @labels.silo_history[name] = silo.ever_held }
 
-  Warehouse { ledger, labels, silos, shipments, waste } = take self
+  Warehouse { ledger, labels, silos, shipments, waste, today: _ } = take self
   var holdings = shipments
   for reason, lots in waste {
     invariant every id: LotId {
