@@ -20,8 +20,8 @@ pub fn Place.status(self) -> Status {
 
 pub data Holding { place: Place, lots: List<LotId> }
 
-// The lots that a name stood for, by where it was given. A name that ends with its block can be
-// given again to unrelated coffee, and one in a `repeat` has lots from each round.
+// The lots that a name stood for, by where it was given. A name that ends with its block or its
+// day can be given again to unrelated coffee, and one in a `repeat` has lots from each round.
 pub type Namings = Map<Position, List<LotRange>>
 
 // What the program calls the things that the ledger only numbers.

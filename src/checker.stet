@@ -47,7 +47,7 @@ fn Checker.item(edit self, item: Item) {
     :lot(lot) => @opening_lot(lot)
     :procedure(procedure) => @procedure(procedure)
     :statement(statement) => @statement(statement)
-    :day(_) => {}
+    :day(_) => @scope.end_day()
   }
 }
 
@@ -82,7 +82,7 @@ fn Checker.opening_lot(edit self, lot: LotDeclaration) {
   // No lot outweighs the opening stock, so this one test keeps every later sum of lots in range.
   @opening_weight = @opening_weight.checked_add(lot.weight)
     else fail mistake(lot.name.at, "with this lot, the opening stock is too heavy to count")
-  @scope.bind(lot.name, :lot)
+  @scope.bind(lot.name, :lot, is_for_good: true)
 }
 
 fn Checker.distinct_names(self, names: [Name], type: Type) {

@@ -148,3 +148,45 @@ test "long sums inside long sums don't overflow the stack" {
   expect verdict(["w = {"(".repeat(190)}1 g{"{terms})".repeat(190)}"])
     == "this is nested too deeply"
 }
+
+const monday = "day 2027-01-11"
+const tuesday = "day 2027-01-12"
+const wednesday = "day 2027-01-13"
+
+test "a name given with = ends with its day, and can be given again" {
+  given = each("x = 1 g", "x = s", "x = a\nfill(s, x)", either("x = 1 g", "x = 2 g"))
+  expect verdict([monday, given, "x = b"]) == "the name `x` is taken"
+  expect verdict([monday, given, tuesday, "y = x"]) == "nothing here is called `x`"
+  expect verdict([monday, given, tuesday, "x = b"]).ends_with("x")
+  expect verdict([monday, given, tuesday, `lot x: 1 g from "X"`]).ends_with("b x")
+  expect verdict([monday, given, tuesday, "silo x: fifo holding b"]) is "a" | ""
+}
+
+test "coffee keeps its name until the end of the day that consumes it" {
+  taken = "the name `x` is taken"
+  expect verdict([monday, "x, y = split(a, 0 g)", tuesday, wednesday]) == "b x y"
+  expect verdict([monday, "x, y = split(a, 0 g)", tuesday, wednesday, "x = b"]) == taken
+  expect verdict([monday, "x = a", tuesday, "fill(s, x)", "x = b"]) == taken
+  expect verdict([monday, "x = a", tuesday, "x = blend(x)"]) == taken
+  expect verdict([monday, "x = a", tuesday, "fill(s, x)", wednesday, "x = b"]) == "x"
+}
+
+test "stock stays in the order that it was named, as other names end" {
+  expect verdict([
+    monday,
+    "w = 1 g",
+    "x, y = split(a, w)",
+    "p, q = split(x, w)",
+    tuesday,
+    "x = p",
+    wednesday,
+  ]) == "b y q x"
+}
+
+test "a declared name stays taken for good, and a consumed lot stays consumed" {
+  days = [monday, `lot c: 1 g from "C"`, "fill(s, a, c)", tuesday, wednesday].join("\n")
+  name = each("a", "c", "s", "defects", "organic")
+  again = each("{name} = 1 g", "lot {name}: 1 g from \"X\"", "silo {name}: fifo")
+  expect verdict([days, again]) == "the name `{name}` is taken"
+  expect verdict([days, `ship("X", a)`]) == a_is_consumed
+}

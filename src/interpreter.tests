@@ -149,3 +149,15 @@ test "a repeat runs that many times" {
 test "a name from a finished block doesn't hide a later silo" {
   expect outcome([`repeat 1 { s = 1 g }`, "silo s: fifo holding a"]) == "b(b400) s(a600)"
 }
+
+test "a name that's given again on a later day stands for its new value" {
+  expect outcome([
+    "day 2027-01-11",
+    "s = 100 g",
+    "x, y = split(a, s)",
+    `ship("X", x)`,
+    "day 2027-01-12",
+    "silo s: fifo holding b",
+    "x = draw(s, 1 g)",
+  ]) == "X(a100) y(a500) x(b1) s(b399)"
+}

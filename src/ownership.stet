@@ -270,11 +270,17 @@ pub spec fn Known.allows_item(self, item: Item) -> Bool {
   }
 }
 
+// A new day has all the coffee that the last one left, and what has been declared.
+pub spec fn Known.overnight(self) -> Known {
+  types = @types.filter((name, type) => type.is_coffee or @above.any(item => declares(item, name)))
+  Known { ..self, types }
+}
+
 pub spec fn Known.after_item(self, item: Item) -> Known {
-  later = if item is :statement(statement) {
-    @after_statement(statement)
-  } else {
-    @giving(given_by(item), given_by(item).size)
+  later = match item {
+    :statement(statement) => @after_statement(statement)
+    :day(_) => @overnight()
+    else => @giving(given_by(item), given_by(item).size)
   }
 
   Known { ..later, above: @above + [item] }

@@ -3,7 +3,12 @@ import ./operations { Type }
 import ./source { Position, mistake }
 import ./syntax { Name }
 
-pub data Binding { name: Name, type: Type, consumed_at: Position? = none }
+pub data Binding {
+  name: Name,
+  type: Type,
+  is_for_good: Bool = false,  // true of a declared lot, whose name no later day can give again
+  consumed_at: Position? = none,
+}
 
 pub fn Binding.holds_coffee(self) -> Bool { @type.is_coffee and @consumed_at is none }
 
@@ -91,16 +96,31 @@ pub fn Scope.declare(edit self, name: Name, type: Type) {
   @declared[name.text] = Binding { name, type }
 }
 
-pub fn Scope.bind(edit self, name: Name, type: Type) {
+pub fn Scope.bind(edit self, name: Name, type: Type, is_for_good: Bool = false) {
   claim if succeeds {
     @has_added(name.text, type, old self) and @continues(old self)
   }
 
   @refuse_if_taken(name)
-  @locals[name.text] = Binding { name, type }
+  @locals[name.text] = Binding { name, type, is_for_good }
 }
 
-// Not even a consumed lot's name is free until its block ends.
+// Frees the names that were given with `=`, except those that still hold coffee.
+pub fn Scope.end_day(edit self) {
+  claim every text: Text {
+    @is_declared(text) == (old self).is_declared(text)
+      and @usable(text)
+        == if (old self).usable(text) is some(type) and (type.is_coffee or @is_declared(text)) {
+          type
+        } else {
+          none
+        }
+  }
+
+  @locals.retain((_, binding) => binding.is_for_good or binding.holds_coffee())
+}
+
+// Not even a consumed lot's name is free until its block or its day ends.
 fn Scope.refuse_if_taken(self, name: Name) {
   earlier = @locals.get(name.text) else @declared.get(name.text) else return
   fail mistake(name.at, "the name `{name.text}` is taken")
