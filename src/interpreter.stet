@@ -3,7 +3,7 @@ part proofs/interpreter
 
 import ./books { Books, Labels }
 import ./checker { Program }
-import ./ledger { Ledger, LotId, OpeningLot }
+import ./ledger { Ledger, LotId, DeclaredLot }
 import ./mix { Grade }
 import ./operations { Operation, Type }
 import ./ownership { Known, known_after }
@@ -58,7 +58,7 @@ fn open(items: [Item]) -> Interpreter {
   }
 
   var declared = Map<Text, Value>(), labels = Labels {}, last_grade = ungraded
-  var stock = List<OpeningLot>(), silos = Map<Text, SiloKind>()
+  var stock = List<DeclaredLot>(), silos = Map<Text, SiloKind>()
   for at, item in items {
     invariant stock.size == count_lots(items[..at])
 
@@ -86,8 +86,8 @@ fn open(items: [Item]) -> Interpreter {
   Interpreter { warehouse: Warehouse(Ledger(stock), labels, silos), declared }
 }
 
-fn opening_lot(lot: LotDeclaration, declared: Map<Text, Value>) -> OpeningLot {
-  var opening = OpeningLot { grades: [(ungraded, lot.ungraded)], certifications: [] }
+fn opening_lot(lot: LotDeclaration, declared: Map<Text, Value>) -> DeclaredLot {
+  var opening = DeclaredLot { grades: [(ungraded, lot.ungraded)], certifications: [] }
   for (name, grams) in lot.grades {
     :grade(grade) = declared[name.text] else panic("the checker saw a grade here")
     opening.grades.push((grade, grams))

@@ -4,7 +4,7 @@
 import ./bagging
 import ./mix { Grade, Grams, Mix, Origin, Share, total, total_from, total_of }
 
-// A lot's position in the ledger. The opening lots come first, so an Origin is one too.
+// A lot's position in the ledger. An Origin is one too: that of the lot that brought the coffee in.
 pub type LotId = Size
 pub type Certification = Size
 
@@ -40,7 +40,7 @@ pub data Lot {
   status: Status = :in_stock,
 }
 
-pub data OpeningLot { grades: List<(Grade, Grams)>, certifications: List<Certification> }
+pub data DeclaredLot { grades: List<(Grade, Grams)>, certifications: List<Certification> }
 
 // A lot that's used up doesn't count, since its coffee is now in other lots.
 pub spec fn weight_accounted(lots: [Lot]) -> Int {
@@ -76,12 +76,13 @@ pub spec fn is_traceable(id: LotId, lots: [Lot]) -> Bool {
   }
 }
 
-pub type Ledger { pub readonly opening: Mix, pub readonly lots: List<Lot> }
+// `intake` is all the coffee that has come in, as opening stock or since.
+pub type Ledger { pub readonly intake: List<Share>, pub readonly lots: List<Lot> }
   // Coffee is never created or lost, and never changes its origin or its grade.
-  claim weight_accounted(@lots) == @opening.weight
-  claim every origin: Origin { accounted_from(@lots, origin) == @opening.grams_from(origin) }
+  claim weight_accounted(@lots) == total(@intake)
+  claim every origin: Origin { accounted_from(@lots, origin) == total_from(@intake, origin) }
   claim every origin: Origin, grade: Grade {
-    accounted_of(@lots, origin, grade) == @opening.grams_of(origin, grade)
+    accounted_of(@lots, origin, grade) == total_of(@intake, origin, grade)
   }
 
   // No lot has a certification that any of the beans in it started without.
@@ -89,7 +90,8 @@ pub type Ledger { pub readonly opening: Mix, pub readonly lots: List<Lot> }
 
   claim every id in 0..@lots.size { is_traceable(id, @lots) }
 
-  claim every method { @opening == old @opening and is_continued(old @lots, @lots) }
+  claim every method { is_continued(old @lots, @lots) }
+  claim every method except [receive] { @intake == old @intake }
 
 // Whether the later record still has every lot as it was made, and none has come back into stock or
 // been consumed a second time.
@@ -139,36 +141,44 @@ pub spec fn exchanges(ids: [LotId], earlier: [Lot], later: [Lot]) -> Bool {
   }
 }
 
-pub spec fn is_as_declared(lot: Lot, origin: Origin, opening: OpeningLot) -> Bool {
+pub spec fn is_as_declared(lot: Lot, origin: Origin, declared: DeclaredLot) -> Bool {
   lot.status is :in_stock
     and lot.parents.is_empty()
-    and lot.mix.weight == opening.grades.sum(((_, grams)) => grams)
-    and lot.certifications == opening.certifications
+    and lot.mix.weight == declared.grades.sum(((_, grams)) => grams)
+    and lot.certifications == declared.certifications
     and every grade: Grade {
       lot.mix.grams_of(origin, grade)
-        == opening.grades.sum(((each, grams)) => if each == grade { grams } else { 0 })
+        == declared.grades.sum(((each, grams)) => if each == grade { grams } else { 0 })
     }
 }
 
-pub fn Ledger.new(stock: [OpeningLot]) -> Ledger {
+pub fn Ledger.new(stock: [DeclaredLot]) -> Ledger {
   claim result.lots.size == stock.size
   claim every id, lot in result.lots { is_as_declared(lot, id, stock[id]) }
 
-  var lots = List<Lot>(), everything = List<Share>()
-  for origin, opening in stock {
-    invariant lots.size == origin
-    invariant every lot in lots { lot.parents.is_empty() }
-    invariant every each: Origin { accounted_from(lots, each) == total_from(everything, each) }
-    invariant every each: Origin, grade: Grade {
-      accounted_of(lots, each, grade) == total_of(everything, each, grade)
-    }
+  var ledger = Ledger { intake: [], lots: [] }
+  for at, declared in stock {
+    invariant ledger.lots.size == at
+    invariant every id, lot in ledger.lots { is_as_declared(lot, id, stock[id]) }
 
-    mix = Mix.of(opening.grades.map(((grade, grams)) => Share { origin, grade, grams }))
-    everything.extend(mix.shares)
-    lots.push(Lot { mix, certifications: opening.certifications, parents: [] })
+    _ = ledger.receive(declared)
   }
 
-  Ledger { opening: Mix.of(everything), lots }
+  ledger
+}
+
+// Takes in a lot from outside, which has the next number and is an origin of its own.
+pub fn Ledger.receive(edit self, declared: DeclaredLot) -> LotId {
+  claim result == old @lots.size and is_as_declared(@lots[result], result, declared)
+  claim adds_to_stock(1, old @lots, @lots) and changes_only([], old @lots, @lots)
+  claim exchanges([], old @lots, @lots)
+  claim @intake == old @intake + @lots[result].mix.shares
+
+  origin = @lots.size
+  mix = Mix.of(declared.grades.map(((grade, grams)) => Share { origin, grade, grams }))
+  @intake.extend(mix.shares)
+  @lots.push(Lot { mix, certifications: declared.certifications, parents: [] })
+  origin
 }
 
 pub fn Ledger.is_in_stock(self, id: LotId) -> Bool {
@@ -302,19 +312,19 @@ pub fn Ledger.bag(edit self, id: LotId, size: Grams) -> (LotRange, LotId) {
     invariant is_continued(old @lots, @lots) and @lots[id].status is :used_up
     invariant changes_only([id], old @lots, @lots) and adds_to_stock(at, old @lots, @lots)
     invariant weight_accounted(@lots) + filled[at..].sum(each => each.weight) + rest.weight
-      == @opening.weight
+      == total(@intake)
     invariant every origin: Origin {
       accounted_from(@lots, origin)
           + filled[at..].sum(each => each.grams_from(origin))
           + rest.grams_from(origin)
-        == @opening.grams_from(origin)
+        == total_from(@intake, origin)
     }
 
     invariant every origin: Origin, grade: Grade {
       accounted_of(@lots, origin, grade)
           + filled[at..].sum(each => each.grams_of(origin, grade))
           + rest.grams_of(origin, grade)
-        == @opening.grams_of(origin, grade)
+        == total_of(@intake, origin, grade)
     }
 
     invariant every lot in @lots { is_honestly_certified(lot, @lots) }
@@ -400,13 +410,13 @@ pub fn Ledger.blend(edit self, ingredients: [LotId]) -> LotId {
 
     invariant every origin: Origin, grade: Grade {
       accounted_of(@lots, origin, grade) + total_of(shares, origin, grade)
-        == @opening.grams_of(origin, grade)
+        == total_of(@intake, origin, grade)
     }
 
     invariant total(shares) == weight_in(old @lots, ingredients[..at])
-    invariant weight_accounted(@lots) + total(shares) == @opening.weight
+    invariant weight_accounted(@lots) + total(shares) == total(@intake)
     invariant every origin: Origin {
-      accounted_from(@lots, origin) + total_from(shares, origin) == @opening.grams_from(origin)
+      accounted_from(@lots, origin) + total_from(shares, origin) == total_from(@intake, origin)
     }
 
     invariant every origin: Origin {
@@ -455,7 +465,7 @@ pub fn Ledger.waste(edit self, id: LotId) {
 pub data Balance { stock: Grams, shipped: Grams, waste: Grams }
 
 pub fn Ledger.balance(self) -> Balance {
-  claim result.stock + result.shipped + result.waste == @opening.weight
+  claim result.stock + result.shipped + result.waste == total(@intake)
 
   Balance {
     stock: @weight_with(:in_stock),

@@ -14,8 +14,21 @@ test "a split consumes its lot, and the books still balance" {
   expect ledger.balance() == Balance { stock: 50, shipped: 70, waste: 30 }
 }
 
+test "a received lot takes the next number, and is an origin like any other" {
+  var ledger = plain_stock([100])
+  (part, _) = ledger.split(0, 30)
+  received = ledger.receive(DeclaredLot { grades: [(0, 6), (1, 4)], certifications: [7] })
+  expect received == 3 and ledger.lots[received].certifications == [7]
+
+  blend = ledger.blend([received, part])
+  expect origins(ledger, blend) == [(0, 30), (3, 10)]
+
+  ledger.ship(blend)
+  expect ledger.balance() == Balance { stock: 70, shipped: 40, waste: 0 }
+}
+
 test "both parts of a sorted lot keep its certifications" {
-  var ledger = Ledger([OpeningLot { grades: [(0, 96), (1, 4)], certifications: [7] }])
+  var ledger = Ledger([DeclaredLot { grades: [(0, 96), (1, 4)], certifications: [7] }])
   (defects, good) = ledger.sort_out(0, 1)
   expect ledger.weight(defects) == 4 and ledger.weight(good) == 96
   expect ledger.lots[defects].certifications == [7] and ledger.lots[good].certifications == [7]
@@ -70,7 +83,7 @@ test "each bag of a blend has its own whole grams of each origin" {
 
 fn blend_certifications(stock: [(Grams, List<Certification>)]) -> List<Certification> {
   var ledger = Ledger(stock.map(((grams, certifications)) => {
-    OpeningLot { grades: [(0, grams)], certifications }
+    DeclaredLot { grades: [(0, grams)], certifications }
   }))
 
   blend = ledger.blend(List.filled_by(stock.size, id => LotId(id)))
@@ -85,8 +98,8 @@ test "one gram without a certification costs the blend that certification" {
 
 test "a part of an uncertified blend stays so, even with 0 g of the uncertified origin" {
   var ledger = Ledger([
-    OpeningLot { grades: [(0, 900_000), (1, 99_000)], certifications: [1, 2] },
-    OpeningLot { grades: [(0, 1)], certifications: [2] },
+    DeclaredLot { grades: [(0, 900_000), (1, 99_000)], certifications: [1, 2] },
+    DeclaredLot { grades: [(0, 1)], certifications: [2] },
   ])
   blend = ledger.blend([0, 1])
   part = match each(0..3) {
@@ -124,7 +137,7 @@ test "rounding doesn't pile up in the last bags of a long run" {
 fn expect_fair_bags(stock: [List<Grams>], size: Grams) {
   var ledger = Ledger(stock.map(weights => {
     grades = List.filled_by(weights.size, grade => (Grade(grade), weights[grade]))
-    OpeningLot { grades, certifications: [] }
+    DeclaredLot { grades, certifications: [] }
   }))
 
   blend = ledger.blend(List.filled_by(stock.size, id => LotId(id)))

@@ -2,7 +2,7 @@
 
 pub type Grams = Int where it >= 0
 
-// An origin is the number of an opening lot.
+// An origin is the number of an opening lot, or of one that was received.
 pub type Origin = Size
 pub type Grade = Size
 

@@ -95,7 +95,8 @@ fn origins(books: Books, lots: [LotId]) -> List<(Origin, Grams)> {
 
 fn describe_balance(books: Books) -> Text {
   ledger = books.ledger
-  opening = ledger.opening.by_origin()
+  intake = mix.Mix.of(ledger.intake)
+  opening = intake.by_origin()
   statuses: List<Status> = [:shipped, :wasted, :in_stock]
   columns = statuses.map(status => {
     ledger.by_origin(books.holdings.flat_map(holding => {
@@ -110,7 +111,7 @@ fn describe_balance(books: Books) -> Text {
   }
 
   balance = ledger.balance()
-  totals = [ledger.opening.weight, balance.shipped, balance.waste, balance.stock]
+  totals = [intake.weight, balance.shipped, balance.waste, balance.stock]
   rows.push(["(all)"] + totals.map(grams => show_weight(grams)))
   "Balance\n{indented(unicode.format_table(rows, [:left, :right, :right, :right, :right]), "  ")}"
 }

@@ -1,5 +1,5 @@
 import ./fixtures { origins, plain_stock }
-import ./ledger { OpeningLot }
+import ./ledger { DeclaredLot }
 
 fn filled(kind: SiloKind, edit ledger: Ledger, lots: [LotId]) -> Silo {
   var silo = Silo(kind)
@@ -32,8 +32,8 @@ test "a fifo silo gives its oldest coffee first" {
 
 test "a silo is clean once it's empty, and not a gram before" {
   var ledger = Ledger([
-    OpeningLot { grades: [(0, 100)], certifications: [] },
-    OpeningLot { grades: [(0, 1000)], certifications: [1] },
+    DeclaredLot { grades: [(0, 100)], certifications: [] },
+    DeclaredLot { grades: [(0, 1000)], certifications: [1] },
   ])
   var silo = filled(each(SiloKind.all), edit ledger, [0])
   left = each(0, 1)
