@@ -1,6 +1,8 @@
 // How a run ends: the ledger, and where each lot in it is.
 import time { Date }
+import ./balance { Totals }
 import ./ledger { Ledger, LotId, LotRange, Status, tally }
+import ./mix { Origin }
 import ./silo { SiloKind }
 import ./source { Position }
 
@@ -26,17 +28,21 @@ pub type Namings = Map<Position, List<LotRange>>
 
 // What the program calls the things that the ledger only numbers.
 pub data Labels {
-  origins: List<(Text, Text)> = [],  // each opening lot's name and producer
+  origins: Map<Origin, (Text, Text)> = Map(),  // each declared lot's name and producer
   certifications: List<Text> = [],
   bags: Set<LotId> = Set(),
   names: Map<Text, Namings> = Map(),             // those given outside any procedure
   silo_history: Map<Text, List<LotId>> = Map(),  // every lot that each silo has held
 }
 
+// The part of the run that the report is about.
+pub data Period { start: Totals, end: Totals, is_dated: Bool }
+
 pub type Books {
   pub readonly ledger: Ledger,
   pub readonly holdings: List<Holding>,
   pub readonly labels: Labels,
+  pub readonly period: Period,
 } where accounts_for_every_lot(ledger, holdings)
 
 // How many times the lot is listed in places of that kind.
@@ -48,7 +54,12 @@ pub spec fn times_listed(status: Status, holdings: [Holding], id: LotId) -> Int 
   })
 }
 
-pub fn Books.new(take ledger: Ledger, take holdings: List<Holding>, take labels: Labels) -> Books {
+pub fn Books.new(
+  take ledger: Ledger,
+  take holdings: List<Holding>,
+  take labels: Labels,
+  take period: Period,
+) -> Books {
   // No lot has disappeared: each that isn't used up is listed once, where the ledger says it went.
   proved require every id: LotId {
     times_listed(:shipped, holdings, id) == tally(:shipped, ledger.lots, id)
@@ -56,7 +67,7 @@ pub fn Books.new(take ledger: Ledger, take holdings: List<Holding>, take labels:
       and times_listed(:in_stock, holdings, id) == tally(:in_stock, ledger.lots, id)
   }
 
-  Books { ledger, holdings, labels }
+  Books { ledger, holdings, labels, period }
 }
 
 // Whether each lot that isn't used up is in exactly one holding, of the kind that the ledger says.

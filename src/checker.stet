@@ -31,7 +31,12 @@ pub fn check(take items: List<Item>) -> Program {
   Program { items, left_in_stock: checker.scope.unconsumed() }
 }
 
-type Checker { scope: Scope, procedures: Map<Text, Signature> = Map(), opening_weight: Grams = 0 }
+type Checker {
+  scope: Scope,
+  procedures: Map<Text, Signature> = Map(),
+  intake: Grams = 0,
+  has_days: Bool = false,
+}
 
 fn Checker.item(edit self, item: Item) {
   claim every known: Known {
@@ -44,10 +49,13 @@ fn Checker.item(edit self, item: Item) {
     :grades(names) => @declare(names, :grade)
     :certifications(names) => @declare(names, :certification)
     :silo(name, _) => @scope.declare(name, :silo)
-    :lot(lot) => @opening_lot(lot)
+    :lot(lot) => @lot(lot)
     :procedure(procedure) => @procedure(procedure)
     :statement(statement) => @statement(statement)
-    :day(_) => @scope.end_day()
+    :day(_) => {
+      @scope.end_day()
+      @has_days = true
+    }
   }
 }
 
@@ -75,13 +83,14 @@ fn Checker.declare(edit self, names: [Name], type: Type) {
   }
 }
 
-fn Checker.opening_lot(edit self, lot: LotDeclaration) {
+fn Checker.lot(edit self, lot: LotDeclaration) {
   @distinct_names(lot.certifications, :certification)
   @distinct_names(lot.grades.map(((name, _)) => name), :grade)
 
-  // No lot outweighs the opening stock, so this one test keeps every later sum of lots in range.
-  @opening_weight = @opening_weight.checked_add(lot.weight)
-    else fail mistake(lot.name.at, "with this lot, the opening stock is too heavy to count")
+  // No lot outweighs all that has come in, so this one test keeps every later sum of lots in range.
+  coffee = if @has_days { "the coffee that has come in" } else { "the opening stock" }
+  @intake = @intake.checked_add(lot.weight)
+    else fail mistake(lot.name.at, "with this lot, {coffee} is too heavy to count")
   @scope.bind(lot.name, :lot, is_for_good: true)
 }
 

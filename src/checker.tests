@@ -75,6 +75,13 @@ test "the opening stock has to be countable" {
     == "with this lot, the opening stock is too heavy to count"
 }
 
+test "so does all that's received, even if some has left" {
+  days = "day 2027-01-11\nship(\"X\", a, b)\nday 2027-01-12"
+  expect verdict([days, `lot c: 9223372036854775607 g from "C"`]) == "c"
+  expect verdict([days, `lot c: 9223372036854775608 g from "C"`])
+    == "with this lot, the coffee that has come in is too heavy to count"
+}
+
 fn lost_in_p(name: Str) -> Text {
   "`{name}` would disappear when `p` ends: return it, ship it, waste it or put it in a silo"
 }

@@ -12,34 +12,37 @@ import ./source { Mistake, mistake }
 import ./syntax { Call, Expression, Item, Literal, LotDeclaration, Name, Procedure, Statement }
 import ./warehouse { Value, Warehouse, are_like, times_held, times_on_floor }
 
-// Beans that the opening stock gives no grade. Declared grades are numbered from 1.
+// Beans that their lot's declaration gives no grade. Declared grades are numbered from 1.
 const ungraded: Grade = 0
 
 pub fn run(program: Program) -> Books {
   var interpreter = open(program.items)
   var frame = Frame { is_outermost: true }
-  var next_origin: LotId = 0
+  var lots_declared: LotId = 0
+  opening_lots = count_opening_lots(program.items)
+  start = interpreter.warehouse.totals()
   for at, item in program.items {
-    invariant next_origin == count_lots(program.items[..at])
+    invariant lots_declared == count_lots(program.items[..at])
     invariant frame.fits(known_after(program.items[..at]))
       and are_procedures_of(interpreter.procedures, program.items[..at])
 
     // Only the opening lots that are yet to be declared have no name.
     invariant every id: LotId {
       interpreter.spare(frame, known_after(program.items[..at]), id)
-        == if next_origin <= id < count_lots(program.items) { 1 } else { 0 }
+        == if lots_declared <= id < opening_lots { 1 } else { 0 }
     }
 
     spec known = known_after(program.items[..at])
     spec procedures = interpreter.procedures
-    interpreter.follow_item(edit frame, item, next_origin, proof_only(known))
-    if item is :lot(_) { next_origin += 1 }
+    origin = if lots_declared < opening_lots { lots_declared } else { none }
+    interpreter.follow_item(edit frame, item, origin, proof_only(known))
+    if item is :lot(_) { lots_declared += 1 }
     proof one_more_item(procedures, interpreter.procedures, program.items[..at], item)
   }
 
   floor = program.left_in_stock.map(name => (name.text, frame.values[name.text]))
   proof the_floor_has_it_all(frame, known_after(program.items), program.left_in_stock, floor)
-  (take interpreter.warehouse).close(floor)
+  (take interpreter.warehouse).close(floor, start)
 }
 
 type Interpreter {
@@ -51,16 +54,23 @@ type Interpreter {
 
 type Frame { values: Map<Text, Value> = Map(), is_outermost: Bool = false }
 
+// The opening stock is the lots that are declared above the first day, or all if there are no days.
+fn count_opening_lots(items: [Item]) -> Size {
+  first_day = items.find_where(item => item is :day(_)) else items.size
+  items[..first_day].count(item => item is :lot(_))
+}
+
 // Takes in all the declarations first, since the ledger has to start with the whole opening stock.
 fn open(items: [Item]) -> Interpreter {
   claim every id: LotId {
-    result.warehouse.loose(id) == if id < count_lots(items) { 1 } else { 0 }
+    result.warehouse.loose(id) == if id < count_opening_lots(items) { 1 } else { 0 }
   }
 
   var declared = Map<Text, Value>(), labels = Labels {}, last_grade = ungraded
   var stock = List<DeclaredLot>(), silos = Map<Text, SiloKind>()
+  opening_lots = count_opening_lots(items)
   for at, item in items {
-    invariant stock.size == count_lots(items[..at])
+    invariant stock.size == min(count_lots(items[..at]), opening_lots)
 
     match item {
       :grades(names) => for name in names {
@@ -75,9 +85,9 @@ fn open(items: [Item]) -> Interpreter {
         declared[name.text] = :silo(name.text)
         silos[name.text] = kind
       }
-      :lot(lot) => {
-        stock.push(opening_lot(lot, declared))
-        labels.origins.push((lot.name.text, lot.producer))
+      :lot(lot) => if stock.size < opening_lots {
+        labels.origins[stock.size] = (lot.name.text, lot.producer)
+        stock.push(declared_lot(lot, declared))
       }
       :procedure(_) | :statement(_) | :day(_) => {}
     }
@@ -86,28 +96,28 @@ fn open(items: [Item]) -> Interpreter {
   Interpreter { warehouse: Warehouse(Ledger(stock), labels, silos), declared }
 }
 
-fn opening_lot(lot: LotDeclaration, declared: Map<Text, Value>) -> DeclaredLot {
-  var opening = DeclaredLot { grades: [(ungraded, lot.ungraded)], certifications: [] }
+fn declared_lot(lot: LotDeclaration, declared: Map<Text, Value>) -> DeclaredLot {
+  var numbered = DeclaredLot { grades: [(ungraded, lot.ungraded)], certifications: [] }
   for (name, grams) in lot.grades {
     :grade(grade) = declared[name.text] else panic("the checker saw a grade here")
-    opening.grades.push((grade, grams))
+    numbered.grades.push((grade, grams))
   }
 
   for name in lot.certifications {
     :certification(id) = declared[name.text] else panic("the checker saw a certification here")
-    opening.certifications.push(id)
+    numbered.certifications.push(id)
   }
 
-  opening.certifications.sort()
-  opening
+  numbered.certifications.sort()
+  numbered
 }
 
-// If the item is an opening lot, `origin` is its number.
+// If the item is an opening lot, `origin` is its number. Any other lot is received.
 fn Interpreter.follow_item(
   edit self,
   edit frame: Frame,
   item: Item,
-  origin: LotId,
+  origin: LotId?,
   known: ProofOnly<Known>,
 ) {
   proved require @is_ready(frame, known), known.allows_item(item)
@@ -119,7 +129,7 @@ fn Interpreter.follow_item(
     every id: LotId {
       @spare(frame, known.after_item(item), id)
         == (old self).spare(old frame, known, id)
-          - if item is :lot(_) and id == origin { 1 } else { 0 }
+          - if item is :lot(_) and origin == id { 1 } else { 0 }
     }
   }
 
@@ -128,8 +138,9 @@ fn Interpreter.follow_item(
     :certifications(names) => frame.forget(names, known, proof_only(Type.certification))
     :silo(name, _) => frame.forget([name], known, proof_only(Type.silo))
     :lot(lot) => {
-      @bind(edit frame, lot.name, :lot(origin))
-      proof a_name_holds_it(old frame, frame, known, (lot.name, :lot), :lot(origin))
+      id = origin else @warehouse.receive(declared_lot(lot, @declared), lot.name.text, lot.producer)
+      @bind(edit frame, lot.name, :lot(id))
+      proof a_name_holds_it(old frame, frame, known, (lot.name, :lot), :lot(id))
     }
     :procedure(procedure) => @procedures[procedure.name.text] = Frozen.of(procedure)
     :statement(statement) => @execute(edit frame, statement, known) catch TooDeep(_) {

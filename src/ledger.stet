@@ -462,12 +462,15 @@ pub fn Ledger.waste(edit self, id: LotId) {
   @lots[id].status = :wasted
 }
 
-pub data Balance { stock: Grams, shipped: Grams, waste: Grams }
+pub data Balance { intake: Grams, stock: Grams, shipped: Grams, waste: Grams }
+
+pub spec fn Balance.adds_up(self) -> Bool { @stock + @shipped + @waste == @intake }
 
 pub fn Ledger.balance(self) -> Balance {
-  claim result.stock + result.shipped + result.waste == total(@intake)
+  claim result.adds_up() and result.intake == total(@intake)
 
   Balance {
+    intake: @intake.sum(share => share.grams),
     stock: @weight_with(:in_stock),
     shipped: @weight_with(:shipped),
     waste: @weight_with(:wasted),

@@ -11,7 +11,7 @@ test "a split consumes its lot, and the books still balance" {
 
   ledger.waste(sample)
   ledger.ship(rest)
-  expect ledger.balance() == Balance { stock: 50, shipped: 70, waste: 30 }
+  expect ledger.balance() == Balance { intake: 150, stock: 50, shipped: 70, waste: 30 }
 }
 
 test "a received lot takes the next number, and is an origin like any other" {
@@ -24,7 +24,7 @@ test "a received lot takes the next number, and is an origin like any other" {
   expect origins(ledger, blend) == [(0, 30), (3, 10)]
 
   ledger.ship(blend)
-  expect ledger.balance() == Balance { stock: 70, shipped: 40, waste: 0 }
+  expect ledger.balance() == Balance { intake: 110, stock: 70, shipped: 40, waste: 0 }
 }
 
 test "both parts of a sorted lot keep its certifications" {

@@ -651,3 +651,165 @@ test "a shipment is dated by its day, which lasts across files" with scenarios {
     ]
   })
 }
+
+const week_stock = """
+  certifications organic
+  lot cerrado: 200 kg from "Chapadão" certified organic
+  lot mogiana: 100 kg from "Alta Mogiana"
+  silo tower: mixing
+  """
+
+const week_monday = """
+  day 2027-01-11
+  sacks, rest = bag(cerrado, 60 kg)
+  first, others = pick(sacks, 1)
+  ship("Oslo", first)
+  ship("Kobe", others)
+  fill(tower, rest)
+  """
+
+const week_tuesday = """
+  day 2027-01-12
+  lot sul: 80 kg from "Sul de Minas"
+  fill(tower, sul)
+  waste("samples", draw(tower, 1 kg))
+  sacks, rest = bag(draw(tower, 70 kg), 60 kg)
+  ship("Hamburg", sacks)
+  """
+
+const week_thursday = """
+  day 2027-01-14
+  sample, kept = split(rest, 500 g)
+  waste("samples", sample)
+  lot bahia: 50.5 kg from "Bahia"
+  silo bin: fifo holding mogiana
+  sacks = blend(kept, bahia)
+  ship("Trieste", sacks)
+  """
+
+// What the command does with three days of work, each in a file of its own.
+fn expect_week(options: Str, result: CommandResult) {
+  files: List<(Str, [u8])> = [
+    ("stock", week_stock.bytes),
+    ("mon", week_monday.bytes),
+    ("tue", week_tuesday.bytes),
+    ("thu", week_thursday.bytes),
+  ]
+  scenarios.run(main, autostart: false, files: files, () => {
+    expect run_command("stock mon tue thu {options}") == result
+  })
+}
+
+test "a delivery takes the next lot number, and leaves those of earlier bags alone" with scenarios {
+  report = """
+    Shipment 1 to Oslo on 2027-01-11
+      60 000 g in 1 bag (lot 3), certified organic
+        cerrado  Chapadão  60 000 g  100.00%
+
+    Shipment 2 to Kobe on 2027-01-11
+      120 000 g in 2 bags (lots 4-5), certified organic
+        cerrado  Chapadão  120 000 g  100.00%
+
+    Shipment 3 to Hamburg on 2027-01-12
+      60 000 g in 1 bag (lot 16), uncertified
+        cerrado  Chapadão      12 000 g  20.00%
+        sul      Sul de Minas  48 000 g  80.00%
+
+    Shipment 4 to Trieste on 2027-01-14
+      60 000 g loose (lot 22), uncertified
+        cerrado  Chapadão       1 900 g   3.17%
+        sul      Sul de Minas   7 600 g  12.67%
+        bahia    Bahia         50 500 g  84.17%
+
+    Waste: samples
+      1 500 g loose (lots 12, 18), uncertified
+        cerrado  Chapadão        300 g  20.00%
+        sul      Sul de Minas  1 200 g  80.00%
+
+    Silo: tower (mixes completely)
+      29 000 g loose (lot 14), uncertified
+        cerrado  Chapadão       5 800 g  20.00%
+        sul      Sul de Minas  23 200 g  80.00%
+
+    Silo: bin (empties oldest first)
+      100 000 g loose (lot 21), uncertified
+        mogiana  Alta Mogiana  100 000 g  100.00%
+
+    Balance
+      origin     opening   received    shipped    waste      stock
+      cerrado  200 000 g        0 g  193 900 g    300 g    5 800 g
+      mogiana  100 000 g        0 g        0 g      0 g  100 000 g
+      sul            0 g   80 000 g   55 600 g  1 200 g   23 200 g
+      bahia          0 g   50 500 g   50 500 g      0 g        0 g
+      (all)    300 000 g  130 500 g  300 000 g  1 500 g  129 000 g
+
+    Recall of lot 4
+      60 000 g in 1 bag (lot 4), certified organic
+        cerrado  Chapadão  60 000 g  100.00%
+      Shipment 2 to Kobe on 2027-01-11
+        60 000 g in 1 bag (lot 4), certified organic
+
+    """
+  expect_week("--faulty 4", CommandResult { stdout: report })
+}
+
+// What the command says of this program, which has to have a mistake.
+fn expect_mistake(program: Str, first_line: Str, options: Str = "") {
+  files: List<(Str, [u8])> = [("a.coffee", program.bytes)]
+  scenarios.run(main, autostart: false, files: files, () => {
+    result = run_command("a.coffee {options}")
+    expect result.exit_code == 1 and result.stdout == ""
+    expect result.stderr.lines()[0] == first_line
+  })
+}
+
+const first_day = """
+  lot cerrado: 130 kg from "Chapadão"
+  lot sul: 70 kg from "Sul de Minas"
+  day 2027-01-11
+  sacks, remainder = bag(cerrado, 60 kg)
+  ship("Oslo", sacks)
+  """
+
+test "a name that still holds coffee can't be given on the next day" with scenarios {
+  expect_mistake(
+    "{first_day}\nday 2027-01-12\nsacks, remainder = bag(sul, 60 kg)\n",
+    "a.coffee:7:8: error: the name `remainder` is taken",
+  )
+}
+
+test "a date that doesn't exist is a mistake" with scenarios {
+  expect_mistake(
+    "{first_day}\nday 2027-02-29\nship(\"Kobe\", sul)\n",
+    "a.coffee:6:5: error: this isn't a real date, written YYYY-MM-DD",
+  )
+}
+
+test "a name that's given on several days gets a recall for each" with scenarios {
+  program = """
+    day 2027-01-11
+    lot cerrado: 60 kg from "Cerrado"
+    order = blend(cerrado)
+    ship("Oslo", order)
+    day 2027-01-12
+    lot sul: 60 kg from "Sul"
+    order = sul
+    ship("Kobe", order)
+    """
+  recall = """
+    order (named at day.coffee:3:1)
+      60 000 g loose (lot 2), uncertified
+        cerrado  Cerrado  60 000 g  100.00%
+      Shipment 1 to Oslo on 2027-01-11
+        60 000 g loose (lot 2), uncertified
+
+    Recall of order (named at day.coffee:7:1)
+      60 000 g loose (lot 3), uncertified
+        sul  Sul  60 000 g  100.00%
+      Shipment 2 to Kobe on 2027-01-12
+        60 000 g loose (lot 3), uncertified
+        has 60 000 g of sul
+
+    """
+  expect_recall(program, "order", recall)
+}

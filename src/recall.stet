@@ -9,7 +9,7 @@ pub fn touched_by(ledger: Ledger, faulty: [LotId]) -> List<Bool> {
     result[id] == (faulty.has(id) or any parent in lot.parents { result[parent] })
   }
 
-  // No gram of a faulty opening lot escapes the recall.
+  // No gram of a faulty opening or received lot escapes the recall.
   claim every id, lot in ledger.lots {
     every origin in faulty {
       if lot.mix.grams_from(origin) > 0 { result[id] }

@@ -42,7 +42,7 @@ fn describe_lots(books: Books, heading: Str, named: [LotId]) -> Text {
     lots = holding.lots.filter(id => touched[id] and books.ledger.weight(id) > 0)
     if lots.is_empty() { continue }
     text.add("  {title(holding.place)}\n    {summary(books, lots)}\n")
-    if faulty is [origin] and origin < books.labels.origins.size {
+    if faulty is [origin] and books.labels.origins.has(origin) {
       text.add("    {content(books, lots, origin)}\n")
     }
   }
@@ -50,7 +50,7 @@ fn describe_lots(books: Books, heading: Str, named: [LotId]) -> Text {
   text + silos_visited(books, touched) + lots_used_up(books, touched)
 }
 
-// Only an opening lot's grams are followed through a blend.
+// Only an origin's grams are followed through a blend.
 fn content(books: Books, lots: [LotId], origin: LotId) -> Text {
   (name, _) = books.labels.origins[origin]
   grams = books.ledger.by_origin(lots).get(origin)

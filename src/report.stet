@@ -1,7 +1,8 @@
 // Writes out where the coffee went, and whose it is.
 import unicode
+import ./balance { Row }
 import ./books { Books, Holding, Place }
-import ./ledger { LotId, Status }
+import ./ledger { LotId }
 import ./mix { Grams, Origin }
 import ./quantity { show_share, show_weight }
 
@@ -88,32 +89,32 @@ pub fn origin_table(books: Books, lots: [LotId]) -> Text {
   indented(unicode.format_table(rows, [:left, :left, :right, :right]), "    ")
 }
 
-// The grams of each origin in these lots, in the order of the opening stock.
+// The grams of each origin in these lots, in the order they were declared.
 fn origins(books: Books, lots: [LotId]) -> List<(Origin, Grams)> {
   books.ledger.by_origin(lots).into_list().sorted()
 }
 
 fn describe_balance(books: Books) -> Text {
-  ledger = books.ledger
-  intake = mix.Mix.of(ledger.intake)
-  opening = intake.by_origin()
-  statuses: List<Status> = [:shipped, :wasted, :in_stock]
-  columns = statuses.map(status => {
-    ledger.by_origin(books.holdings.flat_map(holding => {
-      if holding.place.status() == status { holding.lots } else { List<LotId>() }
-    }))
-  })
-
-  var rows: List<List<Text>> = [["origin", "opening", "shipped", "waste", "stock"]]
+  period = books.period
+  var rows: List<List<Text>> = [["origin", "opening", "received", "shipped", "waste", "stock"]]
   for origin, (name, _) in books.labels.origins {
-    weights = [opening.get(origin) else 0] + columns.map(column => column.get(origin) else 0)
-    rows.push([name] + weights.map(grams => show_weight(grams)))
+    rows.push(cells(name, balance.row_for(origin, period.start, period.end)))
   }
 
-  balance = ledger.balance()
-  totals = [intake.weight, balance.shipped, balance.waste, balance.stock]
-  rows.push(["(all)"] + totals.map(grams => show_weight(grams)))
-  "Balance\n{indented(unicode.format_table(rows, [:left, :right, :right, :right, :right]), "  ")}"
+  rows.push(cells("(all)", balance.row_for_all(period.start, period.end)))
+
+  // Nothing is received in a program without days.
+  if not period.is_dated {
+    for edit row in rows { _ = row.remove(2) }
+  }
+
+  table = unicode.format_table(rows, [:left, :right, :right, :right, :right, :right])
+  "Balance\n{indented(table, "  ")}"
+}
+
+fn cells(name: Str, row: Row) -> List<Text> {
+  weights = [row.opening, row.received, row.shipped, row.waste, row.stock]
+  [Text(name)] + weights.map(grams => show_weight(grams))
 }
 
 fn indented(text: Str, indent: Str) -> Text {

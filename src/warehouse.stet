@@ -2,9 +2,11 @@
 part proofs/warehouse
 
 import time { Date }
-import ./books { Books, Holding, Labels, times_listed }
+import ./balance { Totals }
+import ./books { Books, Holding, Labels, Period, times_listed }
 import ./ledger {
-  Certification, Ledger, Lot, LotId, LotRange, Status, can_consume, is_continued, tally,
+  Certification, DeclaredLot, Ledger, Lot, LotId, LotRange, Status, can_consume, is_continued,
+  tally,
 }
 import ./mix { Grade, Grams }
 import ./operations { Operation, Type }
@@ -125,6 +127,16 @@ pub fn Warehouse.start_day(edit self, date: Date) {
 
   @today = date
 }
+
+pub fn Warehouse.receive(edit self, lot: DeclaredLot, name: Str, producer: Str) -> LotId {
+  claim every id: LotId { @loose(id) == (old self).loose(id) + [result].count_of(id) }
+
+  origin = @ledger.receive(lot)
+  @labels.origins[origin] = (name, producer)
+  origin
+}
+
+pub fn Warehouse.totals(self) -> Totals { Totals(@ledger) }
 
 // Remembers what a name stood for, so that a recall can ask for it after it's consumed.
 pub fn Warehouse.label(edit self, name: Name, value: Value) {
@@ -289,11 +301,12 @@ pub spec fn times_on_floor(floor: [(Text, Value)], id: LotId) -> Int {
 }
 
 // `floor` is the coffee that the program still has names for.
-pub fn Warehouse.close(take self, floor: [(Text, Value)]) -> Books {
+pub fn Warehouse.close(take self, floor: [(Text, Value)], take start: Totals) -> Books {
   proved require every id: LotId { times_on_floor(floor, id) == @loose(id) }
 
   for name, silo in @silos { @labels.silo_history[name] = silo.ever_held }
 
+  period = Period { start, end: @totals(), is_dated: @today is not none }
   Warehouse { ledger, labels, silos, shipments, waste, today: _ } = take self
   var holdings = shipments
   for reason, lots in waste {
@@ -328,5 +341,5 @@ pub fn Warehouse.close(take self, floor: [(Text, Value)]) -> Books {
     holdings.push(Holding { place: :silo(name, silo.kind), lots: silo.lots() })
   }
 
-  Books(ledger, holdings, labels)
+  Books(ledger, holdings, labels, period)
 }
