@@ -63,6 +63,10 @@ pub data Row { opening: Grams, received: Grams, shipped: Grams, waste: Grams, st
 
 spec fn Row.adds_up(self) -> Bool { @opening + @received == @shipped + @waste + @stock }
 
+pub fn Row.is_all_zero(self) -> Bool {
+  self == Row { opening: 0, received: 0, shipped: 0, waste: 0, stock: 0 }
+}
+
 pub fn row_for(origin: Origin, start: Totals, end: Totals) -> Row {
   claim result.adds_up()
   claim result.opening == start.of(origin).stock and result.stock == end.of(origin).stock

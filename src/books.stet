@@ -1,6 +1,7 @@
 // How a run ends: the ledger, and where each lot in it is.
 import time { Date }
 import ./balance { Totals }
+import ./days { Dates }
 import ./ledger { Ledger, LotId, LotRange, Status, tally }
 import ./mix { Origin }
 import ./silo { SiloKind }
@@ -36,7 +37,13 @@ pub data Labels {
 }
 
 // The part of the run that the report is about.
-pub data Period { start: Totals, end: Totals, is_dated: Bool }
+pub data Period {
+  days: Dates?,    // none if it's the whole program
+  is_dated: Bool,  // whether the program has days
+  start: Totals,
+  end: Totals,
+  holdings: List<Holding>,  // what left in that time, and the stock at its end
+}
 
 pub type Books {
   pub readonly ledger: Ledger,

@@ -20,6 +20,26 @@ pub type Program {
 pub fn check(take items: List<Item>) -> Program {
   claim if succeeds { result.items == old items }
 
+  left_in_stock = check_items(items)
+  Program { items, left_in_stock }
+}
+
+// The names that hold coffee after that many items. Keeping them for each day would cost more than
+// checking those items again.
+pub fn Program.stock_after(self, count: Size) -> List<Name> {
+  require count <= @items.size
+  claim known_after(@items[..count]).has_coffee_in(result)
+
+  if count == @items.size { return @left_in_stock }
+  check_items(@items[..count]) catch _ { panic("these items have passed already") }
+}
+
+// Returns the names that still hold coffee.
+fn check_items(items: [Item]) -> List<Name> {
+  claim if succeeds {
+    ownership.keeps_the_rules(items) and known_after(items).has_coffee_in(result)
+  }
+
   var checker = Checker { scope: Scope() }
   for at, item in items {
     invariant checker.knows_outermost(known_after(items[..at]))
@@ -28,7 +48,7 @@ pub fn check(take items: List<Item>) -> Program {
     checker.item(item)
   }
 
-  Program { items, left_in_stock: checker.scope.unconsumed() }
+  checker.scope.unconsumed()
 }
 
 type Checker {

@@ -3,11 +3,11 @@ part proofs/interpreter
 
 import ./books { Books, Labels }
 import ./checker { Program }
+import ./days { Span }
 import ./ledger { Ledger, LotId, DeclaredLot }
 import ./mix { Grade }
 import ./operations { Operation, Type }
 import ./ownership { Known, known_after }
-import ./silo { SiloKind }
 import ./source { Mistake, mistake }
 import ./syntax { Call, Expression, Item, Literal, LotDeclaration, Name, Procedure, Statement }
 import ./warehouse { Value, Warehouse, are_like, times_held, times_on_floor }
@@ -15,34 +15,52 @@ import ./warehouse { Value, Warehouse, are_like, times_held, times_on_floor }
 // Beans that their lot's declaration gives no grade. Declared grades are numbered from 1.
 const ungraded: Grade = 0
 
-pub fn run(program: Program) -> Books {
-  var interpreter = open(program.items)
-  var frame = Frame { is_outermost: true }
-  var lots_declared: LotId = 0
-  opening_lots = count_opening_lots(program.items)
-  start = interpreter.warehouse.totals()
-  for at, item in program.items {
-    invariant lots_declared == count_lots(program.items[..at])
-    invariant frame.fits(known_after(program.items[..at]))
-      and are_procedures_of(interpreter.procedures, program.items[..at])
+// Runs the whole program. The books' period is that span of its days, or else all of it.
+pub fn run(program: Program, span: Span? = none) -> Books {
+  items = program.items
+  (start, end) = (span?.start else 0, span?.end else items.size)
+  if not days.is_between_days(items, end) { panic("a span is made of whole days") }
 
-    // Only the opening lots that are yet to be declared have no name.
-    invariant every id: LotId {
-      interpreter.spare(frame, known_after(program.items[..at]), id)
-        == if lots_declared <= id < opening_lots { 1 } else { 0 }
-    }
+  var interpreter = open(items), frame = Frame { is_outermost: true }
+  interpreter.follow_items(edit frame, program, 0, start)
+  mark = interpreter.warehouse.mark()
+  interpreter.follow_items(edit frame, program, start, end)
+  period = interpreter.warehouse.period(mark, frame.floor(program, end), span?.dates)
+  interpreter.follow_items(edit frame, program, end, items.size)
+  (take interpreter.warehouse).close(frame.floor(program, items.size), period)
+}
 
-    spec known = known_after(program.items[..at])
-    spec procedures = interpreter.procedures
+fn Interpreter.follow_items(edit self, edit frame: Frame, program: Program, from: Size, to: Size) {
+  require from <= to <= program.items.size
+  proved require @has_reached(from, frame, program.items)
+  claim if succeeds { @has_reached(to, frame, program.items) }
+
+  items = program.items
+  opening_lots = count_opening_lots(items)
+  var lots_declared: LotId = items[..from].count(item => item is :lot(_))
+  for at in from..to {
+    invariant lots_declared == count_lots(items[..at]) and @has_reached(at, frame, items)
+
+    spec procedures = @procedures
     origin = if lots_declared < opening_lots { lots_declared } else { none }
-    interpreter.follow_item(edit frame, item, origin, proof_only(known))
-    if item is :lot(_) { lots_declared += 1 }
-    proof one_more_item(procedures, interpreter.procedures, program.items[..at], item)
+    @follow_item(edit frame, items[at], origin, proof_only(known_after(items[..at])))
+    if items[at] is :lot(_) { lots_declared += 1 }
+    proof one_more_item(procedures, @procedures, items[..at], items[at])
+  }
+}
+
+// The coffee that has a name once that many items have been followed.
+fn Frame.floor(self, program: Program, count: Size) -> List<(Text, Value)> {
+  require count <= program.items.size
+  proved require @fits(known_after(program.items[..count]))
+  claim every id: LotId {
+    times_on_floor(result, id) == @holds(known_after(program.items[..count]), id)
   }
 
-  floor = program.left_in_stock.map(name => (name.text, frame.values[name.text]))
-  proof the_floor_has_it_all(frame, known_after(program.items), program.left_in_stock, floor)
-  (take interpreter.warehouse).close(floor, start)
+  names = program.stock_after(count)
+  floor = names.map(name => (name.text, @values[name.text]))
+  proof the_floor_has_it_all(self, known_after(program.items[..count]), names, floor)
+  floor
 }
 
 type Interpreter {
@@ -67,7 +85,7 @@ fn open(items: [Item]) -> Interpreter {
   }
 
   var declared = Map<Text, Value>(), labels = Labels {}, last_grade = ungraded
-  var stock = List<DeclaredLot>(), silos = Map<Text, SiloKind>()
+  var stock = List<DeclaredLot>()
   opening_lots = count_opening_lots(items)
   for at, item in items {
     invariant stock.size == min(count_lots(items[..at]), opening_lots)
@@ -81,10 +99,7 @@ fn open(items: [Item]) -> Interpreter {
         declared[name.text] = :certification(labels.certifications.size)
         labels.certifications.push(name.text)
       }
-      :silo(name, kind) => {
-        declared[name.text] = :silo(name.text)
-        silos[name.text] = kind
-      }
+      :silo(name, _) => declared[name.text] = :silo(name.text)
       :lot(lot) => if stock.size < opening_lots {
         labels.origins[stock.size] = (lot.name.text, lot.producer)
         stock.push(declared_lot(lot, declared))
@@ -93,7 +108,7 @@ fn open(items: [Item]) -> Interpreter {
     }
   }
 
-  Interpreter { warehouse: Warehouse(Ledger(stock), labels, silos), declared }
+  Interpreter { warehouse: Warehouse(Ledger(stock), labels), declared }
 }
 
 fn declared_lot(lot: LotDeclaration, declared: Map<Text, Value>) -> DeclaredLot {
@@ -136,7 +151,10 @@ fn Interpreter.follow_item(
   match item {
     :grades(names) => frame.forget(names, known, proof_only(Type.grade))
     :certifications(names) => frame.forget(names, known, proof_only(Type.certification))
-    :silo(name, _) => frame.forget([name], known, proof_only(Type.silo))
+    :silo(name, kind) => {
+      frame.forget([name], known, proof_only(Type.silo))
+      @warehouse.add_silo(name.text, kind)
+    }
     :lot(lot) => {
       id = origin else @warehouse.receive(declared_lot(lot, @declared), lot.name.text, lot.producer)
       @bind(edit frame, lot.name, :lot(id))

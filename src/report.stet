@@ -2,6 +2,7 @@
 import unicode
 import ./balance { Row }
 import ./books { Books, Holding, Place }
+import ./days { Dates }
 import ./ledger { LotId }
 import ./mix { Grams, Origin }
 import ./quantity { show_share, show_weight }
@@ -9,9 +10,14 @@ import ./quantity { show_share, show_weight }
 // With `each_lot`, every bag, loose lot and silo layer also gets a line of its own.
 pub fn describe(books: Books, each_lot: Bool) -> Text {
   var sections = List<Text>()
-  for holding in books.holdings { sections.push(describe_holding(books, holding, each_lot)) }
+  if books.period.days is some(days) { sections.push("{heading(days)}\n") }
+  for holding in books.period.holdings { sections.push(describe_holding(books, holding, each_lot)) }
   sections.push(describe_balance(books))
   sections.join("\n")
+}
+
+fn heading(days: Dates) -> Text {
+  if days.first == days.last { "Day {days.first}" } else { "Days {days.first} to {days.last}" }
 }
 
 pub fn title(place: Place) -> Text {
@@ -98,7 +104,8 @@ fn describe_balance(books: Books) -> Text {
   period = books.period
   var rows: List<List<Text>> = [["origin", "opening", "received", "shipped", "waste", "stock"]]
   for origin, (name, _) in books.labels.origins {
-    rows.push(cells(name, balance.row_for(origin, period.start, period.end)))
+    row = balance.row_for(origin, period.start, period.end)
+    if period.days is none or not row.is_all_zero() { rows.push(cells(name, row)) }
   }
 
   rows.push(cells("(all)", balance.row_for_all(period.start, period.end)))

@@ -4,6 +4,7 @@ part proofs/warehouse
 import time { Date }
 import ./balance { Totals }
 import ./books { Books, Holding, Labels, Period, times_listed }
+import ./days { Dates }
 import ./ledger {
   Certification, DeclaredLot, Ledger, Lot, LotId, LotRange, Status, can_consume, is_continued,
   tally,
@@ -63,9 +64,9 @@ pub data Refusal { message: Text }
 pub type Warehouse {
   ledger: Ledger,
   labels: Labels,
-  silos: Map<Text, Silo>,
+  silos: Map<Text, Silo> = Map(),
   shipments: List<Holding> = [],
-  waste: Map<Text, List<LotId>> = Map(),  // by reason
+  waste: List<(Text, List<LotId>)> = [],  // each with its reason, oldest first
   today: Date? = none,
 }
   claim every _, silo in @silos { silo.agrees_with(@ledger.lots) }
@@ -75,12 +76,18 @@ pub type Warehouse {
 
   // Each lot that has been shipped or wasted is on record once, and no other is.
   claim every id: LotId {
-    @shipments.sum(shipment => shipment.lots.count_of(id)) == tally(:shipped, @ledger.lots, id)
+    times_shipped(@shipments, id) == tally(:shipped, @ledger.lots, id)
   }
   claim every shipment in @shipments { shipment.place is :shipment(_, _, _) }
-  claim every id: LotId {
-    @waste.values().sum(lots => lots.count_of(id)) == tally(:wasted, @ledger.lots, id)
-  }
+  claim every id: LotId { times_wasted(@waste, id) == tally(:wasted, @ledger.lots, id) }
+
+spec fn times_shipped(shipments: [Holding], id: LotId) -> Int {
+  shipments.sum(shipment => shipment.lots.count_of(id))
+}
+
+spec fn times_wasted(waste: [(Text, List<LotId>)], id: LotId) -> Int {
+  waste.sum(((_, lots)) => lots.count_of(id))
+}
 
 // 1 if the lot is in stock and in no silo, so that it's the program's to account for.
 pub spec fn Warehouse.loose(self, id: LotId) -> Int {
@@ -102,24 +109,20 @@ spec fn in_silos(silos: Map<Text, Silo>, id: LotId) -> Int {
   silos.values().sum(silo => silo.layers.items().count_of(id))
 }
 
-pub fn Warehouse.new(
-  take ledger: Ledger,
-  take labels: Labels,
-  kinds: Map<Text, SiloKind>,
-) -> Warehouse {
+pub fn Warehouse.new(take ledger: Ledger, take labels: Labels) -> Warehouse {
   proved require every lot in ledger.lots { lot.status is :in_stock }
   claim every id: LotId {
     result.loose(id) == if id < (old ledger).lots.size { 1 } else { 0 }
   }
 
-  var silos = Map<Text, Silo>()
-  for name, kind in kinds {
-    invariant every _, silo in silos { silo.layers.is_empty() and silo.weight == 0 }
+  Warehouse { ledger, labels }
+}
 
-    silos[name] = Silo(kind)
-  }
+pub fn Warehouse.add_silo(edit self, name: Str, kind: SiloKind) {
+  require not @silos.has(name)
+  claim every id: LotId { @loose(id) == (old self).loose(id) }
 
-  Warehouse { ledger, labels, silos }
+  @silos[name] = Silo(kind)
 }
 
 pub fn Warehouse.start_day(edit self, date: Date) {
@@ -135,8 +138,6 @@ pub fn Warehouse.receive(edit self, lot: DeclaredLot, name: Str, producer: Str) 
   @labels.origins[origin] = (name, producer)
   origin
 }
-
-pub fn Warehouse.totals(self) -> Totals { Totals(@ledger) }
 
 // Remembers what a name stood for, so that a recall can ask for it after it's consumed.
 pub fn Warehouse.label(edit self, name: Name, value: Value) {
@@ -208,7 +209,7 @@ pub fn Warehouse.perform(edit self, operation: Operation, arguments: [Value]) ->
       [:text(reason), ..] = arguments else mistyped()
       lots = lots_in(arguments[1..])
       send_off(edit @ledger, lots, :wasted)
-      @waste.get_or_insert(reason, []).append(lots)
+      @waste.push((reason, lots))
       []
     }
     :weight => {
@@ -300,29 +301,66 @@ pub spec fn times_on_floor(floor: [(Text, Value)], id: LotId) -> Int {
   floor.sum(((_, value)) => value.holds(id))
 }
 
-// `floor` is the coffee that the program still has names for.
-pub fn Warehouse.close(take self, floor: [(Text, Value)], take start: Totals) -> Books {
+// How far the books had got when a period began.
+pub type Mark { totals: Totals, shipments: Size, waste: Size }
+
+pub fn Warehouse.mark(self) -> Mark {
+  Mark { totals: Totals(@ledger), shipments: @shipments.size, waste: @waste.size }
+}
+
+// Takes stock, for the time from the mark until now. `floor` is the coffee that the program still
+// has names for.
+pub fn Warehouse.period(self, since: Mark, floor: [(Text, Value)], days: Dates?) -> Period {
   proved require every id: LotId { times_on_floor(floor, id) == @loose(id) }
 
+  Period {
+    days,
+    is_dated: @today is not none,
+    start: since.totals,
+    end: Totals(@ledger),
+    holdings: @holdings(@shipments[since.shipments..], @waste[since.waste..], floor),
+  }
+}
+
+pub fn Warehouse.close(take self, floor: [(Text, Value)], take period: Period) -> Books {
+  proved require every id: LotId { times_on_floor(floor, id) == @loose(id) }
+
+  holdings = @holdings(@shipments, @waste, floor)
   for name, silo in @silos { @labels.silo_history[name] = silo.ever_held }
 
-  period = Period { start, end: @totals(), is_dated: @today is not none }
-  Warehouse { ledger, labels, silos, shipments, waste, today: _ } = take self
-  var holdings = shipments
-  for reason, lots in waste {
+  Books(take @ledger, holdings, take @labels, period)
+}
+
+// Lists those shipments, that waste by reason, and then all the stock.
+fn Warehouse.holdings(
+  self,
+  shipments: [Holding],
+  waste: [(Text, List<LotId>)],
+  floor: [(Text, Value)],
+) -> List<Holding> {
+  proved require every shipment in shipments { shipment.place is :shipment(_, _, _) }
+  proved require every id: LotId { times_on_floor(floor, id) == @loose(id) }
+  claim lists_departures(result, shipments, waste)
+  claim every id: LotId {
+    times_listed(:in_stock, result, id) == tally(:in_stock, @ledger.lots, id)
+  }
+
+  grouped = by_reason(waste)
+  var holdings = copy shipments
+  for reason, lots in grouped {
     invariant every id: LotId {
-      times_listed(:shipped, holdings, id) == tally(:shipped, ledger.lots, id)
+      times_listed(:shipped, holdings, id) == times_shipped(shipments, id)
         and times_listed(:in_stock, holdings, id) == 0
         and times_listed(:wasted, holdings, id)
             + _rest.entry_list().sum(each => each.value.count_of(id))
-          == tally(:wasted, ledger.lots, id)
+          == times_wasted(waste, id)
     }
 
     holdings.push(Holding { place: :waste(reason), lots })
   }
 
   for at, (name, value) in floor {
-    invariant lists_all_that_left(holdings, ledger.lots)
+    invariant lists_departures(holdings, shipments, waste)
     invariant every id: LotId {
       times_listed(:in_stock, holdings, id) == times_on_floor(floor[..at], id)
     }
@@ -330,16 +368,26 @@ pub fn Warehouse.close(take self, floor: [(Text, Value)], take start: Totals) ->
     holdings.push(Holding { place: :floor(name), lots: lots_in([value]) })
   }
 
-  for name, silo in silos {
-    invariant lists_all_that_left(holdings, ledger.lots)
+  for name, silo in @silos {
+    invariant lists_departures(holdings, shipments, waste)
     invariant every id: LotId {
       times_listed(:in_stock, holdings, id)
           + _rest.entry_list().sum(each => each.value.layers.items().count_of(id))
-        == tally(:in_stock, ledger.lots, id)
+        == tally(:in_stock, @ledger.lots, id)
     }
 
     holdings.push(Holding { place: :silo(name, silo.kind), lots: silo.lots() })
   }
 
-  Books(ledger, holdings, labels, period)
+  holdings
+}
+
+fn by_reason(waste: [(Text, List<LotId>)]) -> Map<Text, List<LotId>> {
+  claim every id: LotId {
+    result.values().sum(lots => lots.count_of(id)) == times_wasted(waste, id)
+  }
+
+  var grouped = Map<Text, List<LotId>>()
+  for (reason, lots) in waste { grouped.get_or_insert(reason, []).extend(lots) }
+  grouped
 }

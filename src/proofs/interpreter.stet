@@ -39,6 +39,18 @@ spec fn Interpreter.is_ready(self, frame: Frame, known: Known) -> Bool {
     and every id: LotId { @spare(frame, known, id) >= 0 }
 }
 
+// Whether that many of the program's items have been followed.
+spec fn Interpreter.has_reached(self, count: Int, frame: Frame, items: [Item]) -> Bool {
+  0 <= count <= items.size
+    and frame.fits(known_after(items[..count]))
+    and are_procedures_of(@procedures, items[..count])
+    // Only the opening lots that are yet to be declared have no name.
+    and every id: LotId {
+      @spare(frame, known_after(items[..count]), id)
+        == if count_lots(items[..count]) <= id < count_opening_lots(items) { 1 } else { 0 }
+    }
+}
+
 // Whether a step has left the callers' lots alone, and has a usable name for all the others.
 spec fn Interpreter.has_stepped(
   self,

@@ -11,9 +11,13 @@ spec fn are_sent_off(ids: [LotId], status: Status, earlier: [Lot], later: [Lot])
   }
 }
 
-spec fn lists_all_that_left(holdings: [Holding], lots: [Lot]) -> Bool {
+spec fn lists_departures(
+  holdings: [Holding],
+  shipments: [Holding],
+  waste: [(Text, List<LotId>)],
+) -> Bool {
   every id: LotId {
-    times_listed(:shipped, holdings, id) == tally(:shipped, lots, id)
-      and times_listed(:wasted, holdings, id) == tally(:wasted, lots, id)
+    times_listed(:shipped, holdings, id) == times_shipped(shipments, id)
+      and times_listed(:wasted, holdings, id) == times_wasted(waste, id)
   }
 }
