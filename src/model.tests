@@ -2,8 +2,10 @@
 // real one. It has no ledger: each heap of coffee just remembers every name that it has been part
 // of.
 import random
-import ./books { Books }
+import ./balance { Row }
+import ./books { Books, Holding, Place }
 import ./checker
+import ./days { Dates }
 import ./interpreter
 import ./parser
 import ./recall { touched_by }
@@ -91,6 +93,7 @@ type Model {
   waste: List<Heap> = [],
   mixing: List<Heap> = [],
   fifo: List<Heap> = [],
+  declared: List<Heap> = [],
 }
 
 fn Model.put_down(edit self, take heaps: List<Heap>, is_bags: Bool = false) -> Text {
@@ -197,38 +200,47 @@ fn Model.follow(edit self, step: Step) {
 
 data Opening { weight: Weight, defects: Tenths, is_organic: Bool }
 
+fn Model.declare(edit self, lot: Opening) {
+  origin = @declared.size
+  var grams = List.filled(2 * origins, 0)
+  grams[2 * origin + 1] = (lot.weight * lot.defects + 5) / 10
+  grams[2 * origin] = lot.weight - grams[2 * origin + 1]
+  heap = Heap { grams, is_organic: lot.is_organic, has_been: Set() }
+  @declared.push(heap)
+  certified = if lot.is_organic { "certified organic" } else { "" }
+  @lines.push(
+    "lot {@put_down([heap])}: {lot.weight} g from \"P\" {certified} graded {lot.defects * 10}% defects"
+  )
+}
+
 fn modeled(stock: [Opening; 4], steps: [Step]) -> Model {
   var model = Model {}
-  for origin, lot in stock {
-    var grams = List.filled(2 * origins, 0)
-    grams[2 * origin + 1] = (lot.weight * lot.defects + 5) / 10
-    grams[2 * origin] = lot.weight - grams[2 * origin + 1]
-    name = model.put_down([Heap { grams, is_organic: lot.is_organic, has_been: Set() }])
-    certified = if lot.is_organic { "certified organic" } else { "" }
-    model.lines.push(
-      "lot {name}: {lot.weight} g from \"P\" {certified} graded {lot.defects * 10}% defects"
-    )
-  }
-
+  for lot in stock { model.declare(lot) }
   for step in steps { model.follow(step) }
   model
 }
 
-fn run(lines: [Text]) -> Books {
-  interpreter.run(checker.check(parser.parse([Source { name: "test", text: lines.join("\n") }])))
+fn run(lines: [Text], wanted: Dates? = none) -> Books {
+  program = checker.check(parser.parse([Source { name: "test", text: lines.join("\n") }]))
+  dates = wanted else return interpreter.run(program)
+  interpreter.run(program, days.covered(program.items, dates))
 }
 
 // Each real holding's lots, as the model would describe them.
-fn observed(books: Books) -> List<List<Heap>> {
+fn observed(books: Books, holdings: [Holding]) -> List<List<Heap>> {
   recalls = books.labels.names.map((name, namings) => {
     [ranges] = namings.values() else panic("the model gives each name once")
     (name, touched_by(books.ledger, ranges.flat_map(range => range.ids())))
   })
 
-  books.holdings.map(holding => holding.lots.map(id => {
+  holdings.map(holding => holding.lots.map(id => {
     lot = books.ledger.lots[id]
     var grams = List.filled(2 * origins, 0), has_been = Set<Text>()
-    for share in lot.mix.shares { grams[2 * share.origin + share.grade] = share.grams }
+    for share in lot.mix.shares {
+      origin = books.labels.origins.position(share.origin) else panic("it was declared")
+      grams[2 * origin + share.grade] = share.grams
+    }
+
     for (name, touched) in recalls {
       if touched[id] { has_been.add(name) }
     }
@@ -244,7 +256,8 @@ fn with_coffee(holdings: [List<Heap>]) -> List<List<Heap>> {
 fn expect_agreement(model: Model) {
   floor = model.floor.map(named => named.heaps)
   expected = model.shipments + [model.waste] + floor + [model.mixing, model.fifo]
-  expect with_coffee(observed(run(model.lines))) == with_coffee(expected)
+  books = run(model.lines)
+  expect with_coffee(observed(books, books.holdings)) == with_coffee(expected)
 }
 
 test "every lot's origins, certification and recalls match the model" (
@@ -255,8 +268,8 @@ test "every lot's origins, certification and recalls match the model" (
 }
 
 // Generated lists are short, and tend to ship everything early.
-test "so do those of long runs that keep their coffee moving" {
-  var rng = random.new(each(0..40)), steps = List<Step>()
+fn long_run(seed: Int) -> List<Step> {
+  var rng = random.new(seed), steps = List<Step>()
   for _ in 0..80 {
     (a, b) = (u8(rng.below(256)), u8(rng.below(256)))
     (tenths, is_fifo) = (Tenths(rng.below(11)), rng.below(2) == 0)
@@ -273,13 +286,18 @@ test "so do those of long runs that keep their coffee moving" {
     steps.push(if rng.below(20) == 0 { :ship(a) } else { choices[rng.below(choices.size)] })
   }
 
-  stock = [
-    Opening { weight: 500, defects: 1, is_organic: true },
-    Opening { weight: 499, defects: 0, is_organic: true },
-    Opening { weight: 333, defects: 3, is_organic: true },
-    Opening { weight: 2, defects: 5, is_organic: false },
-  ]
-  expect_agreement(modeled(stock, steps))
+  steps
+}
+
+const uneven_stock = [
+  Opening { weight: 500, defects: 1, is_organic: true },
+  Opening { weight: 499, defects: 0, is_organic: true },
+  Opening { weight: 333, defects: 3, is_organic: true },
+  Opening { weight: 2, defects: 5, is_organic: false },
+]
+
+test "so do those of long runs that keep their coffee moving" {
+  expect_agreement(modeled(uneven_stock, long_run(each(0..40))))
 }
 
 test "after any run, every consumed name is refused" (stock: [Opening; 4], steps: List<Step>) {
@@ -292,4 +310,89 @@ test "after any run, every consumed name is refused" (stock: [Opening; 4], steps
 
     expect false
   }
+}
+
+type Event = work(Step) | delivery | night
+
+fn date(day: Int) -> Text { "2027-01-{(day + 1).zero_pad(2)}" }
+
+// Returns the whole warehouse as each day opens, and then as the last one closes. There are at most
+// six days, since each span of them takes a run of its own.
+fn modeled_days(stock: [Opening; 4], opening_lots: Int, events: [Event]) -> List<Model> {
+  var model = Model {}, mornings = List<Model>()
+  for lot in stock[..opening_lots] { model.declare(lot) }
+  for event in [Event.night] + events {
+    match event {
+      :work(step) => model.follow(step)
+      :delivery => if stock.get(model.declared.size) is some(lot) { model.declare(lot) }
+      :night => if mornings.size < 6 {
+        model.lines.push("day {date(mornings.size)}")
+        mornings.push(model)
+      }
+    }
+  }
+
+  mornings + [model]
+}
+
+fn Model.stock(self) -> List<List<Heap>> { @floor.map(named => named.heaps) + [@mixing, @fifo] }
+
+// A later day may give the same bags another name, which a day's report doesn't show.
+fn unnamed(holdings: [List<Heap>]) -> List<List<Heap>> {
+  with_coffee(holdings).map(heaps => heaps.map(heap => Heap { ..heap, has_been: Set() }))
+}
+
+fn grams_from(origin: Int, holdings: [List<Heap>]) -> Int {
+  holdings.sum(heaps => heaps.sum(heap => heap.grams[2 * origin] + heap.grams[2 * origin + 1]))
+}
+
+fn expect_agreement_by_day(mornings: [Model]) {
+  whole = mornings[mornings.size - 1]
+  expect_agreement(whole)
+  for first, start in mornings {
+    for next in first + 1..mornings.size {
+      end = mornings[next]
+      books = run(whole.lines, Dates.parse("{date(first)}..{date(next - 1)}"))
+      period = books.period
+      shipments = end.shipments[start.shipments.size..]
+      waste: List<List<Heap>> = [end.waste[start.waste.size..]]
+      expect unnamed(observed(books, period.holdings)) == unnamed(shipments + waste + end.stock())
+      expect period.holdings.filter(holding => holding.place is :floor(_)).map(each => each.place)
+        == end.floor.map(named => Place.floor(named.name))
+
+      for at, origin in books.labels.origins.keys() {
+        expect balance.row_for(origin, period.start, period.end) == Row {
+          opening: grams_from(at, start.stock()),
+          received: grams_from(at, [end.declared[start.declared.size..]]),
+          shipped: grams_from(at, shipments),
+          waste: grams_from(at, waste),
+          stock: grams_from(at, end.stock()),
+        }
+      }
+    }
+  }
+}
+
+type OpeningLots = Int where 0 <= it <= origins
+
+test "each span of days has the model's shipments, waste, stock and balance" (
+  stock: [Opening; 4],
+  opening_lots: OpeningLots,
+  events: List<Event>,
+) {
+  expect_agreement_by_day(modeled_days(stock, opening_lots, events))
+}
+
+test "so does each span of a long run" {
+  seed = each(0..10)
+  var events = List<Event>()
+  for at, step in long_run(seed) {
+    events.push(:work(step))
+    if at % 11 == seed { events.push(:delivery) }
+    if at % 13 == seed {
+      events.extend([:work(:waste(u8(at))), :work(:ship(u8(at))), :night])
+    }
+  }
+
+  expect_agreement_by_day(modeled_days(uneven_stock, seed % 3, events))
 }

@@ -3,11 +3,13 @@
 // doesn't.
 import random
 import ./checker
+import ./days { Dates }
 import ./interpreter
 import ./ledger { LotId }
 import ./parser
 import ./recall { touched_by }
 import ./recall_report { NoSuchLot }
+import ./report
 import ./source { Mistake, Source }
 
 // Each procedure takes two lots and returns two.
@@ -72,8 +74,8 @@ fn Author.block(edit self, given: [Text], left: [Text], depth: Int) {
   for name in held { @lines.push("waste(\"X\", {name})") }
 }
 
-// Returns the lines of a program that leaves only `kept` in stock, apart from the silo.
-fn program(seed: Int) -> List<Text> {
+// Starts with a lot called `a`, a silo called `s` and two procedures.
+fn Author.new(seed: Int) -> Author {
   var author = Author { rng: random.new(seed) }
   author.lines.push(`lot a: 900 g from "A"`)
   author.lines.push(`lot b: 500 g from "B"`)
@@ -85,6 +87,12 @@ fn program(seed: Int) -> List<Text> {
     author.procedures += 1
   }
 
+  author
+}
+
+// Returns the lines of a program that leaves only `kept` in stock, apart from the silo.
+fn program(seed: Int) -> List<Text> {
+  var author = Author(seed)
   author.block(["a"], ["kept"], 3)
   author.lines
 }
@@ -195,4 +203,48 @@ test "a recall weighs every faulty lot, and never together with coffee that was 
   }
 
   expect came_round_again >= 10
+}
+
+// Each day gives the same names again, declares more, and leaves one lot for the next.
+fn season(seed: Int, day_count: Int) -> List<Text> {
+  var author = Author(seed), kept = "a"
+  for day in 1..=day_count {
+    author.names = 0
+    author.lines.push("day 2027-01-0{day}")
+    author.lines.push("certifications c{day}")
+    author.lines.push("silo s{day}: fifo")
+    author.lines.push("lot new{day}: 300 g from \"N\" certified c{day}")
+    author.lines.push("sacks, rest = bag(new{day}, 70 g)")
+    author.lines.push("sold, stored = pick(sacks, 2)")
+    author.lines.push("ship(\"X\", sold)")
+    author.lines.push("fill(s{1 + author.rng.below(day)}, stored)")
+    author.block([kept, "rest"], ["kept{day % 2}"], 2)
+    kept = "kept{day % 2}"
+  }
+
+  author.lines
+}
+
+fn report_of(lines: [Text], dates: Str) -> Text {
+  program = checked(lines)
+  wanted = Dates.parse(dates) else panic("those are real dates")
+  report.describe(interpreter.run(program, days.covered(program.items, wanted)), each_lot: true)
+}
+
+test "adding later days never changes an earlier day's report" {
+  seed = each(0..30)
+  for last in 1..5 {
+    for first in 1..=last {
+      dates = "2027-01-0{first}..2027-01-0{last}"
+      expect report_of(season(seed, 5), dates) == report_of(season(seed, last), dates)
+    }
+  }
+}
+
+test "a lot's number stands for the same coffee once later days are added" {
+  seed = each(0..30)
+  later = interpreter.run(checked(season(seed, 5))).ledger.lots
+  for id, lot in interpreter.run(checked(season(seed, each(1..5)))).ledger.lots {
+    expect later[id] == ledger.Lot { ..lot, status: later[id].status }
+  }
 }
