@@ -22,7 +22,7 @@ pub type Scope {
   claim every text, binding in @locals {
     binding.name.text == text
       and not @declared.has(text)
-      and (binding.type.is_coffee or binding.consumed_at is none)
+      and (binding.type.is_coffee or (binding.consumed_at is none and not binding.is_for_good))
   }
 
 // The name's type, unless it hasn't been given or has been consumed.
@@ -43,6 +43,7 @@ pub spec fn Scope.continues(self, earlier: Scope) -> Bool {
       @locals.get(text) is some(now)
         and now.name == was.name
         and now.type == was.type
+        and now.is_for_good == was.is_for_good
         and if @has_consumed(text, earlier.consumed.size) {
           was.holds_coffee() and not now.holds_coffee()
         } else {
@@ -97,6 +98,7 @@ pub fn Scope.declare(edit self, name: Name, type: Type) {
 }
 
 pub fn Scope.bind(edit self, name: Name, type: Type, is_for_good: Bool = false) {
+  require type.is_coffee or not is_for_good
   claim if succeeds {
     @has_added(name.text, type, old self) and @continues(old self)
   }
