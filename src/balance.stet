@@ -22,13 +22,18 @@ spec fn grams_with(status: Status, lots: [Lot], origin: Origin) -> Int {
   lots.sum(lot => if lot.status == status { lot.mix.grams_from(origin) } else { 0 })
 }
 
-pub fn Totals.new(ledger: Ledger) -> Totals {
-  claim every origin: Origin {
-    result.of(origin).intake == total_from(ledger.intake, origin)
-      and result.of(origin).shipped == grams_with(:shipped, ledger.lots, origin)
-      and result.of(origin).waste == grams_with(:wasted, ledger.lots, origin)
-      and result.of(origin).stock == grams_with(:in_stock, ledger.lots, origin)
+// Whether each origin's totals are those of the ledger's lots.
+pub spec fn Totals.are_of(self, ledger: Ledger) -> Bool {
+  every origin: Origin {
+    @of(origin).intake == total_from(ledger.intake, origin)
+      and @of(origin).shipped == grams_with(:shipped, ledger.lots, origin)
+      and @of(origin).waste == grams_with(:wasted, ledger.lots, origin)
+      and @of(origin).stock == grams_with(:in_stock, ledger.lots, origin)
   }
+}
+
+pub fn Totals.new(ledger: Ledger) -> Totals {
+  claim result.are_of(ledger)
 
   Totals {
     intake: Mix.of(ledger.intake).by_origin(),
@@ -70,6 +75,8 @@ pub fn Row.is_all_zero(self) -> Bool {
 pub fn row_for(origin: Origin, start: Totals, end: Totals) -> Row {
   claim result.adds_up()
   claim result.opening == start.of(origin).stock and result.stock == end.of(origin).stock
+  claim result.shipped == end.of(origin).shipped - start.of(origin).shipped
+  claim result.waste == end.of(origin).waste - start.of(origin).waste
 
   between(start.of(origin), end.of(origin))
 }

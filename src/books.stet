@@ -2,7 +2,7 @@
 import time { Date }
 import ./balance { Totals }
 import ./days { Dates }
-import ./ledger { Ledger, LotId, LotRange, Status, tally }
+import ./ledger { Ledger, LotId, LotRange, Status, is_continued, tally }
 import ./mix { Origin }
 import ./silo { SiloKind }
 import ./source { Position }
@@ -43,6 +43,20 @@ pub data Period {
   start: Totals,
   end: Totals,
   holdings: List<Holding>,  // what left in that time, and the stock at its end
+  opened: ProofOnly<Ledger>,
+  closed: ProofOnly<Ledger>,
+}
+
+// Whether the period lists each lot that left during it and each that was in stock at its end, just
+// once, and weighs the ledger as it stood at both ends.
+pub spec fn Period.is_complete(self) -> Bool {
+  @start.are_of(@opened) and @end.are_of(@closed) and every id: LotId {
+    times_listed(:shipped, @holdings, id)
+        == tally(:shipped, @closed.lots, id) - tally(:shipped, @opened.lots, id)
+      and times_listed(:wasted, @holdings, id)
+        == tally(:wasted, @closed.lots, id) - tally(:wasted, @opened.lots, id)
+      and times_listed(:in_stock, @holdings, id) == tally(:in_stock, @closed.lots, id)
+  }
 }
 
 pub type Books {
@@ -73,6 +87,9 @@ pub fn Books.new(
       and times_listed(:wasted, holdings, id) == tally(:wasted, ledger.lots, id)
       and times_listed(:in_stock, holdings, id) == tally(:in_stock, ledger.lots, id)
   }
+
+  // The period's report looks its lots up in this ledger, where later days haven't changed them.
+  proved require period.is_complete() and is_continued(period.closed.lots, ledger.lots)
 
   Books { ledger, holdings, labels, period }
 }

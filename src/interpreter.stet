@@ -69,6 +69,7 @@ type Interpreter {
   procedures: Map<Text, Frozen<Procedure>> = Map(),
 }
   claim every _, value in @declared { not value.is_coffee() }
+  claim every method { @warehouse.continues(old @warehouse) }
 
 type Frame { values: Map<Text, Value> = Map(), is_outermost: Bool = false }
 

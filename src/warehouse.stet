@@ -81,6 +81,19 @@ pub type Warehouse {
   claim every shipment in @shipments { shipment.place is :shipment(_, _, _) }
   claim every id: LotId { times_wasted(@waste, id) == tally(:wasted, @ledger.lots, id) }
 
+  claim every method { @continues(old self) }
+
+// Whether this is the earlier warehouse, with all its lots and records, after some more work.
+pub spec fn Warehouse.continues(self, earlier: Warehouse) -> Bool {
+  is_continued(earlier.ledger.lots, @ledger.lots)
+    and earlier.shipments.is_prefix_of(@shipments)
+    and earlier.waste.is_prefix_of(@waste)
+}
+
+pub spec fn Warehouse.comes_after(self, period: Period) -> Bool {
+  is_continued(period.closed.lots, @ledger.lots)
+}
+
 spec fn times_shipped(shipments: [Holding], id: LotId) -> Int {
   shipments.sum(shipment => shipment.lots.count_of(id))
 }
@@ -302,16 +315,33 @@ pub spec fn times_on_floor(floor: [(Text, Value)], id: LotId) -> Int {
 }
 
 // How far the books had got when a period began.
-pub type Mark { totals: Totals, shipments: Size, waste: Size }
+pub type Mark {
+  totals: Totals,
+  shipments: Size,
+  waste: Size,
+  pub readonly warehouse: ProofOnly<Warehouse>,
+}
+  claim @totals.are_of(@warehouse.ledger)
+  claim @shipments == @warehouse.shipments.size and @waste == @warehouse.waste.size
 
 pub fn Warehouse.mark(self) -> Mark {
-  Mark { totals: Totals(@ledger), shipments: @shipments.size, waste: @waste.size }
+  claim identical(result.warehouse, self)
+
+  Mark {
+    totals: Totals(@ledger),
+    shipments: @shipments.size,
+    waste: @waste.size,
+    warehouse: proof_only(self),
+  }
 }
 
 // Takes stock, for the time from the mark until now. `floor` is the coffee that the program still
 // has names for.
 pub fn Warehouse.period(self, since: Mark, floor: [(Text, Value)], days: Dates?) -> Period {
   proved require every id: LotId { times_on_floor(floor, id) == @loose(id) }
+  proved require @continues(since.warehouse)
+  claim result.is_complete() and @comes_after(result)
+  claim identical(result.opened, since.warehouse.ledger) and identical(result.closed, @ledger)
 
   Period {
     days,
@@ -319,11 +349,14 @@ pub fn Warehouse.period(self, since: Mark, floor: [(Text, Value)], days: Dates?)
     start: since.totals,
     end: Totals(@ledger),
     holdings: @holdings(@shipments[since.shipments..], @waste[since.waste..], floor),
+    opened: proof_only(since.warehouse.ledger),
+    closed: proof_only(@ledger),
   }
 }
 
 pub fn Warehouse.close(take self, floor: [(Text, Value)], take period: Period) -> Books {
   proved require every id: LotId { times_on_floor(floor, id) == @loose(id) }
+  proved require period.is_complete() and @comes_after(period)
 
   holdings = @holdings(@shipments, @waste, floor)
   for name, silo in @silos { @labels.silo_history[name] = silo.ever_held }
