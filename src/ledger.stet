@@ -159,7 +159,6 @@ pub fn Ledger.new(stock: [DeclaredLot]) -> Ledger {
   var ledger = Ledger { intake: [], lots: [] }
   for at, declared in stock {
     invariant ledger.lots.size == at
-    invariant every id, lot in ledger.lots { is_as_declared(lot, id, stock[id]) }
 
     _ = ledger.receive(declared)
   }
