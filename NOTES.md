@@ -46,7 +46,8 @@
   stand above the first day.
 - `--day` reports the days that it covers: their shipments and waste, and the stock and silos at the
   close of the last. A recall ignores it. A bad date is refused before the program is read, but a
-  mistake in the program is reported before a `--day` that covers no day.
+  mistake in the program is reported before a `--day` that covers no day. If `--day` is given twice,
+  the last one counts.
 - A declared lot gives its grades, and sorting takes out all of one grade. So a farm with more
   defects bears more of the waste.
 - The layers of an oldest-first silo don't touch each other, until one draw takes from several. A
@@ -78,6 +79,8 @@
   A name that's given in a `repeat` stands for its lots of every round. If one of those was made from
   another, the recall weighs it apart, after "then, reusing some of that", so that no coffee is
   counted twice.
+- Each place that gave a name costs its recall one search of every lot. With 312,000 bags, a name
+  that's given on 250 days takes about 3 s to recall, and a lot's own name or a number 0.2 s.
 - A procedure sees the silos, grades and certifications above it, and can't call itself.
 - Nesting is limited to protect the stack: about 200 levels of blocks, of parentheses or of terms in
   a sum, 1,000 calls, and 2,000 blocks across those calls.

@@ -12,13 +12,16 @@ stock, and everything that a faulty lot has touched.
 
 The files are read in order, as one program, so procedures can be kept apart from each day's work.
 
+- `--day DATE` reports just that day, and `--day FIRST..LAST` all the days in that span, ends
+  included. The ends needn't be days of the program.
 - `--faulty LOT` adds a recall, and may be repeated. LOT is a name that was given outside any
   procedure, even if it has been consumed since, or a lot's number in the report, such as one bag's.
   A name that was given in several places gets a separate recall for each, headed by that place.
+  A recall ignores `--day`: it covers every day, and says where the coffee is at the end.
 - `--bags` lists the origins of every single bag.
 
-It exits with 1 for a mistake in the program, with 2 for a bad option or an unreadable file, and
-with 101 if the report can't be written.
+It exits with 1 for a mistake in the program, with 2 for a bad option, a `--day` that covers no day
+or an unreadable file, and with 101 if the report can't be written.
 
 ## A program
 
@@ -49,17 +52,70 @@ Its report begins:
 Add `ship("Oslo", sacks)`, and it's refused, because `sacks` has been consumed. Leave out the
 `waste` line, and it's refused because `bad` would disappear.
 
+## Day by day
+
+This is examples/two_days.coffee. Each day could as well have a file of its own.
+
+    lot cerrado: 200 kg from "Chapadão"
+    silo tower: mixing
+
+    day 2027-01-11
+    sacks, rest = bag(cerrado, 60 kg)
+    ship("Kobe", sacks)
+
+    day 2027-01-12
+    lot sul: 80 kg from "Sul de Minas"
+    fill(tower, rest, sul)
+    sacks, leftover = bag(draw(tower, 70 kg), 60 kg)
+    ship("Hamburg", sacks)
+
+With `--day 2027-01-12`, it prints:
+
+    Day 2027-01-12
+
+    Shipment 2 to Hamburg on 2027-01-12
+      60 000 g in 1 bag (lot 11), uncertified
+        cerrado  Chapadão      12 000 g  20.00%
+        sul      Sul de Minas  48 000 g  80.00%
+
+    Stock: leftover
+      10 000 g loose (lot 12), uncertified
+        cerrado  Chapadão      2 000 g  20.00%
+        sul      Sul de Minas  8 000 g  80.00%
+
+    Silo: tower (mixes completely)
+      30 000 g loose (lot 9), uncertified
+        cerrado  Chapadão       6 000 g  20.00%
+        sul      Sul de Minas  24 000 g  80.00%
+
+    Balance
+      origin    opening  received   shipped  waste     stock
+      cerrado  20 000 g       0 g  12 000 g    0 g   8 000 g
+      sul           0 g  80 000 g  48 000 g    0 g  32 000 g
+      (all)    20 000 g  80 000 g  60 000 g    0 g  40 000 g
+
+- A `day` line starts a day, which lasts until the next, across files. Each date is later than the
+  one before, and the line can't be inside braces. Only declarations may stand above the first day.
+- Lots declared above the first day are opening stock. One that's declared in a day is *received*
+  then, and takes the next lot number, so a delivery never renumbers earlier bags.
+- A name given with `=` ends with its day, like `sacks`. But coffee keeps its name until the end of
+  the day that consumes it, so the second day can use `rest`, and can't give that name again.
+  Declared names, those of lots included, stay taken for good.
+- A `--day` report has those days' shipments and waste, and the stock and silos at the close of the
+  last. Its `opening` is the stock brought forward, and an origin whose row is all 0 g is left out.
+  The whole program is still checked and run, so a mistake on any day stops every report.
+
 ## The language
 
 A statement ends with its line, except inside parentheses or after a comma. `#` begins a comment.
 Everything is declared above its first use, and a name is given only once. But one that doesn't
-outlive its `if` or `repeat` can be given again below it.
+outlive its `if`, its `repeat` or its day can be given again below it.
 
 | Declaration | Meaning |
 |-|-|
 | `grades a, b` | Kinds of bean that sorting can take out |
 | `certifications a, b` | Certifications that lots may have |
-| `lot x: 1.2 t from "Farm" certified a, b graded 3% c, 8% d` | Opening stock. `certified` and `graded` are optional, and may each begin a line. The rest of the lot has no grade. |
+| `lot x: 1.2 t from "Farm" certified a, b graded 3% c, 8% d` | Opening stock, or a delivery if it's in a day. `certified` and `graded` are optional, and may each begin a line. The rest of the lot has no grade. |
 | `silo s: mixing`, `silo s: fifo holding x, y` | A silo that mixes completely, or empties oldest first. Either kind may start by holding lots, oldest first. |
 | `procedure p(x: lot, w: weight) -> bags, lot { … }` | A procedure. If it has results, its last line is `return` and their values. |
 
@@ -105,13 +161,20 @@ proportion of the lot that it came from, times its own weight.
 
 ### Proved of every program that the checker accepts
 
-These hold whichever way each `if` goes, for any number of rounds, and through procedures. The proof
-starts from the parsed program, and ends at the books that the report is written from.
+These hold whichever way each `if` goes, for any number of rounds or days, and through procedures.
+The proof starts from the parsed program, and ends at the books that the report is written from.
 
 - No operation is given a lot that has been used up, shipped, wasted or put in a silo, not even to
   weigh it. None consumes the same lot twice in one call.
 - When a run ends, each lot that isn't used up is listed in exactly one shipment, kind of waste,
   silo or named stock, as the ledger says that it was shipped, wasted or kept.
+- The same holds of the days that a report covers. It lists, once each, just the lots that were
+  shipped or wasted between their start and their close, and those in stock at their close.
+- The days after those change no lot that they had: its number still stands for the same grams and
+  certifications.
+- For each origin, the balance's opening and stock are the grams that the ledger had in stock at
+  that start and that close. Opening plus received equals shipped plus waste plus stock, for each
+  origin and in all.
 
 The checker is proved to enforce the rules in src/ownership.stet, and the interpreter to be safe
 with any program that keeps them. The result doesn't depend on those rules being right: it's stated
@@ -125,8 +188,9 @@ coffee from other values, but not a weight from a count, or a lot from bags. Tho
 Every lot is kept in one ledger (src/ledger.stet), which nothing else can change. For any sequence
 of operations:
 
-- Stock, shipments and waste add up to the starting weight in grams: in all, for each origin, and
-  for each grade of each origin.
+- Stock, shipments and waste add up to the opening stock and what was received, in grams: in all,
+  for each origin, and for each grade of each origin. Only receiving a lot adds coffee, and that lot
+  takes the next number.
 - A lot that's used up, shipped or wasted stays that way, and no lot's contents ever change.
 - Splitting, sorting, bagging, blending, shipping and wasting change only the lots that they're
   given. The lots that they return are new and in stock, and they make no others.
@@ -145,7 +209,7 @@ of operations:
   that of each grade of each origin. Any run of consecutive bags is less than 2 g from its share of
   each origin, and the leftover less than 1 g. There's always a way to fill the next bag like that.
 - The search behind a recall marks just the faulty lots and the lots made from them, and so misses
-  no gram of a faulty opening lot.
+  no gram of a faulty opening or received lot.
 - When a recall groups the faulty lots to weigh them, it leaves none out, and puts none with a lot
   that it was made from.
 
@@ -167,15 +231,21 @@ also stops the program if an argument has the wrong type, which the checker is t
 
 ### Only tested
 
-- Parsing, and that the opening lots get the weights, grades and certifications that were written.
+- Parsing, including dates, their order and where a day may start, and that lots get the weights,
+  grades and certifications that were written.
+- Which names a new day may give again, and the date on a shipment.
+- That a report starts and closes at the days that `--day` asks for, and so that a day opens where
+  the one before closed. Finding those days is proved, given that their dates are in order.
+- That adding later days leaves the whole text of an earlier day's report as it was.
 - That each word of the language leads to the right operation, with the right amount, silo and
   customer, and that each result goes to the right name.
 - Conditions, which branch of an `if` is taken, and how many rounds a `repeat` has.
 - Finding the lots that `--faulty` names, and the silos and names that a recall says they reached.
 - The text of the report, the recall and each mistake, including which column a total is put in.
 
-Generated programs are compared with a plain model of the warehouse (src/model.tests). Others, with
-nested blocks and procedures, have to be accepted, and then refused once they waste a lot twice or
-lose one. Their recalls mustn't depend on what other coffee was called, or count any twice
-(src/programs.tests). test/season.py runs 5,000 lots into 1,000 containers, and test/bags.py checks
-100,000 bags of one blend.
+Generated programs are compared with a plain model of the warehouse (src/model.tests), as a whole
+and for each span of their days. Others, with nested blocks and procedures, have to be accepted, and
+then refused once they waste a lot twice or lose one. Their recalls mustn't depend on what other
+coffee was called, or count any twice, and their days' reports mustn't depend on later days
+(src/programs.tests). test/season.py runs 5,000 lots into 1,000 containers, test/days.py times a
+season of 250 days against the same one undivided, and test/bags.py checks 100,000 bags of one blend.

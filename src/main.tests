@@ -31,6 +31,7 @@ const through_silos = """
 
 const procedures: [u8] = embed "../examples/procedures.coffee"
 const monday: [u8] = embed "../examples/monday.coffee"
+const two_days: [u8] = embed "../examples/two_days.coffee"
 
 fn recall_of(arguments: Str) -> Text {
   (_, some(recall)) = run_command(arguments).stdout.cut_text("\nRecall of ") else return "nothing"
@@ -46,6 +47,7 @@ fn with_files(scene: fn()) {
     ("silos", through_silos.bytes),
     ("procedures", procedures),
     ("monday", monday),
+    ("two_days", two_days),
     ("empty", "".bytes),
   ]
   scenarios.run(main, autostart: false, files: files, scene)
@@ -1001,4 +1003,35 @@ test "a day lists its own reasons for waste, even with nothing to weigh" with sc
 
     """
   expect_report(program, report, "--day 2027-01-12")
+}
+
+test "the second day of the example has the report that README.md shows" with scenarios {
+  report = """
+    Day 2027-01-12
+
+    Shipment 2 to Hamburg on 2027-01-12
+      60 000 g in 1 bag (lot 11), uncertified
+        cerrado  Chapadão      12 000 g  20.00%
+        sul      Sul de Minas  48 000 g  80.00%
+
+    Stock: leftover
+      10 000 g loose (lot 12), uncertified
+        cerrado  Chapadão      2 000 g  20.00%
+        sul      Sul de Minas  8 000 g  80.00%
+
+    Silo: tower (mixes completely)
+      30 000 g loose (lot 9), uncertified
+        cerrado  Chapadão       6 000 g  20.00%
+        sul      Sul de Minas  24 000 g  80.00%
+
+    Balance
+      origin    opening  received   shipped  waste     stock
+      cerrado  20 000 g       0 g  12 000 g    0 g   8 000 g
+      sul           0 g  80 000 g  48 000 g    0 g  32 000 g
+      (all)    20 000 g  80 000 g  60 000 g    0 g  40 000 g
+
+    """
+  with_files(() => {
+    expect run_command("two_days --day 2027-01-12") == CommandResult { stdout: report }
+  })
 }
