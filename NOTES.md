@@ -2,16 +2,17 @@
 
 ## Open questions about the spec
 
-- **In what order does a `--day` report list its waste?** Here the reasons come in the order that
-  the days covered first gave them, so that earlier days don't affect it.
-- **Should a report without `--day` leave out an origin whose row is all 0 g?** Here it doesn't, with
-  days or without, since the ticket asks that only of `--day`. It takes a lot declared as 0 g.
+- **What should happen when `_` is given coffee that weighs something?** The ticket lets `_` take
+  any result, and keeps it out of stock, waste and recalls. But `sacks, _ = bag(lot, 60 kg)` on
+  130 kg would then lose 10 kg from the books and from every recall, against rules 2, 3, 6 and 9.
+  So here the run stops with a mistake at that `_`, even for 1 g, and staff have to name that
+  coffee. If it should carry on, where should those grams be reported?
 
 ## Rules that must always hold
 
 1. A lot that has been consumed is never used again, on that day or any other.
 2. No lot disappears, overnight or otherwise: each is used up by an operation, shipped, recorded as
-   waste or listed as stock.
+   waste or listed as stock. Only a lot of 0 g can be used up by giving it to `_`.
 3. Stock, shipments and waste add up to the opening stock and what was received, in whole grams, for
    each origin and grade too.
 4. However many bags one `pick` takes from a lot, they have their share of each origin to within
@@ -48,13 +49,22 @@
   close of the last. A recall ignores it. A bad date is refused before the program is read, but a
   mistake in the program is reported before a `--day` that covers no day. If `--day` is given twice,
   the last one counts.
+- A `--day` report lists its waste in the order that the days covered first gave each reason, so
+  earlier days don't affect it.
+- Only a `--day` report leaves out an origin whose row is all 0 g. Any other shows it, with days or
+  without.
 - A declared lot gives its grades, and sorting takes out all of one grade. So a farm with more
   defects bears more of the waste.
 - The layers of an oldest-first silo don't touch each other, until one draw takes from several. A
   silo of either kind is clean once it's empty. A recall names every silo that the faulty coffee has
   been in, so that staff can judge that for themselves.
-- A lot of 0 g isn't an ingredient. It has to be accounted for like any other, but it costs a blend
-  no certification, and passes on no fault. `is_certified` is false of it, and of an empty silo.
+- A lot of 0 g isn't an ingredient. It has to be accounted for like any other, or given to `_`, but
+  it costs a blend no certification, and passes on no fault. `is_certified` is false of it, and of
+  an empty silo.
+- `_` may replace any name to the left of `=`, and stands for one result. It takes any value that
+  isn't coffee, a lot of 0 g, or no bags. That's in no report or recall, but a lot keeps its number,
+  and `--faulty` with that number says that it's empty. `_ = x` consumes `x`, if that's coffee.
+- `_` isn't a name, so it can't be used as a value, declared or recalled. `_spare` and `__` are names.
 - A fault doesn't reach backward. If a blend is found faulty, the recall covers what was made from
   it, and lists its origins so that they can be recalled too.
 - A weight that isn't whole grams is refused. So is a weight or a count like `1.200`, where the dot
