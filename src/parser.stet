@@ -116,6 +116,10 @@ fn Parser.name(edit self) -> Name {
     fail mistake(token.at, "`{token.text}` is a keyword, and can't be used here")
   }
 
+  if token.text == "_" {
+    fail mistake(token.at, "`_` isn't a name, and can only stand to the left of `=`")
+  }
+
   Name { text: token.text, at: token.at }
 }
 

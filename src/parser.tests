@@ -110,3 +110,30 @@ test "`day` is still a name" {
   expect parse_text(line)[..] is [:statement(_)]
   expect complaint("day") == "expected `=`, but found the end of the file"
 }
+
+test "`_` can't be used as a value, or declared" {
+  line = each(
+    "x = _",
+    "x = 1 g + _",
+    `waste("X", _)`,
+    "_(a)",
+    "require _",
+    "repeat _ \{}",
+    "grades a, _",
+    "certifications _",
+    `lot _: 1 g from "A"`,
+    `lot a: 1 g from "A" certified _`,
+    `lot a: 1 g from "A" graded 1% _`,
+    "silo _: fifo",
+    "silo s: fifo holding _",
+    "procedure _() \{}",
+    "procedure p(_: weight) \{}",
+    "procedure p() -> lot \{ return _ }",
+  )
+  expect complaint(line) == "`_` isn't a name, and can only stand to the left of `=`"
+}
+
+test "a longer name may begin with `_`" {
+  name = each("_spare", "__", "_1")
+  expect complaint("silo {name}: fifo\nx = weight({name})") == "none"
+}
