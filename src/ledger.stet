@@ -461,6 +461,17 @@ pub fn Ledger.waste(edit self, id: LotId) {
   @lots[id].status = :wasted
 }
 
+// Uses up lots that hold no coffee, and makes nothing from them.
+pub fn Ledger.discard(edit self, ids: [LotId]) {
+  require every id in ids { @is_in_stock(id) and @weight(id) == 0 }
+  proved require can_consume(ids, @lots) and weight_in(@lots, ids) == 0
+  claim every id in ids { @lots[id].status is :used_up }
+  claim changes_only(ids, old @lots, @lots) and @lots.size == old @lots.size
+  claim exchanges(ids, old @lots, @lots)
+
+  for id in ids { @lots[id].status = :used_up }
+}
+
 pub data Balance { intake: Grams, stock: Grams, shipped: Grams, waste: Grams }
 
 pub spec fn Balance.adds_up(self) -> Bool { @stock + @shipped + @waste == @intake }

@@ -65,6 +65,25 @@ test "an operation leaves the other lots alone, and all that it makes is in stoc
   expect ledger.lots[4..].all(lot => lot.status is :in_stock)
 }
 
+test "an empty lot can be discarded, and keeps its number" {
+  var ledger = plain_stock([0, 100])
+  ledger.discard([0])
+  expect ledger.lots.map(lot => lot.status) == [:used_up, :in_stock]
+  expect ledger.split(1, 30) == (2, 3)
+  expect ledger.balance() == Balance { intake: 100, stock: 100, shipped: 0, waste: 0 }
+}
+
+test "a lot can't be discarded if it has even a gram, or has left" {
+  var ledger = plain_stock([0, 1, 0])
+  ledger.ship(2)
+  id: LotId = each(1, 2)
+  sim.allow_panics(1)
+  expect tasks.isolated(() => {
+    var later = copy ledger
+    later.discard([0, id])
+  }) fails tasks.StopReport { reason: :panic, .. }
+}
+
 test "a lot can't be blended with itself" {
   sim.allow_panics(1)
   expect tasks.isolated(() => {
