@@ -7,7 +7,7 @@ import ./operations { Operation, Signature, Type }
 import ./ownership { Known, known_after }
 import ./scope { Effect, Scope }
 import ./source { mistake }
-import ./syntax { Call, Expression, Item, LotDeclaration, Name, Procedure, Statement }
+import ./syntax { Call, Expression, Item, LotDeclaration, Name, Procedure, Statement, Target }
 
 // Only `check` can make one, so the interpreter never sees a program that hasn't passed.
 pub type Program {
@@ -210,7 +210,7 @@ fn Checker.statement(edit self, statement: Statement) {
   }
 
   match statement {
-    :assign(names, value) => @assignment(names, value)
+    :assign(targets, value) => @assignment(targets, value)
     :requirement(condition) => expect_type(condition, @one_result(condition), [:condition])
     :choice(condition, if_so, if_not) => @choice(condition, if_so, if_not)
     :repeat(times, body) => @repeat(times, body)
@@ -376,31 +376,32 @@ fn Checker.repeat(edit self, times: Expression, body: [Statement]) {
   }
 }
 
-fn Checker.assignment(edit self, names: [Name], value: Expression) {
+fn Checker.assignment(edit self, targets: [Target], value: Expression) {
   claim if succeeds { @continues(old self) }
   claim every known: Known {
     if succeeds and (old self).knows(known) {
-      known.allows_statement(:assign(names, value))
-        and @knows(known.after_statement(:assign(names, value)))
+      known.allows_statement(:assign(targets, value))
+        and @knows(known.after_statement(:assign(targets, value)))
     }
   }
 
   types = @results(value)
-  if names.size != types.size {
+  if targets.size != types.size {
     fail mistake(
       value.at(),
-      "this gives {listed(types)}, so it needs {types.size.with_noun("name", "names")} and has {names.size}",
+      "this gives {listed(types)}, so it needs {types.size.with_noun("name", "names")} and has {targets.size}",
     )
   }
 
   spec start = self
-  spec given = ownership.paired(names, types)
-  for at, name in names {
+  for at, target in targets {
     invariant every known: Known {
-      if start.knows(known) { @has_given(known, given, at) }
+      if start.knows(known) {
+        known.can_assign(targets, types, at) and @knows(known.assigning(targets, types, at))
+      }
     }
 
-    @scope.bind(name, types[at])
+    if target is :name(name) { @scope.bind(name, types[at]) }
   }
 }
 

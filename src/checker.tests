@@ -197,3 +197,19 @@ test "a declared name stays taken for good, and a consumed lot stays consumed" {
   expect verdict([days, again]) == "the name `{name}` is taken"
   expect verdict([days, `ship("X", a)`]) == a_is_consumed
 }
+
+test "`_` stands for one result, and can be written any number of times" {
+  expect verdict(["_, _ = split(a, 1 g)", "x, _ = bag(b, 1 g)", "_ = weight(x)"]) == "x"
+  expect verdict([monday, "_ = a", tuesday, "_ = b"]) == ""
+  expect verdict(["_ = bag(a, 60 g)"]) == "this gives bags and a lot, so it needs 2 names and has 1"
+  expect verdict([`_ = ship("X", a)`]) == "this gives nothing, so it needs 0 names and has 1"
+}
+
+test "`_` consumes coffee, and leaves nothing for a block or a procedure to deal with" {
+  expect verdict(["_ = a", "w = weight(a)"]) == a_is_consumed
+  expect verdict(["procedure p(x: lot) \{ _ = x }", "p(a)"]) == "b"
+  expect verdict(["repeat 2 \{ _ = draw(s, 0 g) }"]) == "a b"
+  expect verdict([either("x, _ = split(a, 1 g)", "x = a")]) == "b x"
+  expect verdict([either("_ = a", "")])
+    == "`a` is consumed here, but not if the `if` goes the other way"
+}

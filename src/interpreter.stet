@@ -203,27 +203,34 @@ fn Interpreter.execute(
   }
 
   match statement {
-    :assign(names, expression) => {
+    :assign(targets, expression) => {
       values = @evaluate(frame, expression, known)
-      spec given = ownership.paired(names, known.results(expression))
+      spec start = known.after(expression)
+      spec types = known.results(expression)
       for at, value in values {
         invariant identical(@procedures, old @procedures)
-          and frame.fits(known.after(expression).giving(given, at))
+          and frame.fits(start.assigning(targets, types, at))
         invariant every id: LotId {
-          @spare(frame, known.after(expression).giving(given, at), id)
-              - times_held(values[at..], id)
+          @spare(frame, start.assigning(targets, types, at), id) - times_held(values[at..], id)
             == (old self).spare(old frame, known, id)
         }
 
-        spec before = frame
-        @bind(edit frame, names[at], value)
-        proof a_name_holds_it(
-          before,
-          frame,
-          known.after(expression).giving(given, at),
-          given[at],
-          value,
-        )
+        match targets[at] {
+          :name(name) => {
+            spec before = frame
+            @bind(edit frame, name, value)
+            proof a_name_holds_it(
+              before,
+              frame,
+              start.assigning(targets, types, at),
+              (name, types[at]),
+              value,
+            )
+          }
+          :blank(position) => @warehouse.discard(value) catch e {
+            fail mistake(position, e.message)
+          }
+        }
       }
     }
     :requirement(condition) => if not @holds(frame, condition, known) {

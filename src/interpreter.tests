@@ -161,3 +161,23 @@ test "a name that's given again on a later day stands for its new value" {
     "x = draw(s, 1 g)",
   ]) == "X(a100) y(a500) x(b1) s(b399)"
 }
+
+test "`_` takes an empty lot, no bags, or any value that isn't coffee" {
+  expect outcome(["x, _ = bag(a, 300 g)", "_, y = bag(b, 401 g)"]) == "x(a300 a300) y(b400)"
+
+  value = each("weight(a)", "5%", "3", `"X"`, "1 g < 2 g", "s", "defects", "organic")
+  expect outcome(["silo s: fifo holding b", "_ = {value}"]) == "a(a600) s(b400)"
+}
+
+test "`_` takes no coffee that weighs anything" {
+  (line, grams) = each(
+    ("x, _ = bag(a, 599 g)", 1),
+    ("_, x = bag(a, 250 g)", 500),
+    ("_, x = sort(a, defects)", 60),
+    ("_, _ = split(a, 0 g)", 600),
+    ("_ = b", 400),
+    ("procedure p(x: lot) \{ _ = x }\np(b)", 400),
+    ("silo s: fifo holding b\nrepeat 2 \{ x, _ = bag(draw(s, 50%), 200 g)\nship(\"X\", x) }", 100),
+  )
+  expect outcome([line]).starts_with("{grams} g of coffee would disappear into `_`")
+}

@@ -2,7 +2,7 @@
 // checker is proved to enforce them, and the interpreter to be safe with any program that keeps
 // them.
 import ./operations { Operation, Type }
-import ./syntax { Call, Expression, Item, Name, Procedure, Statement }
+import ./syntax { Call, Expression, Item, Name, Procedure, Statement, Target }
 
 // What's known at some point in a program: the type of each name that can be used there, and the
 // items above it. A name is taken out once its coffee has been handed over.
@@ -145,8 +145,21 @@ pub spec fn Known.can_give(self, names: [(Name, Type)]) -> Bool {
   every at, (name, _) in names { not @giving(names, at).types.has(name.text) }
 }
 
-pub spec fn paired(names: [Name], types: [Type]) -> [(Name, Type)] {
-  range_list(0, min(names.size, types.size)).map(at => (names[at], types[at]))
+// What's known once the first `count` results have gone to their targets. A blank gives no name.
+pub spec fn Known.assigning(self, targets: [Target], types: [Type], count: Int) -> Known {
+  claim result.above == @above
+
+  if not 0 < count <= min(targets.size, types.size) { return self }
+  earlier = @assigning(targets, types, count - 1)
+  :name(name) = targets[count - 1] else return earlier
+  earlier.with_name(name.text, types[count - 1])
+}
+
+// As with `can_give`, none of the first `count` targets is a name that's in use.
+pub spec fn Known.can_assign(self, targets: [Target], types: [Type], count: Int) -> Bool {
+  count <= targets.size and every at in 0..count {
+    if targets[at] is :name(name) { not @assigning(targets, types, at).types.has(name.text) }
+  }
 }
 
 pub spec fn Known.has_same_coffee(self, other: Known) -> Bool {
@@ -159,7 +172,7 @@ pub spec fn Known.after_statement(self, statement: Statement) -> Known {
   claim result.above == @above
 
   match statement {
-    :assign(names, value) => @after(value).giving(paired(names, @results(value)), names.size)
+    :assign(targets, value) => @after(value).assigning(targets, @results(value), targets.size)
     :requirement(condition) => @after(condition)
     :choice(condition, if_so, if_not) => @after(condition).after_either(if_so, if_not)
     :repeat(times, _) => @after(times)
@@ -182,10 +195,10 @@ pub spec fn Known.after_block(self, block: [Statement], count: Int) -> Known {
 
 pub spec fn Known.allows_statement(self, statement: Statement) -> Bool {
   match statement {
-    // Every result gets a name.
-    :assign(names, value) => @allows(value)
-      and names.size == @results(value).size
-      and @after(value).can_give(paired(names, @results(value)))
+    // Every result gets a name or a blank. Only the run can tell that a blank's coffee is empty.
+    :assign(targets, value) => @allows(value)
+      and targets.size == @results(value).size
+      and @after(value).can_assign(targets, @results(value), targets.size)
     :requirement(condition) => @allows(condition)
     :choice(condition, if_so, if_not) =>
       @allows(condition) and @after(condition).allows_either(if_so, if_not)

@@ -6,7 +6,9 @@ import ./operations { Type }
 import ./quantity { Percent, Unit }
 import ./silo { SiloKind }
 import ./source { Mistake, Position, Source, mistake }
-import ./syntax { Call, Day, Expression, Item, Literal, LotDeclaration, Name, Procedure, Statement }
+import ./syntax {
+  Call, Day, Expression, Item, Literal, LotDeclaration, Name, Procedure, Statement, Target,
+}
 
 const declarations: List<Text> = ["certifications", "grades", "lot", "procedure", "silo"]
 
@@ -273,9 +275,15 @@ fn Parser.statement(edit self) -> Statement {
   if @eat("require") { return :requirement(@expression()) }
   if @sees("(", ahead: 1) { return :assign([], @expression()) }
 
-  names = @names()
+  var targets: List<Target> = [@target()]
+  while @eat(",") { targets.push(@target()) }
   @need("=")
-  :assign(names, @expression())
+  :assign(targets, @expression())
+}
+
+fn Parser.target(edit self) -> Target {
+  at = @peek().at
+  if @eat("_") { :blank(at) } else { :name(@name()) }
 }
 
 fn Parser.expression(edit self) -> Expression {

@@ -32,8 +32,11 @@ pub fn Expression.at(self) -> Position {
   }
 }
 
+// What a result is given to. A blank is written `_`.
+pub type Target = name(Name) | blank(Position)
+
 pub type Statement =
-  | assign(List<Name>, Expression)  // A call on a line of its own assigns to no names.
+  | assign(List<Target>, Expression)  // A call on a line of its own has no targets.
   | requirement(Expression)
   | choice(condition: Expression, if_so: List<Statement>, if_not: List<Statement>)
   | repeat(times: Expression, body: List<Statement>)

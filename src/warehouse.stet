@@ -160,6 +160,26 @@ pub fn Warehouse.label(edit self, name: Name, value: Value) {
   @labels.names.get_or_insert(name.text, Map()).get_or_insert(name.at, []).push(range)
 }
 
+// Takes a result that was given to `_`. That's in no report, so it mustn't have any coffee in it.
+pub fn Warehouse.discard(edit self, value: Value) {
+  proved require @can_take([value], true)
+  claim fails == any id, lot in (old @ledger).lots { value.holds(id) > 0 and lot.mix.weight > 0 }
+  claim if succeeds {
+    every id: LotId { @loose(id) == (old self).loose(id) - value.holds(id) }
+  }
+
+  range = value.coffee() else return
+  lots = range.ids()
+  grams = @ledger.total_weight(lots)
+  if grams > 0 {
+    fail Refusal {
+      message: "{show_weight(grams)} of coffee would disappear into `_`: give it a name, then keep it, ship it, waste it or put it in a silo",
+    }
+  }
+
+  @ledger.discard(lots)
+}
+
 pub fn Warehouse.perform(edit self, operation: Operation, arguments: [Value]) -> List<Value> {
   proved require @can_take(arguments, operation.signature().consumes)
   claim if succeeds { are_like(result, operation.signature().results) }
