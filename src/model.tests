@@ -9,6 +9,7 @@ import ./days { Dates }
 import ./interpreter
 import ./parser
 import ./recall { touched_by }
+import ./report
 import ./source { Mistake, Source }
 
 const origins = 4
@@ -80,6 +81,8 @@ fn Heap.fill_bags(edit self, size: Int) -> List<Heap> {
 
 data Named { name: Text, heaps: List<Heap>, is_bags: Bool }
 
+fn Named.weight(self) -> Int { @heaps.sum(heap => heap.weight()) }
+
 type Model {
   lines: List<Text> = [
     "grades defects",
@@ -124,6 +127,7 @@ type Step =
   | draw(Tenths, is_fifo: Bool)
   | ship(u8)
   | waste(u8)
+  | discard(u8)
 
 // Takes the step and writes its line, unless there's no coffee that suits it.
 fn Model.follow(edit self, step: Step) {
@@ -194,6 +198,10 @@ fn Model.follow(edit self, step: Step) {
       coffee = @pick_up(choice, _ => true) else return
       @waste += coffee.heaps
       @lines.push("waste(\"X\", {coffee.name})")
+    }
+    :discard(choice) => {
+      nothing = @pick_up(choice, named => named.weight() == 0) else return
+      @lines.push("_ = {nothing.name}")
     }
   }
 }
@@ -312,6 +320,34 @@ test "after any run, every consumed name is refused" (stock: [Opening; 4], steps
   }
 }
 
+// Writes `_` for each result that's still on the floor, one at a time.
+fn expect_blanks_to_change_nothing_else(model: Model) {
+  named_report = report.describe(run(model.lines), each_lot: true)
+  for named in model.floor {
+    name = named.name
+    lines = model.lines.map(line => line.replace("{name},", "_,").replace("{name} =", "_ ="))
+    if lines == model.lines { continue }  // It's a declared lot.
+
+    if named.weight() > 0 {
+      expect run(lines) fails Mistake { .. }
+    } else {
+      expect report.describe(run(lines), each_lot: true)
+        == named_report.replace("Stock: {name}\n  empty\n\n", "")
+    }
+  }
+}
+
+test "`_` for an empty result takes only its section out of the report, and for any other is refused" (
+  stock: [Opening; 4],
+  steps: List<Step>,
+) {
+  expect_blanks_to_change_nothing_else(modeled(stock, steps))
+}
+
+test "so it does in a long run" {
+  expect_blanks_to_change_nothing_else(modeled(uneven_stock, long_run(each(0..20))))
+}
+
 type Event = work(Step) | delivery | night
 
 fn date(day: Int) -> Text { "2027-01-{(day + 1).zero_pad(2)}" }
@@ -389,6 +425,7 @@ test "so does each span of a long run" {
   for at, step in long_run(seed) {
     events.push(:work(step))
     if at % 11 == seed { events.push(:delivery) }
+    if at % 17 == seed { events.push(:work(:discard(u8(at)))) }
     if at % 13 == seed {
       events.extend([:work(:waste(u8(at))), :work(:ship(u8(at))), :night])
     }

@@ -129,6 +129,31 @@ test "it's refused if a lot is wasted twice, and if one isn't wasted, unless tha
   }
 }
 
+test "giving a lot to `_` and not to waste stops the run, or changes no shipment and no lot" {
+  var accepted = 0, refused = 0
+  for seed in 0..60 {
+    lines = program(seed)
+    named = interpreter.run(checked(lines))
+    for at, line in lines {
+      name = line.strip_prefix(`waste("X", `)?.trim_suffix(")") else continue
+      changed = checked(lines[..at] + ["_ = {name}"] + lines[at + 1..])
+      books = interpreter.run(changed) catch Mistake(e) {
+        expect e.message.contains("would disappear into `_`") and not e.message.starts_with("0 g")
+        refused += 1
+        continue
+      }
+
+      expect books.holdings.sum(holding => books.ledger.total_weight(holding.lots)) == 1400
+      expect books.holdings.filter(holding => holding.place is not :waste(_))
+        == named.holdings.filter(holding => holding.place is not :waste(_))
+      expect books.ledger.lots.map(lot => lot.mix) == named.ledger.lots.map(lot => lot.mix)
+      if books.holdings != named.holdings { accepted += 1 }
+    }
+  }
+
+  expect accepted >= 20 and refused >= 20
+}
+
 // The recall of that name, which is empty if no coffee had it outside a procedure.
 fn recall_of(lines: [Text], name: Str) -> Text {
   recall_report.describe(interpreter.run(checked(lines)), name, sources(lines)) catch NoSuchLot(_) {
