@@ -157,11 +157,7 @@ pub fn Ledger.new(stock: [DeclaredLot]) -> Ledger {
   claim every id, lot in result.lots { is_as_declared(lot, id, stock[id]) }
 
   var ledger = Ledger { intake: [], lots: [] }
-  for at, declared in stock {
-    invariant ledger.lots.size == at
-
-    _ = ledger.receive(declared)
-  }
+  for declared in stock { _ = ledger.receive(declared) }
 
   ledger
 }
