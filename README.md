@@ -2,8 +2,9 @@
 
 `coffee` runs a small language whose values are physical lots of coffee. Passing a lot to an
 operation consumes it, and gives new lots back. A program that could use a lot twice, or lose one,
-is refused before it runs. The report gives each shipment's origins in grams, the waste, the closing
-stock, and everything that a faulty lot has touched.
+is refused before it runs, and a run stops if `_` would swallow any coffee. The report gives each
+shipment's origins in grams, the waste, the closing stock, and everything that a faulty lot has
+touched.
 
 ## Running it
 
@@ -140,9 +141,21 @@ lot or bags, and an *amount* is a weight or a percentage.
 | `if condition { … } else { … }` | Both ways have to consume the same coffee, and leave new coffee under the same names. `else` is optional, and `else if` works. |
 | `repeat count { … }` | Each round gets its coffee from silos, and has to ship it, waste it or put it in a silo |
 
-Every result needs a name, or goes straight into another call. A procedure has to consume or return
-all the coffee that it holds. Coffee that still has a name at the end of the program is reported as
-stock.
+Every result needs a name or `_`, or goes straight into another call. A procedure has to consume or
+return all the coffee that it holds. Coffee that still has a name at the end of the program is
+reported as stock.
+
+### A result that isn't needed
+
+When a draw fills its bags exactly, there's no use for the leftover:
+
+    sacks, _ = bag(draw(tower, 19.2 t), 60 kg)
+
+- `_` may replace any name to the left of `=`, any number of times. Each stands for one result, which
+  no later line has to deal with. It's in no report or recall, but a lot still takes its number.
+- Coffee that's given to `_` has to be empty: a lot of 0 g, or no bags. If it has even a gram, the
+  run stops with a mistake there, since that gram would leave the books. Give it a name instead.
+- `_` isn't a name, so it can't be used as a value, declared or recalled. `_spare` is an ordinary one.
 
 ## Rounding
 
@@ -194,6 +207,8 @@ of operations:
 - A lot that's used up, shipped or wasted stays that way, and no lot's contents ever change.
 - Splitting, sorting, bagging, blending, shipping and wasting change only the lots that they're
   given. The lots that they return are new and in stock, and they make no others.
+- Only lots of 0 g are discarded, as `_` does. That uses them up, changes no other lot and makes
+  none.
 - A blend has exactly its ingredients' grams of each origin and grade. It has a certification if,
   and only if, every ingredient that isn't empty has it, and there's at least one such ingredient.
 - The parts of a split or a sort, each bag and the leftover have just the certifications of the lot
@@ -229,6 +244,9 @@ The ledger stops the program if it's asked to consume a lot twice, and no report
 every lot is accounted for. Both are proved too, so these are a second line of defense. An operation
 also stops the program if an argument has the wrong type, which the checker is tested to prevent.
 
+Coffee that's given to `_` is weighed as the program runs. That test is proved to refuse all coffee
+that weighs anything, and nothing else.
+
 ### Only tested
 
 - Parsing, including dates, their order and where a day may start, and that lots get the weights,
@@ -239,6 +257,7 @@ also stops the program if an argument has the wrong type, which the checker is t
 - That adding later days leaves the whole text of an earlier day's report as it was.
 - That each word of the language leads to the right operation, with the right amount, silo and
   customer, and that each result goes to the right name.
+- Where `_` may be written, and that writing it for a name changes no shipment and no lot's number.
 - Conditions, which branch of an `if` is taken, and how many rounds a `repeat` has.
 - Finding the lots that `--faulty` names, and the silos and names that a recall says they reached.
 - The text of the report, the recall and each mistake, including which column a total is put in.
