@@ -172,29 +172,31 @@ proportion of the lot that it came from, times its own weight.
 
 ## What's proved, and what's tested
 
-### Proved of every program that the checker accepts
+The proofs are about the *ledger*, which records every lot, and the books that are drawn up from it.
+Reading a program's text, and writing the report and recalls from those books, are only tested.
+
+### Proved of every program that's accepted
 
 These hold whichever way each `if` goes, for any number of rounds or days, and through procedures.
-The proof starts from the parsed program, and ends at the books that the report is written from.
 
 - No operation is given a lot that has been used up, shipped, wasted or put in a silo, not even to
   weigh it. None consumes the same lot twice in one call.
-- When a run ends, each lot that isn't used up is listed in exactly one shipment, kind of waste,
-  silo or named stock, as the ledger says that it was shipped, wasted or kept.
-- The same holds of the days that a report covers. It lists, once each, just the lots that were
-  shipped or wasted between their start and their close, and those in stock at their close.
-- The days after those change no lot that they had: its number still stands for the same grams and
+- When a run ends, each lot that isn't used up is in the books exactly once: in a shipment if it
+  was shipped, under waste if it was wasted, and otherwise in a silo or named stock.
+- The books for a span of days have just the lots that were shipped or wasted on those days, and
+  those in stock at the close of the last, once each.
+- As a run goes on to later days, each lot's number still stands for the same grams and
   certifications.
-- For each origin, the balance's opening and stock are the grams that the ledger had in stock at
-  that start and that close. Opening plus received equals shipped plus waste plus stock, for each
-  origin and in all.
+- For each origin, the balance's opening is the grams in stock when the span starts, and its stock
+  is the grams in stock when it ends. Opening plus received equals shipped plus waste plus stock,
+  for each origin and in all.
 
-The checker is proved to enforce the rules in src/ownership.stet, and the interpreter to be safe
-with any program that keeps them. The result doesn't depend on those rules being right: it's stated
-as the `proved require` lines of the ledger's operations, `Warehouse.perform` and `Books.new`.
+It's only tested that a correct program is accepted and runs to its end, and that a value of the
+wrong type is refused, such as a count for a weight, or bags for a lot.
 
-The proof doesn't say that a correct program is accepted, or that a run reaches its end. It tells
-coffee from other values, but not a weight from a count, or a lot from bags. Those are only tested.
+To read the proof, start at the `proved require` lines of the ledger's operations,
+`Warehouse.perform` and `Books.new`. They rest on the rules in src/ownership.stet, which every
+accepted program is proved to keep.
 
 ### Proved of the ledger
 
@@ -223,10 +225,11 @@ of operations:
 - The first N bags are less than 1 g from their exact share of each origin, and less than 2 g from
   that of each grade of each origin. Any run of consecutive bags is less than 2 g from its share of
   each origin, and the leftover less than 1 g. There's always a way to fill the next bag like that.
-- The search behind a recall marks just the faulty lots and the lots made from them, and so misses
-  no gram of a faulty opening or received lot.
-- When a recall groups the faulty lots to weigh them, it leaves none out, and puts none with a lot
-  that it was made from.
+- A recall's search finds just the faulty lots and the lots made from them, and so misses no gram
+  of a faulty opening or received lot. Listing the shipments and other places that hold those lots
+  is only tested.
+- When a recall weighs several faulty lots, it leaves none out, and never adds a lot to one that it
+  was made from.
 
 ### Proved of silos
 
@@ -235,8 +238,12 @@ of operations:
 - An oldest-first silo keeps each lot as a layer of its own, in the order they went in. A draw is a
   blend of the oldest layers, taken whole, and then of a split of the next one if that's needed.
   The rest of that layer stays at the bottom.
-- A mixing silo holds one blend of what it had and what's added. A draw is less than a gram from its
-  share of each origin, and of each grade of each origin.
+- A mixing silo holds one blend of what it had and what's added. A single draw is less than a gram
+  from its share of each origin, and of each grade of each origin. Many draws together can be much
+  further off (see Rounding).
+
+It's only tested that a silo is of the kind that was declared, and that one `fill` or `holding`
+pours its lots in the order they're written.
 
 ### Checked on every run
 
@@ -259,7 +266,7 @@ that weighs anything, and nothing else.
   customer, and that each result goes to the right name.
 - Where `_` may be written, and that writing it for a name changes no shipment and no lot's number.
 - Conditions, which branch of an `if` is taken, and how many rounds a `repeat` has.
-- Finding the lots that `--faulty` names, and the silos and names that a recall says they reached.
+- Finding the lots that `--faulty` names, and the places and names that a recall says they reached.
 - The text of the report, the recall and each mistake, including which column a total is put in.
 
 Generated programs are compared with a plain model of the warehouse (src/model.tests), as a whole
