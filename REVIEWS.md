@@ -49,3 +49,52 @@ Each was seen, and follows from README.md or NOTES.md. The likeliest to mislead 
    `ship("K", draw(s, 60 kg))` then makes two shipments, with no warning.
 9. **"The first mistake" is the first found, and not the earliest in the file.** With an unknown name
    on line 1 and a stray `$` on line 3, line 3 is reported. This one does no harm.
+
+## 2027-01-09, second review, at 3dd6384
+
+**No bug found.** This review looked where the one above didn't, and adds five points to its nine.
+
+### What was tried
+
+All of it ran through the built program.
+
+- 20,000 generated programs, against a new model that has its own checker. They nested `repeat`, `if`
+  and procedures, reused names across blocks and days, and passed silos and other values around. The
+  program refused the 2,018 that broke a rule, stopped the 6,370 that asked for something impossible,
+  and ran 11,566. The other 46 were skipped for size.
+- Those runs agreed on weights, lot numbers, certifications, `--day` and `--bags`. So did 160,000
+  recalls, down to "then, reusing some of that", the silos and the lots used up. The model had no
+  grades, and used exact fractions, from which no origin was as much as 7 g off.
+- The tickets' promises that older programs print what they did: 7,275 runs matched the build from
+  before `_` byte for byte, and 2,574 the build from before days.
+- Odd `--faulty` and `--day` values, decimal commas, invisible characters in texts, a file cut off at
+  each byte, the report piped back in, and a writer and a reader that each stalled for 70 s.
+- Ten years in 3,650 files, 30,000 `if`s, 5,000 procedures, 20,000 picks in a row, 320 recalls in one
+  command, and a recall through 100,000 rounds. Each took under 4 s. Sums, blocks and calls nested
+  inside each other past their limits were refused without a panic.
+
+### For the owner to decide
+
+Each was seen. The first two use three files, for January 11, 12 and 13. Each receives 120 kg and
+calls a procedure `export`, which ships it in 60 kg bags: to Kobe as lots 2-3, to Oslo as 6-7, and to
+Hamburg as 10-11.
+
+10. **Changing a standing procedure rewrites every past day.** Have `export` take a 300 g sample
+    before it bags, and waste the leftover. The report for January 11 now says that Kobe got one bag
+    and not two. `--faulty 7`, the number on one of Oslo's bags, finds only a sample and no shipment.
+    There's no warning. README.md suggests a shared file of procedures, and NOTES.md warns only of
+    editing the opening stock or a day. The safe way is a new procedure with a new name. Should
+    README.md say so, or should the program notice that a closed day has changed?
+11. **A day's file that's left out isn't missed,** unless a later day needs its names or its coffee.
+    Without January 12, Hamburg becomes shipment 2 with lots 6-7, and `--faulty 6` recalls Hamburg's
+    coffee and not Oslo's. A file that's cut short between statements passes in the same way.
+12. **Recalling a bad cupping sample finds no shipment.** Split `sample` from a lot, waste it, and
+    ship the rest to Kobe. `--faulty sample` lists only the waste. That's "a fault doesn't reach
+    backward", and recalling the origin does find Kobe. But a sample is the likeliest thing to be
+    found faulty, and the recall doesn't say that there's another step to take.
+13. **Retail bags make point 6 worse.** Keep 5 t in a mixing silo, and each day add 20 lots of 50 kg
+    and fill 4,000 bags of 250 g. 250 days take 39 s and 8 GB. Through a `fifo` silo that's emptied
+    daily, they take 3 s and 1 GB.
+14. **Counts have a comma where weights have a space,** as in `1 000 000 g in 4,000 bags`. In Brazil
+    that can be read as four bags, and the program refuses `1.200 kg` for the same reason. An earlier
+    ticket's cases do have the comma.
