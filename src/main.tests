@@ -1227,3 +1227,93 @@ test "a leftover that weighs something can't disappear into `_`" with scenarios 
     "a.coffee:2:8: error: 10 000 g of coffee would disappear into `_`: give it a name, then keep it, ship it, waste it or put it in a silo",
   )
 }
+
+const monday_file = """
+  lot a: 120 kg from "A"
+
+  day 2027-01-11
+  x, rest = split(a, 60 kg)
+  ship("Kobe", x)
+  """
+
+test "a delivery above its file's `day` line isn't booked on the day before" with scenarios {
+  files: List<(Str, [u8])> = [
+    ("mon.coffee", monday_file.bytes),
+    ("tue.coffee", "lot b: 80 kg from \"B\"\nday 2027-01-12\nship(\"Oslo\", b)\n".bytes),
+  ]
+  scenarios.run(main, autostart: false, files: files, () => {
+    expect run_command("mon.coffee tue.coffee --day 2027-01-11") == CommandResult {
+      exit_code: 1,
+      stderr: """
+        tue.coffee:1:1: error: this would be booked on 2027-01-11, so move it below the `day` line
+            lot b: 80 kg from "B"
+            ^
+        tue.coffee:2:5: note: this file's first day starts here
+            day 2027-01-12
+                ^
+
+        """,
+    }
+  })
+}
+
+test "of several lines that belong below the `day` line, the first is reported" with scenarios {
+  tuesday = """
+    # Tuesday
+    grades defects
+    silo bin: fifo
+    ship("Oslo", rest)
+    day 2027-01-12
+    """
+  files: List<(Str, [u8])> = [("mon.coffee", monday_file.bytes), ("tue.coffee", tuesday.bytes)]
+  scenarios.run(main, autostart: false, files: files, () => {
+    result = run_command("mon.coffee tue.coffee")
+    expect result.exit_code == 1 and result.stdout == ""
+    expect result.stderr.starts_with("tue.coffee:3:1: error: ")
+  })
+}
+
+test "a file with no `day` line continues the day, and the next may begin with its procedures"
+    with scenarios {
+  tuesday = """
+    # Tuesday
+    grades defects
+    certifications organic
+    procedure send(y: lot) \{
+      ship("Trieste", y)
+    }
+
+    day 2027-01-12
+    send(b)
+    """
+  report = """
+    Day 2027-01-11
+
+    Shipment 1 to Kobe on 2027-01-11
+      60 000 g loose (lot 2), uncertified
+        a  A  60 000 g  100.00%
+
+    Shipment 2 to Oslo on 2027-01-11
+      60 000 g loose (lot 3), uncertified
+        a  A  60 000 g  100.00%
+
+    Stock: b
+      80 000 g loose (lot 4), uncertified
+        b  B  80 000 g  100.00%
+
+    Balance
+      origin    opening  received    shipped  waste     stock
+      a       120 000 g       0 g  120 000 g    0 g       0 g
+      b             0 g  80 000 g        0 g    0 g  80 000 g
+      (all)   120 000 g  80 000 g  120 000 g    0 g  80 000 g
+
+    """
+  files: List<(Str, [u8])> = [
+    ("mon", monday_file.bytes),
+    ("late", "lot b: 80 kg from \"B\"\nship(\"Oslo\", rest)\n".bytes),
+    ("tue", tuesday.bytes),
+  ]
+  scenarios.run(main, autostart: false, files: files, () => {
+    expect run_command("mon late tue --day 2027-01-11") == CommandResult { stdout: report }
+  })
+}
