@@ -10,7 +10,7 @@ import ./parser
 import ./recall { touched_by }
 import ./recall_report { NoSuchLot }
 import ./report
-import ./source { Mistake, Source }
+import ./source { Mistake, Position, Source }
 
 // Each procedure takes two lots and returns two.
 type Author { rng: random.Rng, lines: List<Text> = [], names: Int = 0, procedures: Int = 0 }
@@ -250,8 +250,8 @@ fn season(seed: Int, day_count: Int) -> List<Text> {
   author.lines
 }
 
-fn report_of(lines: [Text], dates: Str) -> Text {
-  program = checked(lines)
+fn report_of(files: [Source], dates: Str) -> Text {
+  program = checker.check(parser.parse(files))
   wanted = Dates.parse(dates) else panic("those are real dates")
   report.describe(interpreter.run(program, days.covered(program.items, wanted)), each_lot: true)
 }
@@ -261,9 +261,51 @@ test "adding later days never changes an earlier day's report" {
   for last in 1..5 {
     for first in 1..=last {
       dates = "2027-01-0{first}..2027-01-0{last}"
-      expect report_of(season(seed, 5), dates) == report_of(season(seed, last), dates)
+      expect report_of(sources(season(seed, 5)), dates)
+        == report_of(sources(season(seed, last)), dates)
     }
   }
+}
+
+// Each kind of line, as it could stand on any day of a season. `@` is for a number of its own.
+table Line       | text: Str                                  | belongs_to_a_day: Bool {
+  blank          | ""                                         | false
+  comment        | "# day 2027-01-09"                         | false
+  grades         | "grades g@"                                | false
+  certifications | "certifications e@"                        | false
+  procedure      | `procedure q@() { fill(s, draw(s, 1%)) }`  | false
+  lot            | `lot l@: 80 g from "L"`                    | true
+  silo           | "silo t@: mixing"                          | true
+  ship           | `ship("X", draw(s, 10%))`                  | true
+  assign         | "w@ = weight(s)"                           | true
+  requirement    | "require weight(s) >= 0 g"                 | true
+  choice         | `if 1 g > 0 g { waste("X", draw(s, 1%)) }` | true
+  repeat         | `repeat 2 { fill(s, draw(s, 10%)) }`       | true
+}
+
+type Seed = Int where 0 <= it < 30
+
+test "a file with a `day` line is refused or changes no earlier day, whatever else is in it" (
+  seed: Seed,
+  above: List<Line>,
+  below: List<Line>,
+) {
+  var lines = List<Text>()
+  for at, line in above + below { lines.push(line.text.replace("@", "{at}")) }
+  lines.insert(above.size, "day 2027-01-03")
+
+  earlier = sources(season(seed, 2))
+  dates = "2027-01-01..2027-01-02"
+  misplaced = above.find_where(line => line.belongs_to_a_day)
+  later = report_of(earlier + sources(lines), dates) catch Mistake(e) {
+    expect misplaced is some(at)
+      and e.at == Position { file: 1, offset: lines[..at].sum(line => line.size + 1) }
+    expect e.message.ends_with("move it below the `day` line")
+    return
+  }
+
+  expect later == report_of(earlier, dates)
+  expect misplaced is none
 }
 
 test "a lot's number stands for the same coffee once later days are added" {
