@@ -23,8 +23,8 @@
 6. A recall finds everything that a faulty lot went into, however little, and nothing else.
 7. A mixing silo gives out a share of all that it holds, and the other kind gives out its oldest
    coffee first.
-8. Adding later days never changes an earlier day's report, recalls aside. A lot's number, once
-   printed, means that lot for good.
+8. Adding later days, or a file that has a `day` line, never changes an earlier day's report, recalls
+   aside. A lot's number, once printed, means that lot for good.
 9. For each origin, a day opens with just the stock that the day before closed with, and opening
    plus received equals shipped plus waste plus stock.
 
@@ -45,6 +45,8 @@
 - A line starts a day if it begins with `day` and a number. Anywhere else, `day` is an ordinary name.
   The date is a real one, written YYYY-MM-DD, and later than the one before. Only declarations may
   stand above the first day.
+- A file with no `day` line continues the day of the files before it. So a day's file has to be added
+  after any such file, or that file's work moves to the new day.
 - `--day` reports the days that it covers: their shipments and waste, and the stock and silos at the
   close of the last. A recall ignores it. A bad date is refused before the program is read, but a
   mistake in the program is reported before a `--day` that covers no day. If `--day` is given twice,

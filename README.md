@@ -97,6 +97,10 @@ With `--day 2027-01-12`, it prints:
 
 - A `day` line starts a day, which lasts until the next, across files. Each date is later than the
   one before, and the line can't be inside braces. Only declarations may stand above the first day.
+- Once an earlier file has started a day, a file that has a `day` line may have only `grades`,
+  `certifications` and `procedure` declarations above its first one. Anything else would be booked on
+  the day before, so it's a mistake, and has to move below the `day` line.
+- A file with no `day` line continues the day in progress, and so adds to that day's report.
 - Lots declared above the first day are opening stock. One that's declared in a day is *received*
   then, and takes the next lot number, so a delivery never renumbers earlier bags.
 - A name given with `=` ends with its day, like `sacks`. But coffee keeps its name until the end of
@@ -261,7 +265,8 @@ that weighs anything, and nothing else.
 - Which names a new day may give again, and the date on a shipment.
 - That a report starts and closes at the days that `--day` asks for, and so that a day opens where
   the one before closed. Finding those days is proved, given that their dates are in order.
-- That adding later days leaves the whole text of an earlier day's report as it was.
+- That adding later days, or a last file that has a `day` line, leaves the whole text of an earlier
+  day's report as it was.
 - That each word of the language leads to the right operation, with the right amount, silo and
   customer, and that each result goes to the right name.
 - Where `_` may be written, and that writing it for a name changes no shipment and no lot's number.

@@ -22,6 +22,7 @@ pub fn parse(sources: [Source]) -> List<Item> {
   var items = List<Item>(), calendar = Calendar {}
   for file, source in sources {
     var parser = Parser { tokens: tokenize(file, source.text) }
+    calendar.first_addition = none
     while parser.peek().kind is not :file_end {
       at = parser.peek().at
       line = parser.items() catch TooDeep(_) {
@@ -38,14 +39,26 @@ pub fn parse(sources: [Source]) -> List<Item> {
 }
 
 // What decides whether a day may start here.
-type Calendar { today: Day? = none, first_statement: Position? = none }
+type Calendar {
+  today: Day? = none,
+  first_statement: Position? = none,
+  first_addition: Position? = none,  // this file's first line that adds to an earlier file's day
+}
 
 // `item` is the first of its line, so the `fill` that `holding` stands for isn't a statement here.
 fn Calendar.admit(edit self, item: Item, at: Position) {
   if item is :statement(_) and @first_statement is none { @first_statement = at }
+  if @first_addition is none and belongs_to_a_day(item) {
+    if @today is some(today) and today.at.file != at.file { @first_addition = at }
+  }
 
   :day(day) = item else return
   if @today is some(previous) {
+    if @first_addition is some(line) {
+      fail mistake(line, "this would be booked on {previous.date}, so move it below the `day` line")
+        .noting(day.at, "this file's first day starts here")
+    }
+
     if day.date <= previous.date {
       fail mistake(day.at, "{day.date} isn't later than the day before it, {previous.date}")
         .noting(previous.at, "that day starts here")
@@ -56,6 +69,14 @@ fn Calendar.admit(edit self, item: Item, at: Position) {
   }
 
   @today = day
+}
+
+// Whether the item is part of the day in progress, and so could change that day's report.
+fn belongs_to_a_day(item: Item) -> Bool {
+  match item {
+    :lot(_) | :silo(_, _) | :statement(_) => true
+    :grades(_) | :certifications(_) | :procedure(_) | :day(_) => false
+  }
 }
 
 type Parser { tokens: List<Token>, next: Size = 0 }

@@ -105,6 +105,25 @@ test "only declarations stand above the first day" {
     == "only declarations may stand above the first day"
 }
 
+// The file and offset of the mistake in these files, if there is one.
+fn mistake_in(files: [Str]) -> (Int, Int)? {
+  _ = parse(files.map(text => Source { name: "test", text })) catch e {
+    return (e.at.file, e.at.offset)
+  }
+
+  none
+}
+
+test "only a file's own first `day` line refuses what's above it, once a day has started" {
+  (monday, tuesday) = ("day 2027-01-11", "day 2027-01-12")
+  line = each(`lot a: 1 g from "A"`, "silo s: fifo", "silo s: fifo holding a")
+  expect mistake_in([line, "{line}\n{monday}"]) is none
+  expect mistake_in([monday, line, tuesday]) is none
+  expect mistake_in([monday, "{tuesday}\n{line}\nday 2027-01-13"]) is none
+  expect mistake_in([monday, line, "", "\n{line}\n{line}\n{tuesday}"]) == (3, 1)
+  expect mistake_in([tuesday, "{line}\n{monday}"]) == (1, 0)
+}
+
 test "`day` is still a name" {
   line = each("day = 2027-01-11", "day, b = f(day)", "day(1)", "repeat day \{ day = 1 }")
   expect parse_text(line)[..] is [:statement(_)]
