@@ -1317,3 +1317,67 @@ test "a file with no `day` line continues the day, and the next may begin with i
     expect run_command("mon late tue --day 2027-01-11") == CommandResult { stdout: report }
   })
 }
+
+test "a bad sample's recall says which origin to recall next, and that finds the shipment"
+    with scenarios {
+  program = """
+    lot a: 120300 g from "A"
+    sample, rest = split(a, 300 g)
+    waste("cupping", sample)
+    ship("Kobe", rest)
+    """
+  report = """
+    Shipment 1 to Kobe
+      120 000 g loose (lot 3), uncertified
+        a  A  120 000 g  100.00%
+
+    Waste: cupping
+      300 g loose (lot 2), uncertified
+        a  A  300 g  100.00%
+
+    Balance
+      origin    opening    shipped  waste  stock
+      a       120 300 g  120 000 g  300 g    0 g
+      (all)   120 300 g  120 000 g  300 g    0 g
+
+    Recall of sample
+      300 g loose (lot 2), uncertified
+        a  A  300 g  100.00%
+      Waste: cupping
+        300 g loose (lot 2), uncertified
+      To find the rest of that coffee, recall its origins: a
+
+    Recall of a
+      120 300 g loose (lot 1), uncertified
+        a  A  120 300 g  100.00%
+      Shipment 1 to Kobe
+        120 000 g loose (lot 3), uncertified
+        has 120 000 g of a
+      Waste: cupping
+        300 g loose (lot 2), uncertified
+        has 300 g of a
+      Used up on the way: 1 lot, including a
+
+    """
+  expect_report(program, report, "--faulty sample --faulty a")
+}
+
+test "it names an origin that has rounded to 0 g, but not a lot that weighed nothing"
+    with scenarios {
+  program = """
+    lot trace: 1 g from "Trace"
+    lot nothing: 0 g from "N"
+    lot bahia: 60 kg from "Bahia"
+    sample, rest = split(blend(bahia, nothing, trace), 300 g)
+    """
+  recall = """
+    sample
+      300 g loose (lot 5), uncertified
+        bahia  Bahia  300 g  100.00%
+      Stock: sample
+        300 g loose (lot 5), uncertified
+      To find the rest of that coffee, recall its origins: trace, bahia
+
+    """
+  expect_recall(program, "sample", recall)
+}
