@@ -1,4 +1,4 @@
-// Helpers for the tests of the ledger and the modules that use it directly.
+// Helpers that several modules' tests share.
 import ./ledger { Ledger, LotId, DeclaredLot }
 import ./mix { Grams, Origin }
 
@@ -9,4 +9,13 @@ pub fn plain_stock(weights: [Grams]) -> Ledger {
 
 pub fn origins(ledger: Ledger, id: LotId) -> List<(Origin, Grams)> {
   ledger.lots[id].mix.by_origin().into_list()
+}
+
+pub const next_step = "  To find the rest of that coffee, recall its origins: "
+
+// The names on each of the recall's lines that begins like that.
+pub fn names_after(start: Str, recall: Str) -> List<Text> {
+  recall.lines()
+    .filter_map(line => line.strip_prefix(start))
+    .flat_map(names => names.split_text(", ").map(name => Text(name)))
 }

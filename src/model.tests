@@ -6,9 +6,11 @@ import ./balance { Row }
 import ./books { Books, Holding, Place }
 import ./checker
 import ./days { Dates }
+import ./fixtures { names_after, next_step }
 import ./interpreter
 import ./parser
 import ./recall { touched_by }
+import ./recall_report
 import ./report
 import ./source { Mistake, Source }
 
@@ -97,12 +99,15 @@ type Model {
   mixing: List<Heap> = [],
   fifo: List<Heap> = [],
   declared: List<Heap> = [],
+  origin_names: List<Text> = [],
+  ever_named: List<Named> = [],
 }
 
 fn Model.put_down(edit self, take heaps: List<Heap>, is_bags: Bool = false) -> Text {
   name = "v{@floor.size + @consumed.size}"
   for edit heap in heaps { heap.has_been.add(name) }
   @floor.push(Named { name, heaps, is_bags })
+  @ever_named.push(Named { name, heaps, is_bags })
   name
 }
 
@@ -216,8 +221,10 @@ fn Model.declare(edit self, lot: Opening) {
   heap = Heap { grams, is_organic: lot.is_organic, has_been: Set() }
   @declared.push(heap)
   certified = if lot.is_organic { "certified organic" } else { "" }
+  name = @put_down([heap])
+  @origin_names.push(name)
   @lines.push(
-    "lot {@put_down([heap])}: {lot.weight} g from \"P\" {certified} graded {lot.defects * 10}% defects"
+    "lot {name}: {lot.weight} g from \"P\" {certified} graded {lot.defects * 10}% defects"
   )
 }
 
@@ -266,6 +273,13 @@ fn expect_agreement(model: Model) {
   expected = model.shipments + [model.waste] + floor + [model.mixing, model.fifo]
   books = run(model.lines)
   expect with_coffee(observed(books, books.holdings)) == with_coffee(expected)
+
+  for named in model.ever_named {
+    recall = recall_report.describe(books, named.name, [])
+    past = poured_together(named.heaps).has_been
+    expect names_after(next_step, recall)
+      == model.origin_names.filter(origin => origin != named.name and past.has(origin))
+  }
 }
 
 test "every lot's origins, certification and recalls match the model" (

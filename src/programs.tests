@@ -2,8 +2,10 @@
 // proofs would also hold of a checker that refused everything, so this is what shows that it
 // doesn't.
 import random
+import ./books { Books }
 import ./checker
 import ./days { Dates }
+import ./fixtures { names_after, next_step }
 import ./interpreter
 import ./ledger { LotId }
 import ./parser
@@ -313,5 +315,30 @@ test "a lot's number stands for the same coffee once later days are added" {
   later = interpreter.run(checked(season(seed, 5))).ledger.lots
   for id, lot in interpreter.run(checked(season(seed, each(1..5)))).ledger.lots {
     expect later[id] == ledger.Lot { ..lot, status: later[id].status }
+  }
+}
+
+// The other declared lots whose own recall reaches some of that coffee, by their numbers.
+fn origins_that_reach(books: Books, lots: [LotId]) -> List<Text> {
+  books.labels.origins.keys().sorted().filter_map(origin => {
+    touched = touched_by(books.ledger, [origin])
+    is_reached = lots.any(id => id != origin and touched[id] and books.ledger.weight(id) > 0)
+    if is_reached { books.labels.origins[origin].0 } else { none }
+  })
+}
+
+test "the origins to recall next are just those whose own recall reaches the faulty coffee" {
+  lines = season(each(0..30), 3)
+  books = interpreter.run(checked(lines))
+  for id in 0..books.ledger.lots.size {
+    recall = recall_report.describe(books, "{id + 1}", sources(lines))
+    expect names_after(next_step, recall) == origins_that_reach(books, [id])
+  }
+
+  for name, namings in books.labels.names {
+    recall = recall_report.describe(books, name, sources(lines))
+    expect names_after(next_step, recall) == namings.values().flat_map(ranges => {
+      origins_that_reach(books, ranges.flat_map(range => range.ids()))
+    })
   }
 }
