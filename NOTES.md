@@ -27,6 +27,8 @@
    aside. A lot's number, once printed, means that lot for good.
 9. For each origin, a day opens with just the stock that the day before closed with, and opening
    plus received equals shipped plus waste plus stock.
+10. The origins that a recall says to recall next are just those whose own recall reaches the faulty
+    coffee.
 
 ## Other rules that a user would notice
 
@@ -68,7 +70,8 @@
   and `--faulty` with that number says that it's empty. `_ = x` consumes `x`, if that's coffee.
 - `_` isn't a name, so it can't be used as a value, declared or recalled. `_spare` and `__` are names.
 - A fault doesn't reach backward. If a blend is found faulty, the recall covers what was made from
-  it, and lists its origins so that they can be recalled too.
+  it, and ends by naming the origins to recall next. If a name or a number stands for an opening or
+  a received lot itself, as after `order = sul`, there's no such line.
 - A weight that isn't whole grams is refused. So is a weight or a count like `1.200`, where the dot
   would mark thousands in Brazil. Digits may be grouped with `_`.
 - A percentage has up to 4 decimal places, and is rounded to the nearest gram, halves up. For a

@@ -110,6 +110,23 @@ With `--day 2027-01-12`, it prints:
   last. Its `opening` is the stock brought forward, and an origin whose row is all 0 g is left out.
   The whole program is still checked and run, so a mistake on any day stops every report.
 
+## Recalls
+
+A recall lists each shipment, waste and stock that the faulty coffee went into. A fault doesn't reach
+backward, so the recall of a cupping sample doesn't list the lot that it was taken from. It ends with
+the next step instead:
+
+    Recall of sample
+      300 g loose (lot 2), uncertified
+        a  A  300 g  100.00%
+      Waste: cupping
+        300 g loose (lot 2), uncertified
+      To find the rest of that coffee, recall its origins: a
+
+- That line names each opening or received lot that the faulty coffee was made from, in any number
+  of steps, even if its share has rounded to 0 g. They're in order of lot number. The recall of an
+  opening or received lot has no such line, nor does that of empty coffee.
+
 ## The language
 
 A statement ends with its line, except inside parentheses or after a comma. `#` begins a comment.

@@ -173,6 +173,7 @@ test "a blend or a single bag can be the faulty lot" with scenarios {
         Stock: leftover
           26 000 g loose (lot 10), certified organic
         Used up on the way: 1 lot, including good
+        To find the rest of that coffee, recall its origins: a, b
 
       """
     expect recall_of("silos --faulty 9 --faulty none") == """
@@ -182,6 +183,7 @@ test "a blend or a single bag can be the faulty lot" with scenarios {
           early   E  2 499 g  99.96%
         Stock: kept
           2 500 g in 1 bag (lot 9), uncertified
+        To find the rest of that coffee, recall its origins: mouldy, early
 
       Recall of none
         empty, so it touched nothing
@@ -524,6 +526,7 @@ test "an opening lot's recall leaves out other coffee that once had its name" wi
           cerrado  Cerrado  60 000 g  100.00%
         Shipment 1 to Oslo
           60 000 g loose (lot 6), uncertified
+        To find the rest of that coffee, recall its origins: cerrado
 
       Recall of sul (named at day.coffee:7:5)
         100 000 g loose (lot 2), uncertified
@@ -559,12 +562,14 @@ test "bags that get the same name twice aren't counted twice in a recall" with s
           180 000 g in 3 bags (lots 4-6), uncertified
         Stock: rest
           300 000 g in 5 bags (lots 7-11), uncertified
+        To find the rest of that coffee, recall its origins: cerrado
 
       Recall of rest (named at day.coffee:8:8)
         300 000 g in 5 bags (lots 7-11), uncertified
           cerrado  Cerrado  300 000 g  100.00%
         Stock: rest
           300 000 g in 5 bags (lots 7-11), uncertified
+        To find the rest of that coffee, recall its origins: cerrado
 
       """,
   )
@@ -595,6 +600,7 @@ test "coffee that comes round again in a repeat isn't added to itself in a recal
         500 000 g loose (lot 14), uncertified
       Silos that it has been in: tank
       Used up on the way: 4 lots, including rest
+      To find the rest of that coffee, recall its origins: cerrado, sul
 
     """
   expect_recall(program, "rest", recall)
@@ -619,6 +625,7 @@ test "the heaviest stock can come round again, and still be recalled" with scena
         9 223 372 036 854 775 807 g loose (lot 6), uncertified
       Silos that it has been in: tank
       Used up on the way: 3 lots, including aired
+      To find the rest of that coffee, recall its origins: all
 
     """
   expect_recall(program, "aired", recall)
@@ -750,6 +757,7 @@ test "a delivery takes the next lot number, and leaves those of earlier bags alo
         cerrado  Chapadão  60 000 g  100.00%
       Shipment 2 to Kobe on 2027-01-11
         60 000 g in 1 bag (lot 4), certified organic
+      To find the rest of that coffee, recall its origins: cerrado
 
     """
   expect_week("--faulty 4", CommandResult { stdout: report })
@@ -804,6 +812,7 @@ test "a name that's given on several days gets a recall for each" with scenarios
         cerrado  Cerrado  60 000 g  100.00%
       Shipment 1 to Oslo on 2027-01-11
         60 000 g loose (lot 2), uncertified
+      To find the rest of that coffee, recall its origins: cerrado
 
     Recall of order (named at day.coffee:7:1)
       60 000 g loose (lot 3), uncertified

@@ -1,4 +1,4 @@
-// Finds what a faulty lot went into.
+// Finds what a faulty lot went into, and what it was made from.
 import ./ledger { Ledger, Lot, LotId }
 
 // Says of each lot whether it's the faulty one, or was made from it in any number of steps. This
@@ -38,6 +38,24 @@ pub spec fn is_made_from(id: LotId, earlier: LotId, lots: [Lot]) -> Bool {
   id < lots.size and any parent in lots[id].parents {
     parent < id and (parent == earlier or is_made_from(parent, earlier, lots))
   }
+}
+
+// Says of each lot whether any of the faulty ones was made from it, in one step or more. This
+// follows parents too, so it also finds an origin whose share was rounded to nothing.
+pub fn ancestors_of(ledger: Ledger, faulty: [LotId]) -> List<Bool> {
+  require every id in faulty { id < ledger.lots.size }
+
+  var ancestors = List.filled(ledger.lots.size, false)
+  for id in faulty { mark(edit ancestors, ledger.lots[id].parents) }
+  for id, lot in reverse ledger.lots {
+    if ancestors[id] { mark(edit ancestors, lot.parents) }
+  }
+
+  ancestors
+}
+
+fn mark(edit marks: List<Bool>, ids: [LotId]) {
+  for id in ids { marks[id] = true }
 }
 
 // Divides the lots into groups that can each be weighed without counting any coffee twice. A lot is

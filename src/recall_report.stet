@@ -1,9 +1,9 @@
-// Writes out everything that a faulty lot has touched.
+// Writes out everything that a faulty lot has touched, and the origins that it came from.
 import unicode
 import ./books { Books }
 import ./ledger { LotId }
 import ./quantity { show_weight }
-import ./recall { generations, touched_by }
+import ./recall { ancestors_of, generations, touched_by }
 import ./report { origin_table, summary, title }
 import ./source { Source }
 
@@ -47,7 +47,8 @@ fn describe_lots(books: Books, heading: Str, named: [LotId]) -> Text {
     }
   }
 
-  text + silos_visited(books, touched) + lots_used_up(books, touched)
+  ancestors = ancestors_of(books.ledger, faulty)
+  text + silos_visited(books, touched) + lots_used_up(books, touched) + next_step(books, ancestors)
 }
 
 // Only an origin's grams are followed through a blend.
@@ -84,4 +85,14 @@ fn lots_used_up(books: Books, touched: [Bool]) -> Text {
 
   including = if names.is_empty() { "" } else { ", including {names.join(", ")}" }
   "  Used up on the way: {used_up.size.with_noun("lot", "lots")}{including}\n"
+}
+
+// A fault doesn't reach backward, so without this a sample's recall would look like an all-clear.
+fn next_step(books: Books, ancestors: [Bool]) -> Text {
+  names = books.labels.origins.filter_map((origin, (name, _)) => {
+    if ancestors[origin] { name } else { none }
+  })
+
+  if names.is_empty() { return "" }
+  "  To find the rest of that coffee, recall its origins: {names.join(", ")}\n"
 }
