@@ -1390,3 +1390,68 @@ test "it names an origin that has rounded to 0 g, but not a lot that weighed not
     """
   expect_recall(program, "sample", recall)
 }
+
+test "a recall names each silo that the coffee came through, in the order declared" with scenarios {
+  program = """
+    lot sul: 60 kg from "Sul"
+    lot bahia: 39999 g from "Bahia"
+    lot trace: 1 g from "Trace"
+    silo bin: fifo
+    silo spare: mixing
+    silo tower: mixing holding trace, bahia, sul
+    fill(bin, draw(tower, 10 kg))
+    x = draw(bin, 100%)
+    ship("Kobe", x)
+    """
+  recall = """
+    x
+      10 000 g loose (lot 9), uncertified
+        sul    Sul    6 000 g  60.00%
+        bahia  Bahia  4 000 g  40.00%
+      Shipment 1 to Kobe
+        10 000 g loose (lot 9), uncertified
+      Silos that it has been in: bin, tower
+      To find the rest of that coffee, recall its origins: sul, bahia, trace
+
+    """
+  expect_recall(program, "x", recall)
+}
+
+test "a blend's recall names the silo of an ingredient, but another ingredient's doesn't"
+    with scenarios {
+  program = """
+    lot a: 100 kg from "A"
+    lot b: 100 kg from "B"
+    lot d: 10 kg from "D"
+    silo bin: fifo holding a, b
+
+    day 2027-01-11
+    lot c: 30 kg from "C"
+    nothing, kept = split(d, 0 g)
+    sacks, _ = bag(blend(c, nothing, draw(bin, 90 kg)), 60 kg)
+    ship("Kobe", sacks)
+    """
+  recalls = """
+    sacks
+      120 000 g in 2 bags (lots 13-14), uncertified
+        a  A  90 000 g  75.00%
+        c  C  30 000 g  25.00%
+      Shipment 1 to Kobe on 2027-01-11
+        120 000 g in 2 bags (lots 13-14), uncertified
+      Silos that it has been in: bin
+      To find the rest of that coffee, recall its origins: a, c
+
+    Recall of c
+      30 000 g loose (lot 6), uncertified
+        c  C  30 000 g  100.00%
+      Shipment 1 to Kobe on 2027-01-11
+        120 000 g in 2 bags (lots 13-14), uncertified
+        has 30 000 g of c
+      Used up on the way: 2 lots, including c
+
+    Recall of nothing
+      empty, so it touched nothing
+
+    """
+  expect_recall(program, "sacks --faulty c --faulty nothing", recalls)
+}
