@@ -1,6 +1,6 @@
 // Runs generated programs, and compares them with a plain warehouse that shares no code with the
 // real one. It has no ledger: each heap of coffee just remembers every name that it has been part
-// of.
+// of, and every silo that it has been in.
 import random
 import ./balance { Row }
 import ./books { Books, Holding, Place }
@@ -15,6 +15,7 @@ import ./report
 import ./source { Mistake, Source }
 
 const origins = 4
+const silo_names: List<Text> = ["mixing", "fifo"]  // in the order they're declared
 
 // `grams` has each origin's sound beans and then its defects.
 data Heap { grams: List<Int>, is_organic: Bool, has_been: Set<Text> }
@@ -101,6 +102,7 @@ type Model {
   declared: List<Heap> = [],
   origin_names: List<Text> = [],
   ever_named: List<Named> = [],
+  poured: List<(Text, Heap)> = [],  // all that has gone into a silo, with the silo's name
 }
 
 fn Model.put_down(edit self, take heaps: List<Heap>, is_bags: Bool = false) -> Text {
@@ -175,13 +177,15 @@ fn Model.follow(edit self, step: Step) {
     }
     :fill(choice, is_fifo) => {
       coffee = @pick_up(choice, _ => true) else return
-      if is_fifo {
-        @fifo += coffee.heaps
-      } else {
-        @mixing = [poured_together(@mixing + coffee.heaps)]
+      silo: Text = if is_fifo { "fifo" } else { "mixing" }
+      var heaps = coffee.heaps
+      for edit heap in heaps {
+        heap.has_been.add(silo)
+        if heap.weight() > 0 { @poured.push((silo, heap)) }
       }
 
-      @lines.push("fill({if is_fifo { "fifo" } else { "mixing" }}, {coffee.name})")
+      if is_fifo { @fifo += heaps } else { @mixing = [poured_together(@mixing + heaps)] }
+      @lines.push("fill({silo}, {coffee.name})")
     }
     :draw(tenths, is_fifo) => {
       edit layers = if is_fifo { @fifo } else { @mixing }
@@ -243,7 +247,8 @@ fn run(lines: [Text], wanted: Dates? = none) -> Books {
 
 // Each real holding's lots, as the model would describe them.
 fn observed(books: Books, holdings: [Holding]) -> List<List<Heap>> {
-  recalls = books.labels.names.map((name, namings) => {
+  silos = books.labels.silo_history.map((name, lots) => (name, touched_by(books.ledger, lots)))
+  recalls = silos + books.labels.names.map((name, namings) => {
     [ranges] = namings.values() else panic("the model gives each name once")
     (name, touched_by(books.ledger, ranges.flat_map(range => range.ids())))
   })
@@ -279,6 +284,10 @@ fn expect_agreement(model: Model) {
     past = poured_together(named.heaps).has_been
     expect names_after(next_step, recall)
       == model.origin_names.filter(origin => origin != named.name and past.has(origin))
+
+    went_into = model.poured.filter(((_, heap)) => heap.has_been.has(named.name))
+    expect names_after("  Silos that it has been in: ", recall)
+      == silo_names.filter(silo => past.has(silo) or went_into.any(((name, _)) => name == silo))
   }
 }
 
