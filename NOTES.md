@@ -61,7 +61,7 @@
   defects bears more of the waste.
 - The layers of an oldest-first silo don't touch each other, until one draw takes from several. A
   silo of either kind is clean once it's empty. A recall names every silo that the faulty coffee has
-  been in, so that staff can judge that for themselves.
+  been in or came from, so that staff can judge that for themselves.
 - A lot of 0 g isn't an ingredient. It has to be accounted for like any other, or given to `_`, but
   it costs a blend no certification, and passes on no fault. `is_certified` is false of it, and of
   an empty silo.
@@ -93,7 +93,8 @@
 - A recall gives the grams of the faulty coffee in each place only for an opening or a received lot.
   A name that's given in a `repeat` stands for its lots of every round. If one of those was made from
   another, the recall weighs it apart, after "then, reusing some of that", so that no coffee is
-  counted twice.
+  counted twice. It names the origins and silos of every round's lots, and so also those of coffee
+  that was mixed in between rounds.
 - Each place that gave a name costs its recall one search of every lot. With 312,000 bags, a name
   that's given on 250 days takes about 3 s to recall, and a lot's own name or a number 0.2 s.
 - A procedure sees the silos, grades and certifications above it, and can't call itself.

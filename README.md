@@ -126,6 +126,9 @@ the next step instead:
 - That line names each opening or received lot that the faulty coffee was made from, in any number
   of steps, even if its share has rounded to 0 g. They're in order of lot number. The recall of an
   opening or received lot has no such line, nor does that of empty coffee.
+- `Silos that it has been in:` names each silo that the faulty coffee went into, and each that held
+  coffee that it was made from, in the order declared. A silo isn't named just because something that
+  was later blended with the faulty coffee came from it.
 
 ## The language
 

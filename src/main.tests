@@ -183,6 +183,7 @@ test "a blend or a single bag can be the faulty lot" with scenarios {
           early   E  2 499 g  99.96%
         Stock: kept
           2 500 g in 1 bag (lot 9), uncertified
+        Silos that it has been in: tank
         To find the rest of that coffee, recall its origins: mouldy, early
 
       Recall of none
@@ -526,6 +527,7 @@ test "an opening lot's recall leaves out other coffee that once had its name" wi
           cerrado  Cerrado  60 000 g  100.00%
         Shipment 1 to Oslo
           60 000 g loose (lot 6), uncertified
+        Silos that it has been in: tower
         To find the rest of that coffee, recall its origins: cerrado
 
       Recall of sul (named at day.coffee:7:5)
@@ -598,7 +600,7 @@ test "coffee that comes round again in a repeat isn't added to itself in a recal
         100 000 g loose (lot 11), uncertified
       Silo: tank (mixes completely)
         500 000 g loose (lot 14), uncertified
-      Silos that it has been in: tank
+      Silos that it has been in: tank, tower
       Used up on the way: 4 lots, including rest
       To find the rest of that coffee, recall its origins: cerrado, sul
 

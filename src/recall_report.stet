@@ -48,7 +48,8 @@ fn describe_lots(books: Books, heading: Str, named: [LotId]) -> Text {
   }
 
   ancestors = ancestors_of(books.ledger, faulty)
-  text + silos_visited(books, touched) + lots_used_up(books, touched) + next_step(books, ancestors)
+  text.add(silos_visited(books, touched, ancestors))
+  text + lots_used_up(books, touched) + next_step(books, ancestors)
 }
 
 // Only an origin's grams are followed through a blend.
@@ -59,9 +60,10 @@ fn content(books: Books, lots: [LotId], origin: LotId) -> Text {
   "has {show_weight(grams)} of {name}"
 }
 
-fn silos_visited(books: Books, touched: [Bool]) -> Text {
+fn silos_visited(books: Books, touched: [Bool], ancestors: [Bool]) -> Text {
   names = books.labels.silo_history.filter_map((name, lots) => {
-    if lots.any(id => touched[id] and books.ledger.weight(id) > 0) { name } else { none }
+    has_held_it = lots.any(id => (touched[id] or ancestors[id]) and books.ledger.weight(id) > 0)
+    if has_held_it { name } else { none }
   })
 
   if names.is_empty() { "" } else { "  Silos that it has been in: {names.join(", ")}\n" }
