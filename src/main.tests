@@ -1457,3 +1457,50 @@ test "a blend's recall names the silo of an ingredient, but another ingredient's
     """
   expect_recall(program, "sacks --faulty c --faulty nothing", recalls)
 }
+
+test "counts of bags and lots are grouped with spaces, and lot numbers aren't grouped"
+    with scenarios {
+  program = """
+    lot a: 1250 kg from "A"
+    sacks, _ = bag(a, 250 g)
+    opened, sold = pick(sacks, 1000)
+    ship("Kobe", sold)
+    loose = blend(opened)
+    """
+  report = """
+    Shipment 1 to Kobe
+      1 000 000 g in 4 000 bags (lots 1002-5001), uncertified
+        a  A  1 000 000 g  100.00%
+
+    Stock: loose
+      250 000 g loose (lot 5003), uncertified
+        a  A  250 000 g  100.00%
+
+    Balance
+      origin      opening      shipped  waste      stock
+      a       1 250 000 g  1 000 000 g    0 g  250 000 g
+      (all)   1 250 000 g  1 000 000 g    0 g  250 000 g
+
+    Recall of a
+      1 250 000 g loose (lot 1), uncertified
+        a  A  1 250 000 g  100.00%
+      Shipment 1 to Kobe
+        1 000 000 g in 4 000 bags (lots 1002-5001), uncertified
+        has 1 000 000 g of a
+      Stock: loose
+        250 000 g loose (lot 5003), uncertified
+        has 250 000 g of a
+      Used up on the way: 1 001 lots, including a, sacks, opened
+
+    """
+  expect_report(program, report, "--faulty a")
+}
+
+test "so are those in a mistake" with scenarios {
+  program = """
+    lot a: 1 t from "A"
+    sacks, _ = bag(a, 250 g)
+    x, y = pick(sacks, 5000)
+    """
+  expect_mistake(program, "a.coffee:3:8: error: can't pick 5 000 from 4 000 bags")
+}
