@@ -74,6 +74,8 @@
   a received lot itself, as after `order = sul`, there's no such line.
 - A weight that isn't whole grams is refused. So is a weight or a count like `1.200`, where the dot
   would mark thousands in Brazil. Digits may be grouped with `_`.
+- Weights, and counts of bags or lots, are printed with spaces between the thousands, as in
+  `4 000 bags`, and nothing is printed with commas there. Lot, shipment and line numbers aren't grouped.
 - A percentage has up to 4 decimal places, and is rounded to the nearest gram, halves up. For a
   lot's grades it's their running total that's rounded, so that they never outweigh the lot.
 - A bag's odd grams go to the origins that would soonest fall a whole gram behind their share, and

@@ -5,6 +5,7 @@ part proofs/checker
 import ./mix { Grams }
 import ./operations { Operation, Signature, Type }
 import ./ownership { Known, known_after }
+import ./quantity { show_count }
 import ./scope { Effect, Scope }
 import ./source { mistake }
 import ./syntax { Call, Expression, Item, LotDeclaration, Name, Procedure, Statement, Target }
@@ -389,7 +390,7 @@ fn Checker.assignment(edit self, targets: [Target], value: Expression) {
   if targets.size != types.size {
     fail mistake(
       value.at(),
-      "this gives {listed(types)}, so it needs {types.size.with_noun("name", "names")} and has {targets.size}",
+      "this gives {listed(types)}, so it needs {show_count(types.size, "name")} and has {targets.size}",
     )
   }
 
@@ -531,7 +532,7 @@ fn expect_argument_count(call: Call, signature: Signature) {
   least = if signature.repeats_last { "at least " } else { "" }
   fail mistake(
     call.callee.at,
-    "`{call.callee.text}` takes {least}{wanted.with_noun("argument", "arguments")}, not {given}",
+    "`{call.callee.text}` takes {least}{show_count(wanted, "argument")}, not {given}",
   )
 }
 

@@ -231,12 +231,12 @@ test "two shipments of bags from one blend get the same origins, and the same re
     """
   report = """
     Shipment 1 to Oslo
-      500 000 g in 2,000 bags (lots 4-2003), uncertified
+      500 000 g in 2 000 bags (lots 4-2003), uncertified
         cerrado  Cerrado  499 500 g  99.90%
         mogiana  Mogiana      500 g   0.10%
 
     Shipment 2 to Kobe
-      500 000 g in 2,000 bags (lots 2004-4003), uncertified
+      500 000 g in 2 000 bags (lots 2004-4003), uncertified
         cerrado  Cerrado  499 500 g  99.90%
         mogiana  Mogiana      500 g   0.10%
 
@@ -253,10 +253,10 @@ test "two shipments of bags from one blend get the same origins, and the same re
       1 000 g loose (lot 2), uncertified
         mogiana  Mogiana  1 000 g  100.00%
       Shipment 1 to Oslo
-        500 000 g in 2,000 bags (lots 4-2003), uncertified
+        500 000 g in 2 000 bags (lots 4-2003), uncertified
         has 500 g of mogiana
       Shipment 2 to Kobe
-        500 000 g in 2,000 bags (lots 2004-4003), uncertified
+        500 000 g in 2 000 bags (lots 2004-4003), uncertified
         has 500 g of mogiana
       Used up on the way: 2 lots, including mogiana
 
@@ -275,12 +275,12 @@ test "thirds of a gram don't add up over 6,000 bags" with scenarios {
     """
   report = """
     Shipment 1 to Oslo
-      1 500 000 g in 6,000 bags (lots 4-6003), uncertified
+      1 500 000 g in 6 000 bags (lots 4-6003), uncertified
         cerrado  Cerrado  1 000 000 g  66.67%
         mogiana  Mogiana    500 000 g  33.33%
 
     Shipment 2 to Kobe
-      1 500 000 g in 6,000 bags (lots 6004-12003), uncertified
+      1 500 000 g in 6 000 bags (lots 6004-12003), uncertified
         cerrado  Cerrado  1 000 000 g  66.67%
         mogiana  Mogiana    500 000 g  33.33%
 
@@ -356,7 +356,7 @@ test "a run of bags from the middle of a lot has its share too" with scenarios {
         sul      Sul de Minas      150 g   0.06%
 
     Shipment 2 to Kobe
-      500 000 g in 1,000 bags (lots 505-1504), uncertified
+      500 000 g in 1 000 bags (lots 505-1504), uncertified
         cerrado  Cerrado       350 200 g  70.04%
         mogiana  Mogiana       149 500 g  29.90%
         sul      Sul de Minas      300 g   0.06%
@@ -384,7 +384,7 @@ test "a run of bags from the middle of a lot has its share too" with scenarios {
         250 000 g in 500 bags (lots 5-504), uncertified
         has 150 g of sul
       Shipment 2 to Kobe
-        500 000 g in 1,000 bags (lots 505-1504), uncertified
+        500 000 g in 1 000 bags (lots 505-1504), uncertified
         has 300 g of sul
       Shipment 3 to Trieste
         250 000 g in 500 bags (lots 1505-2004), uncertified

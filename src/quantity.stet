@@ -90,7 +90,14 @@ pub fn portions(percents: [Percent], weight: Grams) -> (List<Grams>, Grams)? {
 }
 
 // Spaces separate the thousands, since they mean the same in every country.
-pub fn show_weight(grams: Grams) -> Text { "{grams.with_commas().replace(",", " ")} g" }
+pub fn show_number(number: Int) -> Text { number.with_commas().replace(",", " ") }
+
+pub fn show_weight(grams: Grams) -> Text { "{show_number(grams)} g" }
+
+// As in "1 bag" or "4 000 bags".
+pub fn show_count(count: Int, noun: Str) -> Text {
+  "{show_number(count)} {noun}{if count == 1 { "" } else { "s" }}"
+}
 
 // Never rounds a trace to 0%, or a blend to 100%.
 pub fn show_share(part: Grams, total: Grams) -> Text {

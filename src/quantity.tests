@@ -38,3 +38,8 @@ test "weights and shares are shown" {
   expect show_share(1, 60_000) == "<0.01%"
   expect show_share(59_999, 60_000) == ">99.99%"
 }
+
+test "a count is grouped as a weight is" {
+  expect [0, 1, 999, 1000, 1_234_567].map(count => show_count(count, "bag"))
+    == ["0 bags", "1 bag", "999 bags", "1 000 bags", "1 234 567 bags"]
+}

@@ -2,7 +2,7 @@
 import unicode
 import ./books { Books }
 import ./ledger { LotId }
-import ./quantity { show_weight }
+import ./quantity { show_count, show_weight }
 import ./recall { ancestors_of, generations, touched_by }
 import ./report { origin_table, summary, title }
 import ./source { Source }
@@ -86,7 +86,7 @@ fn lots_used_up(books: Books, touched: [Bool]) -> Text {
   })
 
   including = if names.is_empty() { "" } else { ", including {names.join(", ")}" }
-  "  Used up on the way: {used_up.size.with_noun("lot", "lots")}{including}\n"
+  "  Used up on the way: {show_count(used_up.size, "lot")}{including}\n"
 }
 
 // A fault doesn't reach backward, so without this a sample's recall would look like an all-clear.

@@ -5,7 +5,7 @@ import ./books { Books, Holding, Place }
 import ./days { Dates }
 import ./ledger { LotId }
 import ./mix { Grams, Origin }
-import ./quantity { show_share, show_weight }
+import ./quantity { show_count, show_share, show_weight }
 
 // With `each_lot`, every bag, loose lot and silo layer also gets a line of its own.
 pub fn describe(books: Books, each_lot: Bool) -> Text {
@@ -52,9 +52,9 @@ pub fn summary(books: Books, lots: [LotId]) -> Text {
   packing = if bags == 0 {
     "loose"
   } else if bags == lots.size {
-    "in {bags.with_noun("bag", "bags")}"
+    "in {show_count(bags, "bag")}"
   } else {
-    "in {bags.with_noun("bag", "bags")} and loose"
+    "in {show_count(bags, "bag")} and loose"
   }
 
   certifications =

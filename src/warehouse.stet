@@ -11,7 +11,7 @@ import ./ledger {
 }
 import ./mix { Grade, Grams }
 import ./operations { Operation, Type }
-import ./quantity { Percent, show_weight }
+import ./quantity { Percent, show_count, show_number, show_weight }
 import ./silo { Silo, SiloKind }
 import ./syntax { Name }
 
@@ -215,7 +215,9 @@ pub fn Warehouse.perform(edit self, operation: Operation, arguments: [Value]) ->
     :pick => {
       [:bags(bags), :count(count)] = arguments else mistyped()
       if count > bags.count() {
-        fail Refusal { message: "can't pick {count} from {bags.count().with_noun("bag", "bags")}" }
+        fail Refusal {
+          message: "can't pick {show_number(count)} from {show_count(bags.count(), "bag")}",
+        }
       }
 
       (first, others) = bags.pick(Size(count))
