@@ -24,7 +24,8 @@
 7. A mixing silo gives out a share of all that it holds, and the other kind gives out its oldest
    coffee first.
 8. Adding later days, or a file that has a `day` line, never changes an earlier day's report, recalls
-   aside. A lot's number, once printed, means that lot for good.
+   aside. A lot's number, once printed, means that lot for good. Both hold only in a program with days,
+   while every earlier file is given unchanged.
 9. For each origin, a day opens with just the stock that the day before closed with, and opening
    plus received equals shipped plus waste plus stock.
 10. The origins that a recall says to recall next are just those whose own recall reaches the faulty
@@ -88,8 +89,8 @@
 - A `lot` line in a day is received that day. Any other is opening stock, wherever it stands. Silos
   have no capacity.
 - Lots are numbered from 1 in the order they're made or received, opening stock first. Editing the
-  opening stock or a day can change the numbers from there on, and so can adding to a program that
-  has no days.
+  opening stock, a day or a procedure can change the numbers from there on. So can leaving out a
+  file, or adding to a program that has no days.
 - Waste is reported by reason. A shipment or a stock that weighs nothing is reported as empty.
 - A shipment is shown as certified only if all of its coffee is.
 - A recall gives the grams of the faulty coffee in each place only for an opening or a received lot.

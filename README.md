@@ -12,6 +12,9 @@ touched.
     tmp/coffee examples/procedures.coffee examples/monday.coffee --faulty cerrado
 
 The files are read in order, as one program, so procedures can be kept apart from each day's work.
+But past reports and lot numbers hold only in a program with days, while every earlier file is given
+unchanged. If you edit a procedure or leave out a day's file, the number on a shipped bag can come to
+mean other coffee, with no warning. To change a procedure, add one with a new name.
 
 - `--day DATE` reports just that day, and `--day FIRST..LAST` all the days in that span, ends
   included. The ends needn't be days of the program.
