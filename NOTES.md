@@ -2,17 +2,14 @@
 
 ## Open questions about the spec
 
-- **What should happen when `_` is given coffee that weighs something?** The ticket lets `_` take
-  any result, and keeps it out of stock, waste and recalls. But `sacks, _ = bag(lot, 60 kg)` on
-  130 kg would then lose 10 kg from the books and from every recall, against rules 2, 3, 6 and 9.
-  So here the run stops with a mistake at that `_`, even for 1 g, and staff have to name that
-  coffee. If it should carry on, where should those grams be reported?
+None.
 
 ## Rules that must always hold
 
 1. A lot that has been consumed is never used again, on that day or any other.
 2. No lot disappears, overnight or otherwise: each is used up by an operation, shipped, recorded as
-   waste or listed as stock. Only a lot of 0 g can be used up by giving it to `_`.
+   waste or listed as stock. Only a lot of 0 g can be used up by giving it to `_`: the run stops
+   when `_` is given 1 g or more.
 3. Stock, shipments and waste add up to the opening stock and what was received, in whole grams, for
    each origin and grade too.
 4. However many bags one `pick` takes from a lot, they have their share of each origin to within
