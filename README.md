@@ -255,6 +255,9 @@ of operations:
 - A recall's search finds just the faulty lots and the lots made from them, and so misses no gram
   of a faulty opening or received lot. Listing the shipments and other places that hold those lots
   is only tested.
+- Its search backward finds just the lots that the faulty coffee was made from. Those are just the
+  other lots whose own search reaches the faulty coffee. Naming the origins among them, and the silos
+  that held them, is only tested.
 - When a recall weighs several faulty lots, it leaves none out, and never adds a lot to one that it
   was made from.
 
@@ -283,8 +286,8 @@ that weighs anything, and nothing else.
 
 ### Only tested
 
-- Parsing, including dates, their order and where a day may start, and that lots get the weights,
-  grades and certifications that were written.
+- Parsing, including dates, their order, where a day may start and what may stand above it, and that
+  lots get the weights, grades and certifications that were written.
 - Which names a new day may give again, and the date on a shipment.
 - That a report starts and closes at the days that `--day` asks for, and so that a day opens where
   the one before closed. Finding those days is proved, given that their dates are in order.
@@ -295,11 +298,13 @@ that weighs anything, and nothing else.
 - Where `_` may be written, and that writing it for a name changes no shipment and no lot's number.
 - Conditions, which branch of an `if` is taken, and how many rounds a `repeat` has.
 - Finding the lots that `--faulty` names, and the places and names that a recall says they reached.
+- The silos that a recall names, and the origins that it says to recall next.
 - The text of the report, the recall and each mistake, including which column a total is put in.
 
-Generated programs are compared with a plain model of the warehouse (src/model.tests), as a whole
-and for each span of their days. Others, with nested blocks and procedures, have to be accepted, and
-then refused once they waste a lot twice or lose one. Their recalls mustn't depend on what other
-coffee was called, or count any twice, and their days' reports mustn't depend on later days
-(src/programs.tests). test/season.py runs 5,000 lots into 1,000 containers, test/days.py times a
-season of 250 days against the same one undivided, and test/bags.py checks 100,000 bags of one blend.
+Generated programs are compared with a plain model of the warehouse (src/model.tests), as a whole,
+for each span of their days and for the recall of each name. Others, with nested blocks and
+procedures, have to be accepted, and then refused once they waste a lot twice or lose one. Their
+recalls mustn't depend on what other coffee was called, or count any twice, and their days' reports
+mustn't depend on later days or on what stands above a later file's `day` line (src/programs.tests).
+test/season.py runs 5,000 lots into 1,000 containers, test/days.py times a season of 250 days against
+the same one undivided, and test/bags.py checks 100,000 bags of one blend.

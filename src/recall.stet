@@ -1,4 +1,6 @@
 // Finds what a faulty lot went into, and what it was made from.
+part proofs/recall
+
 import ./ledger { Ledger, Lot, LotId }
 
 // Says of each lot whether it's the faulty one, or was made from it in any number of steps. This
@@ -44,18 +46,77 @@ pub spec fn is_made_from(id: LotId, earlier: LotId, lots: [Lot]) -> Bool {
 // follows parents too, so it also finds an origin whose share was rounded to nothing.
 pub fn ancestors_of(ledger: Ledger, faulty: [LotId]) -> List<Bool> {
   require every id in faulty { id < ledger.lots.size }
+  claim result.size == ledger.lots.size
+  claim every earlier in 0..ledger.lots.size {
+    result[earlier] == any id in faulty { is_made_from(id, earlier, ledger.lots) }
+  }
 
   var ancestors = List.filled(ledger.lots.size, false)
-  for id in faulty { mark(edit ancestors, ledger.lots[id].parents) }
+  for at, id in faulty {
+    invariant ancestors.size == ledger.lots.size
+    invariant every earlier in 0..ledger.lots.size {
+      ancestors[earlier] == any done in faulty[..at] { ledger.lots[done].parents.has(earlier) }
+    }
+
+    mark(edit ancestors, ledger.lots[id].parents)
+  }
+
   for id, lot in reverse ledger.lots {
+    // A lot's parents are older than it, so one pass from the newest is enough.
+    invariant ancestors.size == ledger.lots.size
+    invariant every earlier in 0..ledger.lots.size {
+      if ancestors[earlier] {
+        any each in faulty { is_made_from(each, earlier, ledger.lots) }
+      }
+    }
+
+    invariant every each in faulty, parent in ledger.lots[each].parents { ancestors[parent] }
+    invariant every done in id..ledger.lots.size, parent in ledger.lots[done].parents {
+      if ancestors[done] { ancestors[parent] }
+    }
+
+    prove every each in faulty, parent in lot.parents {
+      if is_made_from(each, id, ledger.lots) { is_made_from(each, parent, ledger.lots) }
+    } by {
+      one_step_further(each, id, parent, ledger.lots)
+    }
+
     if ancestors[id] { mark(edit ancestors, lot.parents) }
+  }
+
+  prove every id in faulty, earlier in 0..ledger.lots.size {
+    if is_made_from(id, earlier, ledger.lots) { ancestors[earlier] }
+  } by {
+    marks_reach_back(ancestors, id, earlier, ledger.lots)
   }
 
   ancestors
 }
 
 fn mark(edit marks: List<Bool>, ids: [LotId]) {
+  claim marks.size == (old marks).size
+  claim every id in 0..marks.size { marks[id] == ((old marks)[id] or ids.has(id)) }
+
   for id in ids { marks[id] = true }
+}
+
+// The lots that a recall traces the faulty coffee back to are just those whose own recall reaches
+// it.
+pub proof fn leads_back_to_the_faulty_coffee(
+  ledger: Ledger,
+  faulty: [LotId],
+  origin: LotId,
+  touched: [Bool],
+) {
+  require origin < ledger.lots.size, every id in faulty { id < ledger.lots.size }
+  require touched == touched_by(ledger, [origin])
+  claim ancestors_of(ledger, faulty)[origin] == any id in faulty { id != origin and touched[id] }
+
+  prove every id in faulty {
+    is_made_from(id, origin, ledger.lots) == (id != origin and touched[id])
+  } by {
+    touched_is_made_from(touched, id, origin, ledger.lots)
+  }
 }
 
 // Divides the lots into groups that can each be weighed without counting any coffee twice. A lot is
