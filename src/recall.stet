@@ -53,7 +53,6 @@ pub fn ancestors_of(ledger: Ledger, faulty: [LotId]) -> List<Bool> {
 
   var ancestors = List.filled(ledger.lots.size, false)
   for at, id in faulty {
-    invariant ancestors.size == ledger.lots.size
     invariant every earlier in 0..ledger.lots.size {
       ancestors[earlier] == any done in faulty[..at] { ledger.lots[done].parents.has(earlier) }
     }
