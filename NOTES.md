@@ -95,7 +95,7 @@ None.
   another, the recall weighs it apart, after "then, reusing some of that", so that no coffee is
   counted twice. It names the origins and silos of every round's lots, and so also those of coffee
   that was mixed in between rounds.
-- Each place that gave a name costs its recall one search of every lot. With 312,000 bags, a name
+- Each place that gave a name costs its recall a search of every lot. With 312,000 bags, a name
   that's given on 250 days takes about 3 s to recall, and a lot's own name or a number 0.2 s.
 - A procedure sees the silos, grades and certifications above it, and can't call itself.
 - Nesting is limited to protect the stack: about 200 levels of blocks, of parentheses or of terms in

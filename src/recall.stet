@@ -100,7 +100,7 @@ fn mark(edit marks: List<Bool>, ids: [LotId]) {
 }
 
 // The lots that a recall traces the faulty coffee back to are just those whose own recall reaches
-// it.
+// it. `touched` is what the recall of one of them finds.
 pub proof fn leads_back_to_the_faulty_coffee(
   ledger: Ledger,
   faulty: [LotId],

@@ -3,25 +3,13 @@ part of recall
 
 proof fn one_step_further(id: LotId, earlier: LotId, parent: LotId, lots: [Lot]) {
   decreases id
-  claim if is_made_from(id, earlier, lots)
-      and earlier < lots.size
-      and lots[earlier].parents.has(parent)
-      and parent < earlier {
-    is_made_from(id, parent, lots)
-  }
+  require id < lots.size, parent < earlier < lots.size, lots[earlier].parents.has(parent)
+  claim if is_made_from(id, earlier, lots) { is_made_from(id, parent, lots) }
 
-  if id < lots.size {
-    prove every each in lots[id].parents {
-      if each < id
-          and is_made_from(each, earlier, lots)
-          and earlier < lots.size
-          and lots[earlier].parents.has(parent)
-          and parent < earlier {
-        is_made_from(each, parent, lots)
-      }
-    } by {
-      one_step_further(each, earlier, parent, lots)
-    }
+  prove every each in lots[id].parents {
+    if each < id and is_made_from(each, earlier, lots) { is_made_from(each, parent, lots) }
+  } by {
+    one_step_further(each, earlier, parent, lots)
   }
 }
 
