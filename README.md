@@ -103,15 +103,16 @@ With `--day 2027-01-12`, it prints:
 - Once an earlier file has started a day, a file that has a `day` line may have only `grades`,
   `certifications` and `procedure` declarations above its first one. Anything else would be booked on
   the day before, so it's a mistake, and has to move below the `day` line.
-- A file with no `day` line continues the day in progress, and so adds to that day's report.
+- A file with no `day` line continues the day in progress, and so adds to that day's report. A new
+  day's file has to come after any such file, or that file's work moves to the new day.
 - Lots declared above the first day are opening stock. One that's declared in a day is *received*
   then, and takes the next lot number, so a delivery never renumbers earlier bags.
 - A name given with `=` ends with its day, like `sacks`. But coffee keeps its name until the end of
   the day that consumes it, so the second day can use `rest`, and can't give that name again.
   Declared names, those of lots included, stay taken for good.
 - A `--day` report has those days' shipments and waste, and the stock and silos at the close of the
-  last. Its `opening` is the stock brought forward, and an origin whose row is all 0 g is left out.
-  The whole program is still checked and run, so a mistake on any day stops every report.
+  last. Its `opening` is the stock brought forward. Only such a report leaves out an origin whose row
+  is all 0 g. The whole program is still checked and run, so a mistake on any day stops every report.
 
 ## Recalls
 
@@ -192,10 +193,20 @@ proportion of the lot that it came from, times its own weight.
 - For every N, the first N bags filled from a lot together hold less than 1 g more or less than
   their exact share of each origin. So a single bag, or any run of consecutive bags, is less than
   2 g off, and the leftover less than 1 g. Runs that weren't next to each other can each be that far
-  off, even if they're shipped together.
+  off, even if they're shipped together. If you bag 998 kg and 2 kg in 250 g bags, and send every
+  other bag to Oslo, then Oslo gets 0 g of the small lot.
 - Those first N bags are less than 2 g from their exact share of each grade of each origin.
 - Each `split` and each `draw` is rounded on its own, so many small ones can add up to a larger
-  difference.
+  difference. If you mix 999 kg with 1 kg and draw 250 g 2,000 times, then that half of the coffee
+  gets 0 g of the small lot, and not 500 g.
+
+## Time and memory
+
+Every bag is kept in memory with its origins, so 316,000 bags of some 40 origins take about 750 MB.
+So is each state of a mixing silo, and 4,000 lots through one that's never emptied take about 1 GB.
+
+A recall searches every lot once for each place that gave the name. With 312,000 bags, a name that's
+given on 250 days takes about 3 s to recall, and a lot's own name or a number takes 0.2 s.
 
 ## What's proved, and what's tested
 
