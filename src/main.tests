@@ -1,141 +1,158 @@
-// These tests run the real main on a simulated machine.
+// Runs the real main on a simulated machine.
 import server/scenarios { CommandResult, run_command, start_command }
 
-const stock = """
-  grades defects
-  certifications organic, fairtrade
-  lot a: 100 kg from "Sítio A" certified fairtrade, organic graded 4% defects
-  lot b: 50 kg from "Fazenda B" certified organic
-  lot c: 10 kg from "C"
-  silo s: fifo holding c
-  """
-
-const work = """
-  bad, good = sort(blend(a, b), defects)
-  waste("defects", bad)
-  sacks, leftover = bag(good, 60 kg)
-  ship("Hamburg", sacks)
-  """
-
-const through_silos = """
-  lot mouldy: 1 g from "M"
-  lot early: 9999 g from "E"
-  lot late: 5 kg from "L"
-  silo tank: mixing holding mouldy, early
-  sacks, none = bag(draw(tank, 100%), 2500 g)
-  first, kept = pick(sacks, 1)
-  ship("Oslo", first, none)
-  fill(tank, late)
-  ship("Kyoto", draw(tank, 1 kg))
-  """
-
-const procedures: [u8] = embed "../examples/procedures.coffee"
-const monday: [u8] = embed "../examples/monday.coffee"
-const two_days: [u8] = embed "../examples/two_days.coffee"
-
-fn recall_of(arguments: Str) -> Text {
-  (_, some(recall)) = run_command(arguments).stdout.cut_text("\nRecall of ") else return "nothing"
-  recall
+fn on_machine(files: [Source], scene: fn()) {
+  disk: List<(Str, [u8])> = files.map(source => (source.name[..], source.text.bytes))
+  scenarios.run(main, autostart: false, files: disk, scene)
 }
 
-fn with_files(scene: fn()) {
-  files: List<(Str, [u8])> = [
-    ("stock", stock.bytes),
-    ("work", work.bytes),
-    ("again", "\u{feff}# Saved on Windows\r\nship(\"Oslo\", good)\r\n".bytes),
-    ("greedy", "x = draw(s, 11 kg)".bytes),
-    ("silos", through_silos.bytes),
-    ("procedures", procedures),
-    ("monday", monday),
-    ("two_days", two_days),
-    ("empty", "".bytes),
-  ]
-  scenarios.run(main, autostart: false, files: files, scene)
+// Runs `coffee` on these files, in this order, with those options after them.
+pub fn run_files(files: [Source], options: Str = "") -> CommandResult {
+  var result = CommandResult {}
+  on_machine(files, () => {
+    result = run_command("{files.map(source => source.name).join(" ")} {options}")
+  })
+
+  result
 }
+
+// Runs it on one file, called a.coffee.
+pub fn run_program(text: Str, options: Str = "") -> CommandResult {
+  run_files([file("a.coffee", text)], options)
+}
+
+pub fn file(name: Str, text: Str) -> Source { Source { name, text } }
+
+// The recalls that a successful command printed, from just after the first "Recall of ".
+pub fn recalls_in(result: CommandResult) -> Text {
+  expect result.exit_code == 0 and result.stderr == ""
+  (_, some(recalls)) = result.stdout.cut_text("\nRecall of ") else return "nothing"
+  recalls
+}
+
+// The first line that a command printed about a mistake in its program.
+pub fn mistake_in(result: CommandResult) -> Text {
+  expect result.exit_code == 1 and result.stdout == ""
+  result.stderr.lines()[0]
+}
+
+const stock = Source {
+  name: "stock",
+  text: """
+    grades defects
+    certifications organic, fairtrade
+    lot a: 100 kg from "Sítio A" certified fairtrade, organic graded 4% defects
+    lot b: 50 kg from "Fazenda B" certified organic
+    lot c: 10 kg from "C"
+    silo s: fifo holding c
+    """,
+}
+
+const work = Source {
+  name: "work",
+  text: """
+    bad, good = sort(blend(a, b), defects)
+    waste("defects", bad)
+    sacks, leftover = bag(good, 60 kg)
+    ship("Hamburg", sacks)
+    """,
+}
+
+const through_silos = Source {
+  name: "silos",
+  text: """
+    lot mouldy: 1 g from "M"
+    lot early: 9999 g from "E"
+    lot late: 5 kg from "L"
+    silo tank: mixing holding mouldy, early
+    sacks, none = bag(draw(tank, 100%), 2500 g)
+    first, kept = pick(sacks, 1)
+    ship("Oslo", first, none)
+    fill(tank, late)
+    ship("Kyoto", draw(tank, 1 kg))
+    """,
+}
+
+const procedures: Str = embed "../examples/procedures.coffee"
+const monday: Str = embed "../examples/monday.coffee"
+const two_days: Str = embed "../examples/two_days.coffee"
 
 test "the report gives each shipment's origins, the waste, the stock and the balance"
     with scenarios {
-  with_files(() => {
-    expect run_command("stock work") == CommandResult {
-      stdout: """
-        Shipment 1 to Hamburg
-          120 000 g in 2 bags (lots 8-9), certified organic
-            a  Sítio A    78 904 g  65.75%
-            b  Fazenda B  41 096 g  34.25%
+  expect run_files([stock, work]) == CommandResult {
+    stdout: """
+      Shipment 1 to Hamburg
+        120 000 g in 2 bags (lots 8-9), certified organic
+          a  Sítio A    78 904 g  65.75%
+          b  Fazenda B  41 096 g  34.25%
 
-        Waste: defects
-          4 000 g loose (lot 6), certified organic
-            a  Sítio A  4 000 g  100.00%
+      Waste: defects
+        4 000 g loose (lot 6), certified organic
+          a  Sítio A  4 000 g  100.00%
 
-        Stock: leftover
-          26 000 g loose (lot 10), certified organic
-            a  Sítio A    17 096 g  65.75%
-            b  Fazenda B   8 904 g  34.25%
+      Stock: leftover
+        26 000 g loose (lot 10), certified organic
+          a  Sítio A    17 096 g  65.75%
+          b  Fazenda B   8 904 g  34.25%
 
-        Silo: s (empties oldest first)
-          10 000 g loose (lot 4), uncertified
-            c  C  10 000 g  100.00%
+      Silo: s (empties oldest first)
+        10 000 g loose (lot 4), uncertified
+          c  C  10 000 g  100.00%
 
-        Balance
-          origin    opening    shipped    waste     stock
-          a       100 000 g   78 904 g  4 000 g  17 096 g
-          b        50 000 g   41 096 g      0 g   8 904 g
-          c        10 000 g        0 g      0 g  10 000 g
-          (all)   160 000 g  120 000 g  4 000 g  36 000 g
+      Balance
+        origin    opening    shipped    waste     stock
+        a       100 000 g   78 904 g  4 000 g  17 096 g
+        b        50 000 g   41 096 g      0 g   8 904 g
+        c        10 000 g        0 g      0 g  10 000 g
+        (all)   160 000 g  120 000 g  4 000 g  36 000 g
 
-        """,
-    }
-  })
+      """,
+  }
 }
 
 test "--bags gives each bag's own origins" with scenarios {
-  with_files(() => {
-    expect run_command("stock work --bags").stdout.contains("""
-        60 000 g in 1 bag (lot 8), certified organic: a 39 452 g, b 20 548 g
-        60 000 g in 1 bag (lot 9), certified organic: a 39 452 g, b 20 548 g
-      """)
-  })
+  expect run_files([stock, work], "--bags").stdout.contains("""
+      60 000 g in 1 bag (lot 8), certified organic: a 39 452 g, b 20 548 g
+      60 000 g in 1 bag (lot 9), certified organic: a 39 452 g, b 20 548 g
+    """)
 }
 
 test "a mistake is shown where it is, and there's no report" with scenarios {
-  with_files(() => {
-    expect run_command("stock work again") == CommandResult {
-      exit_code: 1,
-      stderr: """
-        again:2:14: error: `good` has been consumed, and can't be used again
-            ship("Oslo", good)
-                         ^
-        work:3:23: note: it was consumed here
-            sacks, leftover = bag(good, 60 kg)
-                                  ^
+  again = file("again", "\u{feff}# Saved on Windows\r\nship(\"Oslo\", good)\r\n")
+  expect run_files([stock, work, again]) == CommandResult {
+    exit_code: 1,
+    stderr: """
+      again:2:14: error: `good` has been consumed, and can't be used again
+          ship("Oslo", good)
+                       ^
+      work:3:23: note: it was consumed here
+          sacks, leftover = bag(good, 60 kg)
+                                ^
 
-        """,
-    }
+      """,
+  }
 
-    expect run_command("stock work greedy") == CommandResult {
-      exit_code: 1,
-      stderr: """
-        greedy:1:5: error: this needs 11 000 g, but silo `s` has only 10 000 g
-            x = draw(s, 11 kg)
-                ^
+  expect run_files([stock, work, file("greedy", "x = draw(s, 11 kg)")]) == CommandResult {
+    exit_code: 1,
+    stderr: """
+      greedy:1:5: error: this needs 11 000 g, but silo `s` has only 10 000 g
+          x = draw(s, 11 kg)
+              ^
 
-        """,
-    }
-  })
+      """,
+  }
 }
 
 test "an empty program balances, and a bad command exits with 2" with scenarios {
-  with_files(() => {
-    expect run_command("empty").stdout.ends_with("(all)       0 g      0 g    0 g    0 g\n")
-    expect run_command("x")
-      == CommandResult { exit_code: 2, stderr: "coffee: \"x\": no such file or folder\n" }
-    expect run_command("").exit_code == 2
-    expect run_command("--help").stdout.contains("usage")
-  })
+  expect run_program("").stdout.ends_with("(all)       0 g      0 g    0 g    0 g\n")
+  expect run_files([], "x")
+    == CommandResult { exit_code: 2, stderr: "coffee: \"x\": no such file or folder\n" }
+  expect run_files([]).exit_code == 2
+  expect run_files([], "--help").stdout.contains("usage")
 }
 
 test "a reader that goes away ends the tool with 141" with scenarios {
-  with_files(() => {
+  on_machine([stock], () => {
     process = start_command("stock")
     process.close_output()
     expect process.wait_for_exit(1m) == 141
@@ -143,80 +160,65 @@ test "a reader that goes away ends the tool with 141" with scenarios {
 }
 
 test "a recall lists what a lot touched, however little, and nothing else" with scenarios {
-  with_files(() => {
-    expect recall_of("silos --faulty mouldy") == """
-      mouldy
-        1 g loose (lot 1), uncertified
-          mouldy  M  1 g  100.00%
-        Shipment 1 to Oslo
-          2 500 g in 1 bag (lot 6), uncertified
-          has been in contact with mouldy, but has 0 g of it
-        Stock: kept
-          7 500 g in 3 bags (lots 7-9), uncertified
-          has 1 g of mouldy
-        Silos that it has been in: tank
-        Used up on the way: 3 lots, including mouldy
+  expect recalls_in(run_files([through_silos], "--faulty mouldy")) == """
+    mouldy
+      1 g loose (lot 1), uncertified
+        mouldy  M  1 g  100.00%
+      Shipment 1 to Oslo
+        2 500 g in 1 bag (lot 6), uncertified
+        has been in contact with mouldy, but has 0 g of it
+      Stock: kept
+        7 500 g in 3 bags (lots 7-9), uncertified
+        has 1 g of mouldy
+      Silos that it has been in: tank
+      Used up on the way: 3 lots, including mouldy
 
-      """
-  })
+    """
 }
 
 test "a blend or a single bag can be the faulty lot" with scenarios {
-  with_files(() => {
-    expect recall_of("stock work --faulty good") == """
-      good
-        146 000 g loose (lot 7), certified organic
-          a  Sítio A    96 000 g  65.75%
-          b  Fazenda B  50 000 g  34.25%
-        Shipment 1 to Hamburg
-          120 000 g in 2 bags (lots 8-9), certified organic
-        Stock: leftover
-          26 000 g loose (lot 10), certified organic
-        Used up on the way: 1 lot, including good
-        To find the rest of that coffee, recall its origins: a, b
+  expect recalls_in(run_files([stock, work], "--faulty good")) == """
+    good
+      146 000 g loose (lot 7), certified organic
+        a  Sítio A    96 000 g  65.75%
+        b  Fazenda B  50 000 g  34.25%
+      Shipment 1 to Hamburg
+        120 000 g in 2 bags (lots 8-9), certified organic
+      Stock: leftover
+        26 000 g loose (lot 10), certified organic
+      Used up on the way: 1 lot, including good
+      To find the rest of that coffee, recall its origins: a, b
 
-      """
-    expect recall_of("silos --faulty 9 --faulty none") == """
-      lot 9
+    """
+  expect recalls_in(run_files([through_silos], "--faulty 9 --faulty none")) == """
+    lot 9
+      2 500 g in 1 bag (lot 9), uncertified
+        mouldy  M      1 g   0.04%
+        early   E  2 499 g  99.96%
+      Stock: kept
         2 500 g in 1 bag (lot 9), uncertified
-          mouldy  M      1 g   0.04%
-          early   E  2 499 g  99.96%
-        Stock: kept
-          2 500 g in 1 bag (lot 9), uncertified
-        Silos that it has been in: tank
-        To find the rest of that coffee, recall its origins: mouldy, early
+      Silos that it has been in: tank
+      To find the rest of that coffee, recall its origins: mouldy, early
 
-      Recall of none
-        empty, so it touched nothing
+    Recall of none
+      empty, so it touched nothing
 
-      """
-  })
+    """
 }
 
 test "an unknown faulty lot is an error, and not an empty recall" with scenarios {
   lot = each("mouldi", "tank", "0", "15")
-  with_files(() => {
-    expect run_command("silos --faulty {lot}") == CommandResult {
-      exit_code: 2,
-      stderr: "coffee: --faulty {lot}: no lot has that number, or had that name outside a procedure\n",
-    }
-  })
+  expect run_files([through_silos], "--faulty {lot}") == CommandResult {
+    exit_code: 2,
+    stderr: "coffee: --faulty {lot}: no lot has that number, or had that name outside a procedure\n",
+  }
 }
 
 test "the example's faulty lot reaches only the last shipment" with scenarios {
-  with_files(() => {
-    recall = recall_of("procedures monday --faulty cerrado")
-    expect recall.contains("Shipment 3 to Kobe") and recall.contains("has 672 000 g of cerrado")
-    expect recall.count("Shipment") == 1
-  })
-}
-
-// What the command prints for this program, which has to run without a mistake.
-fn expect_report(program: Str, report: Str, options: Str = "") {
-  files: List<(Str, [u8])> = [("day.coffee", program.bytes)]
-  scenarios.run(main, autostart: false, files: files, () => {
-    expect run_command("day.coffee {options}") == CommandResult { stdout: report }
-  })
+  files = [file("procedures", procedures), file("monday", monday)]
+  recall = recalls_in(run_files(files, "--faulty cerrado"))
+  expect recall.contains("Shipment 3 to Kobe") and recall.contains("has 672 000 g of cerrado")
+  expect recall.count("Shipment") == 1
 }
 
 test "two shipments of bags from one blend get the same origins, and the same recall"
@@ -261,7 +263,7 @@ test "two shipments of bags from one blend get the same origins, and the same re
       Used up on the way: 2 lots, including mogiana
 
     """
-  expect_report(program, report, "--faulty mogiana")
+  expect run_program(program, "--faulty mogiana") == CommandResult { stdout: report }
 }
 
 test "thirds of a gram don't add up over 6,000 bags" with scenarios {
@@ -294,7 +296,7 @@ test "thirds of a gram don't add up over 6,000 bags" with scenarios {
       (all)    3 000 000 g  3 000 000 g    0 g    0 g
 
     """
-  expect_report(program, report)
+  expect run_program(program) == CommandResult { stdout: report }
 }
 
 test "two containers of 60 kg bags get the same origins" with scenarios {
@@ -333,7 +335,7 @@ test "two containers of 60 kg bags get the same origins" with scenarios {
       (all)    38 400 000 g  38 400 000 g    0 g    0 g
 
     """
-  expect_report(program, report)
+  expect run_program(program) == CommandResult { stdout: report }
 }
 
 test "a run of bags from the middle of a lot has its share too" with scenarios {
@@ -392,7 +394,7 @@ test "a run of bags from the middle of a lot has its share too" with scenarios {
       Used up on the way: 2 lots, including sul
 
     """
-  expect_report(program, report, "--faulty sul")
+  expect run_program(program, "--faulty sul") == CommandResult { stdout: report }
 }
 
 test "the leftover has its share of each origin" with scenarios {
@@ -432,7 +434,7 @@ test "the leftover has its share of each origin" with scenarios {
       (all)    1 000 500 g  1 000 000 g    0 g  500 g
 
     """
-  expect_report(program, report)
+  expect run_program(program) == CommandResult { stdout: report }
 }
 
 test "orders of different sizes have their shares, and so does the leftover" with scenarios {
@@ -472,7 +474,7 @@ test "orders of different sizes have their shares, and so does the leftover" wit
       (all)    1 000 250 g  1 000 000 g    0 g  250 g
 
     """
-  expect_report(program, report)
+  expect run_program(program) == CommandResult { stdout: report }
 }
 
 test "half of the bags have half of the defects" with scenarios {
@@ -497,14 +499,7 @@ test "half of the bags have half of the defects" with scenarios {
       (all)    1 000 000 g      0 g    0 g  1 000 000 g
 
     """
-  expect_report(program, report)
-}
-
-fn expect_recall(program: Str, lot: Str, recall: Str) {
-  files: List<(Str, [u8])> = [("day.coffee", program.bytes)]
-  scenarios.run(main, autostart: false, files: files, () => {
-    expect recall_of("day.coffee --faulty {lot}") == recall
-  })
+  expect run_program(program) == CommandResult { stdout: report }
 }
 
 test "an opening lot's recall leaves out other coffee that once had its name" with scenarios {
@@ -518,27 +513,24 @@ test "an opening lot's recall leaves out other coffee that once had its name" wi
     lot sul: 100 kg from "Sul de Minas"
     ship("Kobe", sul)
     """
-  expect_recall(
-    program,
-    "sul",
-    """
-      sul (named at day.coffee:4:3)
+  recall = """
+    sul (named at a.coffee:4:3)
+      60 000 g loose (lot 6), uncertified
+        cerrado  Cerrado  60 000 g  100.00%
+      Shipment 1 to Oslo
         60 000 g loose (lot 6), uncertified
-          cerrado  Cerrado  60 000 g  100.00%
-        Shipment 1 to Oslo
-          60 000 g loose (lot 6), uncertified
-        Silos that it has been in: tower
-        To find the rest of that coffee, recall its origins: cerrado
+      Silos that it has been in: tower
+      To find the rest of that coffee, recall its origins: cerrado
 
-      Recall of sul (named at day.coffee:7:5)
+    Recall of sul (named at a.coffee:7:5)
+      100 000 g loose (lot 2), uncertified
+        sul  Sul de Minas  100 000 g  100.00%
+      Shipment 2 to Kobe
         100 000 g loose (lot 2), uncertified
-          sul  Sul de Minas  100 000 g  100.00%
-        Shipment 2 to Kobe
-          100 000 g loose (lot 2), uncertified
-          has 100 000 g of sul
+        has 100 000 g of sul
 
-      """,
-  )
+    """
+  expect recalls_in(run_program(program, "--faulty sul")) == recall
 }
 
 test "bags that get the same name twice aren't counted twice in a recall" with scenarios {
@@ -553,28 +545,25 @@ test "bags that get the same name twice aren't counted twice in a recall" with s
     order, rest = pick(kept, 3)
     ship("Kobe", order)
     """
-  expect_recall(
-    program,
-    "rest",
-    """
-      rest (named at day.coffee:4:10)
-        480 000 g in 8 bags (lots 4-11), uncertified
-          cerrado  Cerrado  480 000 g  100.00%
-        Shipment 2 to Kobe
-          180 000 g in 3 bags (lots 4-6), uncertified
-        Stock: rest
-          300 000 g in 5 bags (lots 7-11), uncertified
-        To find the rest of that coffee, recall its origins: cerrado
-
-      Recall of rest (named at day.coffee:8:8)
+  recall = """
+    rest (named at a.coffee:4:10)
+      480 000 g in 8 bags (lots 4-11), uncertified
+        cerrado  Cerrado  480 000 g  100.00%
+      Shipment 2 to Kobe
+        180 000 g in 3 bags (lots 4-6), uncertified
+      Stock: rest
         300 000 g in 5 bags (lots 7-11), uncertified
-          cerrado  Cerrado  300 000 g  100.00%
-        Stock: rest
-          300 000 g in 5 bags (lots 7-11), uncertified
-        To find the rest of that coffee, recall its origins: cerrado
+      To find the rest of that coffee, recall its origins: cerrado
 
-      """,
-  )
+    Recall of rest (named at a.coffee:8:8)
+      300 000 g in 5 bags (lots 7-11), uncertified
+        cerrado  Cerrado  300 000 g  100.00%
+      Stock: rest
+        300 000 g in 5 bags (lots 7-11), uncertified
+      To find the rest of that coffee, recall its origins: cerrado
+
+    """
+  expect recalls_in(run_program(program, "--faulty rest")) == recall
 }
 
 test "coffee that comes round again in a repeat isn't added to itself in a recall" with scenarios {
@@ -605,7 +594,7 @@ test "coffee that comes round again in a repeat isn't added to itself in a recal
       To find the rest of that coffee, recall its origins: cerrado, sul
 
     """
-  expect_recall(program, "rest", recall)
+  expect recalls_in(run_program(program, "--faulty rest")) == recall
 }
 
 test "the heaviest stock can come round again, and still be recalled" with scenarios {
@@ -630,86 +619,75 @@ test "the heaviest stock can come round again, and still be recalled" with scena
       To find the rest of that coffee, recall its origins: all
 
     """
-  expect_recall(program, "aired", recall)
+  expect recalls_in(run_program(program, "--faulty aired")) == recall
 }
 
 test "a day's work isn't lost in a comment when its lines end in CR alone" with scenarios {
-  files: List<(Str, [u8])> = [
-    ("stock", stock.bytes),
-    ("day", "# Monday\rship(\"Oslo\", a)\r".bytes),
-  ]
-  scenarios.run(main, autostart: false, files: files, () => {
-    result = run_command("stock day --faulty a")
-    expect result.exit_code == 1 and result.stdout == ""
-    expect result.stderr.starts_with(
-      "day:1:9: error: this line break (U+000D) doesn't end the comment, so save the file with LF or CR LF line ends\n"
-    )
-  })
+  result = run_files([stock, file("day", "# Monday\rship(\"Oslo\", a)\r")], "--faulty a")
+  expect mistake_in(result)
+    == "day:1:9: error: this line break (U+000D) doesn't end the comment, so save the file with LF or CR LF line ends"
 }
 
 test "a shipment is dated by its day, which lasts across files" with scenarios {
-  files: List<(Str, [u8])> = [
-    ("stock", stock.bytes),
-    ("first", "day 2027-01-11\nship(\"Oslo\", a)\nday 2027-01-12\nday 2027-01-14".bytes),
-    ("second", "ship(\"Kobe\", b)".bytes),
+  first = file("first", "day 2027-01-11\nship(\"Oslo\", a)\nday 2027-01-12\nday 2027-01-14")
+  second = file("second", "ship(\"Kobe\", b)")
+  lines = run_files([stock, first, second], "--faulty b").stdout
+  expect lines.lines().filter(line => line.contains("Shipment")) == [
+    "Shipment 1 to Oslo on 2027-01-11",
+    "Shipment 2 to Kobe on 2027-01-14",
+    "  Shipment 2 to Kobe on 2027-01-14",
   ]
-  scenarios.run(main, autostart: false, files: files, () => {
-    lines = run_command("stock first second --faulty b").stdout
-    expect lines.lines().filter(line => line.contains("Shipment")) == [
-      "Shipment 1 to Oslo on 2027-01-11",
-      "Shipment 2 to Kobe on 2027-01-14",
-      "  Shipment 2 to Kobe on 2027-01-14",
-    ]
-  })
 }
 
-const week_stock = """
-  certifications organic
-  lot cerrado: 200 kg from "Chapadão" certified organic
-  lot mogiana: 100 kg from "Alta Mogiana"
-  silo tower: mixing
-  """
-
-const week_monday = """
-  day 2027-01-11
-  sacks, rest = bag(cerrado, 60 kg)
-  first, others = pick(sacks, 1)
-  ship("Oslo", first)
-  ship("Kobe", others)
-  fill(tower, rest)
-  """
-
-const week_tuesday = """
-  day 2027-01-12
-  lot sul: 80 kg from "Sul de Minas"
-  fill(tower, sul)
-  waste("samples", draw(tower, 1 kg))
-  sacks, rest = bag(draw(tower, 70 kg), 60 kg)
-  ship("Hamburg", sacks)
-  """
-
-const week_thursday = """
-  day 2027-01-14
-  sample, kept = split(rest, 500 g)
-  waste("samples", sample)
-  lot bahia: 50.5 kg from "Bahia"
-  silo bin: fifo holding mogiana
-  sacks = blend(kept, bahia)
-  ship("Trieste", sacks)
-  """
-
-// What the command does with three days of work, each in a file of its own.
-fn expect_week(options: Str, result: CommandResult) {
-  files: List<(Str, [u8])> = [
-    ("stock", week_stock.bytes),
-    ("mon", week_monday.bytes),
-    ("tue", week_tuesday.bytes),
-    ("thu", week_thursday.bytes),
-  ]
-  scenarios.run(main, autostart: false, files: files, () => {
-    expect run_command("stock mon tue thu {options}") == result
-  })
+const week_stock = Source {
+  name: "stock",
+  text: """
+    certifications organic
+    lot cerrado: 200 kg from "Chapadão" certified organic
+    lot mogiana: 100 kg from "Alta Mogiana"
+    silo tower: mixing
+    """,
 }
+
+const week_monday = Source {
+  name: "mon",
+  text: """
+    day 2027-01-11
+    sacks, rest = bag(cerrado, 60 kg)
+    first, others = pick(sacks, 1)
+    ship("Oslo", first)
+    ship("Kobe", others)
+    fill(tower, rest)
+    """,
+}
+
+const week_tuesday = Source {
+  name: "tue",
+  text: """
+    day 2027-01-12
+    lot sul: 80 kg from "Sul de Minas"
+    fill(tower, sul)
+    waste("samples", draw(tower, 1 kg))
+    sacks, rest = bag(draw(tower, 70 kg), 60 kg)
+    ship("Hamburg", sacks)
+    """,
+}
+
+const week_thursday = Source {
+  name: "thu",
+  text: """
+    day 2027-01-14
+    sample, kept = split(rest, 500 g)
+    waste("samples", sample)
+    lot bahia: 50.5 kg from "Bahia"
+    silo bin: fifo holding mogiana
+    sacks = blend(kept, bahia)
+    ship("Trieste", sacks)
+    """,
+}
+
+// Three days of work, each in a file of its own.
+const week = [week_stock, week_monday, week_tuesday, week_thursday]
 
 test "a delivery takes the next lot number, and leaves those of earlier bags alone" with scenarios {
   report = """
@@ -762,17 +740,7 @@ test "a delivery takes the next lot number, and leaves those of earlier bags alo
       To find the rest of that coffee, recall its origins: cerrado
 
     """
-  expect_week("--faulty 4", CommandResult { stdout: report })
-}
-
-// What the command says of this program, which has to have a mistake.
-fn expect_mistake(program: Str, first_line: Str, options: Str = "") {
-  files: List<(Str, [u8])> = [("a.coffee", program.bytes)]
-  scenarios.run(main, autostart: false, files: files, () => {
-    result = run_command("a.coffee {options}")
-    expect result.exit_code == 1 and result.stdout == ""
-    expect result.stderr.lines()[0] == first_line
-  })
+  expect run_files(week, "--faulty 4") == CommandResult { stdout: report }
 }
 
 const first_day = """
@@ -784,17 +752,14 @@ const first_day = """
   """
 
 test "a name that still holds coffee can't be given on the next day" with scenarios {
-  expect_mistake(
-    "{first_day}\nday 2027-01-12\nsacks, remainder = bag(sul, 60 kg)\n",
-    "a.coffee:7:8: error: the name `remainder` is taken",
-  )
+  expect mistake_in(
+    run_program("{first_day}\nday 2027-01-12\nsacks, remainder = bag(sul, 60 kg)\n")
+  ) == "a.coffee:7:8: error: the name `remainder` is taken"
 }
 
 test "a date that doesn't exist is a mistake" with scenarios {
-  expect_mistake(
-    "{first_day}\nday 2027-02-29\nship(\"Kobe\", sul)\n",
-    "a.coffee:6:5: error: this isn't a real date, written YYYY-MM-DD",
-  )
+  expect mistake_in(run_program("{first_day}\nday 2027-02-29\nship(\"Kobe\", sul)\n"))
+    == "a.coffee:6:5: error: this isn't a real date, written YYYY-MM-DD"
 }
 
 test "a name that's given on several days gets a recall for each" with scenarios {
@@ -809,14 +774,14 @@ test "a name that's given on several days gets a recall for each" with scenarios
     ship("Kobe", order)
     """
   recall = """
-    order (named at day.coffee:3:1)
+    order (named at a.coffee:3:1)
       60 000 g loose (lot 2), uncertified
         cerrado  Cerrado  60 000 g  100.00%
       Shipment 1 to Oslo on 2027-01-11
         60 000 g loose (lot 2), uncertified
       To find the rest of that coffee, recall its origins: cerrado
 
-    Recall of order (named at day.coffee:7:1)
+    Recall of order (named at a.coffee:7:1)
       60 000 g loose (lot 3), uncertified
         sul  Sul  60 000 g  100.00%
       Shipment 2 to Kobe on 2027-01-12
@@ -824,7 +789,7 @@ test "a name that's given on several days gets a recall for each" with scenarios
         has 60 000 g of sul
 
     """
-  expect_recall(program, "order", recall)
+  expect recalls_in(run_program(program, "--faulty order")) == recall
 }
 
 test "a day's report has nothing from later days, but its recall does" with scenarios {
@@ -863,7 +828,7 @@ test "a day's report has nothing from later days, but its recall does" with scen
 
     """
   days = each("2027-01-11", "2027-01-11..2027-01-11", "2026-01-01..2027-01-11")
-  expect_week("--day {days} --faulty bahia", CommandResult { stdout: report })
+  expect run_files(week, "--day {days} --faulty bahia") == CommandResult { stdout: report }
 }
 
 test "a span of days opens with the stock that's brought forward" with scenarios {
@@ -904,7 +869,7 @@ test "a span of days opens with the stock that's brought forward" with scenarios
       (all)    120 000 g  130 500 g  120 000 g  1 500 g  129 000 g
 
     """
-  expect_week("--day 2027-01-12..2027-01-31", CommandResult { stdout: report })
+  expect run_files(week, "--day 2027-01-12..2027-01-31") == CommandResult { stdout: report }
 }
 
 test "an empty day has its stock, and leaves out the origins that have gone or are to come"
@@ -936,34 +901,27 @@ test "an empty day has its stock, and leaves out the origins that have gone or a
       (all)   120 000 g       0 g      0 g    0 g  120 000 g
 
     """
-  expect_report(program, report, "--day 2028-02-29 --bags")
+  expect run_program(program, "--day 2028-02-29 --bags") == CommandResult { stdout: report }
 }
 
 test "a mistake on a later day stops an earlier day's report" with scenarios {
   options = each("--day 2027-01-11", "--day 2030-01-01")
-  expect_mistake(
-    "{first_day}\nday 2027-01-12\nship(\"Kobe\", sacks)\n",
-    "a.coffee:7:14: error: nothing here is called `sacks`",
-    options,
-  )
-  expect_mistake(
-    "{first_day}\nday 2027-01-12\nrequire weight(sul) > 1 t\n",
-    "a.coffee:7:21: error: this is required, but isn't so",
-    options,
-  )
+  expect mistake_in(run_program("{first_day}\nday 2027-01-12\nship(\"Kobe\", sacks)\n", options))
+    == "a.coffee:7:14: error: nothing here is called `sacks`"
+  expect mistake_in(
+    run_program("{first_day}\nday 2027-01-12\nrequire weight(sul) > 1 t\n", options)
+  ) == "a.coffee:7:21: error: this is required, but isn't so"
 }
 
 test "a --day that covers no day is an error" with scenarios {
   days = each("2027-01-13", "2027-01-10", "2027-01-15..2028-01-01", "2027-01-14..2027-01-11")
   stderr = "coffee: --day {days}: that covers no day of the program\n"
-  expect_week("--day {days}", CommandResult { exit_code: 2, stderr })
+  expect run_files(week, "--day {days}") == CommandResult { exit_code: 2, stderr }
 }
 
 test "a program without days has none to report" with scenarios {
-  with_files(() => {
-    result = run_command("stock work --day 0001-01-01..9999-12-31")
-    expect result.exit_code == 2 and result.stdout == ""
-  })
+  result = run_files([stock, work], "--day 0001-01-01..9999-12-31")
+  expect result.exit_code == 2 and result.stdout == ""
 }
 
 test "a bad date after --day is an error" with scenarios {
@@ -978,7 +936,7 @@ test "a bad date after --day is an error" with scenarios {
     "2027-01-11..2027-01-12..2027-01-14",
   )
   stderr = "coffee: --day {days}: expected a real date, written YYYY-MM-DD, or two as FIRST..LAST\n"
-  expect_week("--day {days}", CommandResult { exit_code: 2, stderr })
+  expect run_files(week, "--day {days}") == CommandResult { exit_code: 2, stderr }
 }
 
 test "a day lists its own reasons for waste, even with nothing to weigh" with scenarios {
@@ -1013,7 +971,7 @@ test "a day lists its own reasons for waste, even with nothing to weigh" with sc
       (all)       6 g       0 g      0 g    0 g    6 g
 
     """
-  expect_report(program, report, "--day 2027-01-12")
+  expect run_program(program, "--day 2027-01-12") == CommandResult { stdout: report }
 }
 
 test "the second day of the example has the report that README.md shows" with scenarios {
@@ -1042,9 +1000,7 @@ test "the second day of the example has the report that README.md shows" with sc
       (all)    20 000 g  80 000 g  60 000 g    0 g  40 000 g
 
     """
-  with_files(() => {
-    expect run_command("two_days --day 2027-01-12") == CommandResult { stdout: report }
-  })
+  expect run_program(two_days, "--day 2027-01-12") == CommandResult { stdout: report }
 }
 
 const exact_draws = """
@@ -1083,7 +1039,7 @@ test "an empty leftover can go to `_` every day, and still takes its number" wit
       (all)   400 000 g       0 g  180 000 g    0 g  220 000 g
 
     """
-  expect_report(exact_draws, report)
+  expect run_program(exact_draws) == CommandResult { stdout: report }
 }
 
 test "neither a day's report nor a recall mentions `_`" with scenarios {
@@ -1122,7 +1078,7 @@ test "neither a day's report nor a recall mentions `_`" with scenarios {
       Used up on the way: 7 lots, including b
 
     """
-  expect_report(exact_draws, report, "--day 2027-01-12 --faulty b")
+  expect run_program(exact_draws, "--day 2027-01-12 --faulty b") == CommandResult { stdout: report }
 }
 
 test "`_` works in a procedure, an if and a repeat" with scenarios {
@@ -1165,7 +1121,7 @@ test "`_` works in a procedure, an if and a repeat" with scenarios {
       (all)   250 000 g  240 000 g    0 g  10 000 g
 
     """
-  expect_report(program, report)
+  expect run_program(program) == CommandResult { stdout: report }
 }
 
 test "`_` takes a procedure's results of any type, and `_spare` is a name" with scenarios {
@@ -1198,7 +1154,7 @@ test "`_` takes a procedure's results of any type, and `_spare` is a name" with 
       (all)   125 000 g  120 000 g    0 g  5 000 g
 
     """
-  expect_report(program, report)
+  expect run_program(program) == CommandResult { stdout: report }
 }
 
 const two_bags = """
@@ -1217,55 +1173,49 @@ test "`_` is no value and no declared name, and counts as one result" with scena
       "a.coffee:2:15: error: this gives bags and a lot, so it needs 2 names and has 3",
     ),
   )
-  expect_mistake(program, first_line)
+  expect mistake_in(run_program(program)) == first_line
 }
 
 test "`_` can't be recalled, and its lot's number stands for an empty lot" with scenarios {
-  files: List<(Str, [u8])> = [("a.coffee", two_bags.bytes)]
-  scenarios.run(main, autostart: false, files: files, () => {
-    expect run_command("a.coffee --faulty _") == CommandResult {
-      exit_code: 2,
-      stderr: "coffee: --faulty _: no lot has that number, or had that name outside a procedure\n",
-    }
+  expect run_program(two_bags, "--faulty _") == CommandResult {
+    exit_code: 2,
+    stderr: "coffee: --faulty _: no lot has that number, or had that name outside a procedure\n",
+  }
 
-    expect recall_of("a.coffee --faulty 4") == "lot 4\n  empty, so it touched nothing\n"
-  })
+  expect recalls_in(run_program(two_bags, "--faulty 4"))
+    == "lot 4\n  empty, so it touched nothing\n"
 }
 
 test "a leftover that weighs something can't disappear into `_`" with scenarios {
-  expect_mistake(
-    two_bags.replace("120 kg", "130 kg"),
-    "a.coffee:2:8: error: 10 000 g of coffee would disappear into `_`: give it a name, then keep it, ship it, waste it or put it in a silo",
-  )
+  expect mistake_in(run_program(two_bags.replace("120 kg", "130 kg")))
+    == "a.coffee:2:8: error: 10 000 g of coffee would disappear into `_`: give it a name, then keep it, ship it, waste it or put it in a silo"
 }
 
-const monday_file = """
-  lot a: 120 kg from "A"
+const monday_file = Source {
+  name: "mon.coffee",
+  text: """
+    lot a: 120 kg from "A"
 
-  day 2027-01-11
-  x, rest = split(a, 60 kg)
-  ship("Kobe", x)
-  """
+    day 2027-01-11
+    x, rest = split(a, 60 kg)
+    ship("Kobe", x)
+    """,
+}
 
 test "a delivery above its file's `day` line isn't booked on the day before" with scenarios {
-  files: List<(Str, [u8])> = [
-    ("mon.coffee", monday_file.bytes),
-    ("tue.coffee", "lot b: 80 kg from \"B\"\nday 2027-01-12\nship(\"Oslo\", b)\n".bytes),
-  ]
-  scenarios.run(main, autostart: false, files: files, () => {
-    expect run_command("mon.coffee tue.coffee --day 2027-01-11") == CommandResult {
-      exit_code: 1,
-      stderr: """
-        tue.coffee:1:1: error: this would be booked on 2027-01-11, so move it below the `day` line
-            lot b: 80 kg from "B"
-            ^
-        tue.coffee:2:5: note: this file's first day starts here
-            day 2027-01-12
-                ^
+  tuesday = file("tue.coffee", "lot b: 80 kg from \"B\"\nday 2027-01-12\nship(\"Oslo\", b)\n")
+  expect run_files([monday_file, tuesday], "--day 2027-01-11") == CommandResult {
+    exit_code: 1,
+    stderr: """
+      tue.coffee:1:1: error: this would be booked on 2027-01-11, so move it below the `day` line
+          lot b: 80 kg from "B"
+          ^
+      tue.coffee:2:5: note: this file's first day starts here
+          day 2027-01-12
+              ^
 
-        """,
-    }
-  })
+      """,
+  }
 }
 
 test "of several lines that belong below the `day` line, the first is reported" with scenarios {
@@ -1276,12 +1226,8 @@ test "of several lines that belong below the `day` line, the first is reported" 
     ship("Oslo", rest)
     day 2027-01-12
     """
-  files: List<(Str, [u8])> = [("mon.coffee", monday_file.bytes), ("tue.coffee", tuesday.bytes)]
-  scenarios.run(main, autostart: false, files: files, () => {
-    result = run_command("mon.coffee tue.coffee")
-    expect result.exit_code == 1 and result.stdout == ""
-    expect result.stderr.starts_with("tue.coffee:3:1: error: ")
-  })
+  result = run_files([monday_file, file("tue.coffee", tuesday)])
+  expect mistake_in(result).starts_with("tue.coffee:3:1: error: ")
 }
 
 test "a file with no `day` line continues the day, and the next may begin with its procedures"
@@ -1319,14 +1265,9 @@ test "a file with no `day` line continues the day, and the next may begin with i
       (all)   120 000 g  80 000 g  120 000 g    0 g  80 000 g
 
     """
-  files: List<(Str, [u8])> = [
-    ("mon", monday_file.bytes),
-    ("late", "lot b: 80 kg from \"B\"\nship(\"Oslo\", rest)\n".bytes),
-    ("tue", tuesday.bytes),
-  ]
-  scenarios.run(main, autostart: false, files: files, () => {
-    expect run_command("mon late tue --day 2027-01-11") == CommandResult { stdout: report }
-  })
+  late = file("late", "lot b: 80 kg from \"B\"\nship(\"Oslo\", rest)\n")
+  expect run_files([monday_file, late, file("tue", tuesday)], "--day 2027-01-11")
+    == CommandResult { stdout: report }
 }
 
 test "a bad sample's recall says which origin to recall next, and that finds the shipment"
@@ -1370,7 +1311,7 @@ test "a bad sample's recall says which origin to recall next, and that finds the
       Used up on the way: 1 lot, including a
 
     """
-  expect_report(program, report, "--faulty sample --faulty a")
+  expect run_program(program, "--faulty sample --faulty a") == CommandResult { stdout: report }
 }
 
 test "it names an origin that has rounded to 0 g, but not a lot that weighed nothing"
@@ -1390,7 +1331,7 @@ test "it names an origin that has rounded to 0 g, but not a lot that weighed not
       To find the rest of that coffee, recall its origins: trace, bahia
 
     """
-  expect_recall(program, "sample", recall)
+  expect recalls_in(run_program(program, "--faulty sample")) == recall
 }
 
 test "a recall names each silo that the coffee came through, in the order declared" with scenarios {
@@ -1416,7 +1357,7 @@ test "a recall names each silo that the coffee came through, in the order declar
       To find the rest of that coffee, recall its origins: sul, bahia, trace
 
     """
-  expect_recall(program, "x", recall)
+  expect recalls_in(run_program(program, "--faulty x")) == recall
 }
 
 test "a blend's recall names the silo of an ingredient, but another ingredient's doesn't"
@@ -1455,7 +1396,7 @@ test "a blend's recall names the silo of an ingredient, but another ingredient's
       empty, so it touched nothing
 
     """
-  expect_recall(program, "sacks --faulty c --faulty nothing", recalls)
+  expect recalls_in(run_program(program, "--faulty sacks --faulty c --faulty nothing")) == recalls
 }
 
 test "counts of bags and lots are grouped with spaces, and lot numbers aren't grouped"
@@ -1493,7 +1434,7 @@ test "counts of bags and lots are grouped with spaces, and lot numbers aren't gr
       Used up on the way: 1 001 lots, including a, sacks, opened
 
     """
-  expect_report(program, report, "--faulty a")
+  expect run_program(program, "--faulty a") == CommandResult { stdout: report }
 }
 
 test "so are those in a mistake" with scenarios {
@@ -1502,5 +1443,5 @@ test "so are those in a mistake" with scenarios {
     sacks, _ = bag(a, 250 g)
     x, y = pick(sacks, 5000)
     """
-  expect_mistake(program, "a.coffee:3:8: error: can't pick 5 000 from 4 000 bags")
+  expect mistake_in(run_program(program)) == "a.coffee:3:8: error: can't pick 5 000 from 4 000 bags"
 }
