@@ -1,6 +1,10 @@
 // Helpers that several modules' tests share.
 import ./ledger { Ledger, LotId, DeclaredLot }
 import ./mix { Grams, Origin }
+import ./source { Source }
+
+// A program of one file, which has these lines.
+pub fn sources(lines: [Text]) -> List<Source> { [Source { name: "test", text: lines.join("\n") }] }
 
 // A ledger whose opening lots have these weights, and no grades or certifications.
 pub fn plain_stock(weights: [Grams]) -> Ledger {

@@ -1,6 +1,5 @@
-import ./checker
-import ./parser
-import ./source { Source }
+import ./fixtures { sources }
+import ./main
 
 const stock = """
   grades defects
@@ -11,8 +10,7 @@ const stock = """
 
 // The mistake in these lines, or else where they leave each origin's grams.
 fn outcome(lines: [Str]) -> Text {
-  sources = [Source { name: "test", text: "{stock}\n{lines.join("\n")}" }]
-  books = run(checker.check(parser.parse(sources))) catch e { return e.message }
+  books = main.run(sources([stock, lines.join("\n")])) catch e { return e.message }
   books.holdings
     .map(holding => {
       label = match holding.place {
@@ -76,8 +74,7 @@ test "a procedure can be used again, and by another" {
 }
 
 test "a failure in a procedure names the calls that led to it" {
-  text = "{stock}\n{sampling}\nx = sample_twice(sample(b, 150 g))"
-  _ = run(checker.check(parser.parse([Source { name: "test", text }]))) catch e {
+  _ = main.run(sources([stock, sampling, "x = sample_twice(sample(b, 150 g))"])) catch e {
     expect e.message == "this needs 200 g, but the lot has only 150 g"
     expect e.notes.map(note => note.message)
       == ["in this call of `sample`", "in this call of `sample_twice`"]

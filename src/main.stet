@@ -32,7 +32,8 @@ fn read_source(file: cli.File) -> Source {
   Source { name: "{file}", text: io.read_text(file.path()).trim_prefix("\u{feff}") }
 }
 
-fn run(sources: [Source], wanted: Dates?) -> Books {
+// Checks and runs the whole program. The books' period is the days that are wanted, if it has any.
+pub fn run(sources: [Source], wanted: Dates? = none) -> Books {
   program = checker.check(parser.parse(sources))
   span = if wanted is some(dates) { days.covered(program.items, dates) } else { none }
   interpreter.run(program, span)

@@ -4,15 +4,13 @@
 import random
 import ./balance { Row }
 import ./books { Books, Holding, Place }
-import ./checker
 import ./days { Dates }
-import ./fixtures { names_after, next_step }
-import ./interpreter
-import ./parser
+import ./fixtures { names_after, next_step, sources }
+import ./main { run }
 import ./recall { touched_by }
 import ./recall_report
 import ./report
-import ./source { Mistake, Source }
+import ./source { Mistake }
 
 const origins = 4
 const silo_names: List<Text> = ["mixing", "fifo"]  // in the order they're declared
@@ -239,12 +237,6 @@ fn modeled(stock: [Opening; 4], steps: [Step]) -> Model {
   model
 }
 
-fn run(lines: [Text], wanted: Dates? = none) -> Books {
-  program = checker.check(parser.parse([Source { name: "test", text: lines.join("\n") }]))
-  dates = wanted else return interpreter.run(program)
-  interpreter.run(program, days.covered(program.items, dates))
-}
-
 // Each real holding's lots, as the model would describe them.
 fn observed(books: Books, holdings: [Holding]) -> List<List<Heap>> {
   silos = books.labels.silo_history.map((name, lots) => (name, touched_by(books.ledger, lots)))
@@ -276,7 +268,7 @@ fn with_coffee(holdings: [List<Heap>]) -> List<List<Heap>> {
 fn expect_agreement(model: Model) {
   floor = model.floor.map(named => named.heaps)
   expected = model.shipments + [model.waste] + floor + [model.mixing, model.fifo]
-  books = run(model.lines)
+  books = run(sources(model.lines))
   expect with_coffee(observed(books, books.holdings)) == with_coffee(expected)
 
   for named in model.ever_named {
@@ -334,7 +326,7 @@ test "so do those of long runs that keep their coffee moving" {
 test "after any run, every consumed name is refused" (stock: [Opening; 4], steps: List<Step>) {
   model = modeled(stock, steps)
   for name in model.consumed {
-    _ = run(model.lines + ["ship(\"Y\", {name})"]) catch Mistake(e) {
+    _ = run(sources(model.lines + ["ship(\"Y\", {name})"])) catch Mistake(e) {
       expect e.message == "`{name}` has been consumed, and can't be used again"
       continue
     }
@@ -345,16 +337,16 @@ test "after any run, every consumed name is refused" (stock: [Opening; 4], steps
 
 // Writes `_` for each result that's still on the floor, one at a time.
 fn expect_blanks_to_change_nothing_else(model: Model) {
-  named_report = report.describe(run(model.lines), each_lot: true)
+  named_report = report.describe(run(sources(model.lines)), each_lot: true)
   for named in model.floor {
     name = named.name
     lines = model.lines.map(line => line.replace("{name},", "_,").replace("{name} =", "_ ="))
     if lines == model.lines { continue }  // It's a declared lot.
 
     if named.weight() > 0 {
-      expect run(lines) fails Mistake { .. }
+      expect run(sources(lines)) fails Mistake { .. }
     } else {
-      expect report.describe(run(lines), each_lot: true)
+      expect report.describe(run(sources(lines)), each_lot: true)
         == named_report.replace("Stock: {name}\n  empty\n\n", "")
     }
   }
@@ -411,7 +403,7 @@ fn expect_agreement_by_day(mornings: [Model]) {
   for first, start in mornings {
     for next in first + 1..mornings.size {
       end = mornings[next]
-      books = run(whole.lines, Dates.parse("{date(first)}..{date(next - 1)}"))
+      books = run(sources(whole.lines), Dates.parse("{date(first)}..{date(next - 1)}"))
       period = books.period
       shipments = end.shipments[start.shipments.size..]
       waste: List<List<Heap>> = [end.waste[start.waste.size..]]

@@ -5,9 +5,10 @@ import random
 import ./books { Books }
 import ./checker
 import ./days { Dates }
-import ./fixtures { names_after, next_step }
+import ./fixtures { names_after, next_step, sources }
 import ./interpreter
 import ./ledger { LotId }
+import ./main { run }
 import ./parser
 import ./recall { touched_by }
 import ./recall_report { NoSuchLot }
@@ -99,8 +100,6 @@ fn program(seed: Int) -> List<Text> {
   author.lines
 }
 
-fn sources(lines: [Text]) -> List<Source> { [Source { name: "test", text: lines.join("\n") }] }
-
 fn checked(lines: [Text]) -> checker.Program { checker.check(parser.parse(sources(lines))) }
 
 fn left_in_stock(lines: [Text]) -> List<Text> {
@@ -111,7 +110,7 @@ test "a program that accounts for its coffee is accepted, and its report has eve
   lines = program(each(0..200))
   expect left_in_stock(lines) == ["kept"]
 
-  books = interpreter.run(checked(lines))
+  books = run(sources(lines))
   expect books.holdings.sum(holding => books.ledger.total_weight(holding.lots)) == 1400
 }
 
@@ -135,7 +134,7 @@ test "giving a lot to `_` and not to waste stops the run, or changes no shipment
   var accepted = 0, refused = 0
   for seed in 0..60 {
     lines = program(seed)
-    named = interpreter.run(checked(lines))
+    named = run(sources(lines))
     for at, line in lines {
       name = line.strip_prefix(`waste("X", `)?.trim_suffix(")") else continue
       changed = checked(lines[..at] + ["_ = {name}"] + lines[at + 1..])
@@ -158,9 +157,7 @@ test "giving a lot to `_` and not to waste stops the run, or changes no shipment
 
 // The recall of that name, which is empty if no coffee had it outside a procedure.
 fn recall_of(lines: [Text], name: Str) -> Text {
-  recall_report.describe(interpreter.run(checked(lines)), name, sources(lines)) catch NoSuchLot(_) {
-    ""
-  }
+  recall_report.describe(run(sources(lines)), name, sources(lines)) catch NoSuchLot(_) { "" }
 }
 
 // The lines that say what's faulty and where it went, without those that name other variables.
@@ -210,7 +207,7 @@ test "a recall weighs every faulty lot, and never together with coffee that was 
   var came_round_again = 0
   for seed in 0..200 {
     lines = program(seed)
-    books = interpreter.run(checked(lines))
+    books = run(sources(lines))
     for name, namings in books.labels.names {
       recall = recall_report.describe(books, name, sources(lines))
       for line in recall.lines() {
@@ -253,9 +250,8 @@ fn season(seed: Int, day_count: Int) -> List<Text> {
 }
 
 fn report_of(files: [Source], dates: Str) -> Text {
-  program = checker.check(parser.parse(files))
   wanted = Dates.parse(dates) else panic("those are real dates")
-  report.describe(interpreter.run(program, days.covered(program.items, wanted)), each_lot: true)
+  report.describe(run(files, wanted), each_lot: true)
 }
 
 test "adding later days never changes an earlier day's report" {
@@ -312,8 +308,8 @@ test "a file with a `day` line is refused or changes no earlier day, whatever el
 
 test "a lot's number stands for the same coffee once later days are added" {
   seed = each(0..30)
-  later = interpreter.run(checked(season(seed, 5))).ledger.lots
-  for id, lot in interpreter.run(checked(season(seed, each(1..5)))).ledger.lots {
+  later = run(sources(season(seed, 5))).ledger.lots
+  for id, lot in run(sources(season(seed, each(1..5)))).ledger.lots {
     expect later[id] == ledger.Lot { ..lot, status: later[id].status }
   }
 }
@@ -329,7 +325,7 @@ fn origins_that_reach(books: Books, lots: [LotId]) -> List<Text> {
 
 test "the origins to recall next are just those whose own recall reaches the faulty coffee" {
   lines = season(each(0..30), 3)
-  books = interpreter.run(checked(lines))
+  books = run(sources(lines))
   for id in 0..books.ledger.lots.size {
     recall = recall_report.describe(books, "{id + 1}", sources(lines))
     expect names_after(next_step, recall) == origins_that_reach(books, [id])
