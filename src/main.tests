@@ -1,5 +1,6 @@
 // Runs the real main on a simulated machine.
 import server/scenarios { CommandResult, run_command, start_command }
+import ./fixtures { stock, work }
 
 fn on_machine(files: [Source], scene: fn()) {
   disk: List<(Str, [u8])> = files.map(source => (source.name[..], source.text.bytes))
@@ -34,43 +35,6 @@ pub fn recalls_in(result: CommandResult) -> Text {
 pub fn mistake_in(result: CommandResult) -> Text {
   expect result.exit_code == 1 and result.stdout == ""
   result.stderr.lines()[0]
-}
-
-const stock = Source {
-  name: "stock",
-  text: """
-    grades defects
-    certifications organic, fairtrade
-    lot a: 100 kg from "Sítio A" certified fairtrade, organic graded 4% defects
-    lot b: 50 kg from "Fazenda B" certified organic
-    lot c: 10 kg from "C"
-    silo s: fifo holding c
-    """,
-}
-
-const work = Source {
-  name: "work",
-  text: """
-    bad, good = sort(blend(a, b), defects)
-    waste("defects", bad)
-    sacks, leftover = bag(good, 60 kg)
-    ship("Hamburg", sacks)
-    """,
-}
-
-const through_silos = Source {
-  name: "silos",
-  text: """
-    lot mouldy: 1 g from "M"
-    lot early: 9999 g from "E"
-    lot late: 5 kg from "L"
-    silo tank: mixing holding mouldy, early
-    sacks, none = bag(draw(tank, 100%), 2500 g)
-    first, kept = pick(sacks, 1)
-    ship("Oslo", first, none)
-    fill(tank, late)
-    ship("Kyoto", draw(tank, 1 kg))
-    """,
 }
 
 const procedures: Str = embed "../examples/procedures.coffee"
@@ -157,61 +121,6 @@ test "a reader that goes away ends the tool with 141" with scenarios {
     process.close_output()
     expect process.wait_for_exit(1m) == 141
   })
-}
-
-test "a recall lists what a lot touched, however little, and nothing else" with scenarios {
-  expect recalls_in(run_files([through_silos], "--faulty mouldy")) == """
-    mouldy
-      1 g loose (lot 1), uncertified
-        mouldy  M  1 g  100.00%
-      Shipment 1 to Oslo
-        2 500 g in 1 bag (lot 6), uncertified
-        has been in contact with mouldy, but has 0 g of it
-      Stock: kept
-        7 500 g in 3 bags (lots 7-9), uncertified
-        has 1 g of mouldy
-      Silos that it has been in: tank
-      Used up on the way: 3 lots, including mouldy
-
-    """
-}
-
-test "a blend or a single bag can be the faulty lot" with scenarios {
-  expect recalls_in(run_files([stock, work], "--faulty good")) == """
-    good
-      146 000 g loose (lot 7), certified organic
-        a  Sítio A    96 000 g  65.75%
-        b  Fazenda B  50 000 g  34.25%
-      Shipment 1 to Hamburg
-        120 000 g in 2 bags (lots 8-9), certified organic
-      Stock: leftover
-        26 000 g loose (lot 10), certified organic
-      Used up on the way: 1 lot, including good
-      To find the rest of that coffee, recall its origins: a, b
-
-    """
-  expect recalls_in(run_files([through_silos], "--faulty 9 --faulty none")) == """
-    lot 9
-      2 500 g in 1 bag (lot 9), uncertified
-        mouldy  M      1 g   0.04%
-        early   E  2 499 g  99.96%
-      Stock: kept
-        2 500 g in 1 bag (lot 9), uncertified
-      Silos that it has been in: tank
-      To find the rest of that coffee, recall its origins: mouldy, early
-
-    Recall of none
-      empty, so it touched nothing
-
-    """
-}
-
-test "an unknown faulty lot is an error, and not an empty recall" with scenarios {
-  lot = each("mouldi", "tank", "0", "15")
-  expect run_files([through_silos], "--faulty {lot}") == CommandResult {
-    exit_code: 2,
-    stderr: "coffee: --faulty {lot}: no lot has that number, or had that name outside a procedure\n",
-  }
 }
 
 test "the example's faulty lot reaches only the last shipment" with scenarios {
@@ -502,126 +411,6 @@ test "half of the bags have half of the defects" with scenarios {
   expect run_program(program) == CommandResult { stdout: report }
 }
 
-test "an opening lot's recall leaves out other coffee that once had its name" with scenarios {
-  program = """
-    lot cerrado: 600 kg from "Cerrado"
-    silo tower: fifo holding cerrado
-    repeat 1 \{
-      sul = draw(tower, 60 kg)
-      ship("Oslo", sul)
-    }
-    lot sul: 100 kg from "Sul de Minas"
-    ship("Kobe", sul)
-    """
-  recall = """
-    sul (named at a.coffee:4:3)
-      60 000 g loose (lot 6), uncertified
-        cerrado  Cerrado  60 000 g  100.00%
-      Shipment 1 to Oslo
-        60 000 g loose (lot 6), uncertified
-      Silos that it has been in: tower
-      To find the rest of that coffee, recall its origins: cerrado
-
-    Recall of sul (named at a.coffee:7:5)
-      100 000 g loose (lot 2), uncertified
-        sul  Sul de Minas  100 000 g  100.00%
-      Shipment 2 to Kobe
-        100 000 g loose (lot 2), uncertified
-        has 100 000 g of sul
-
-    """
-  expect recalls_in(run_program(program, "--faulty sul")) == recall
-}
-
-test "bags that get the same name twice aren't counted twice in a recall" with scenarios {
-  program = """
-    lot cerrado: 600 kg from "Cerrado"
-    sacks, leftover = bag(cerrado, 60 kg)
-    if weight(sacks) > 300 kg \{
-      order, rest = pick(sacks, 2)
-      ship("Oslo", order)
-      kept = rest
-    } else \{ kept = sacks }
-    order, rest = pick(kept, 3)
-    ship("Kobe", order)
-    """
-  recall = """
-    rest (named at a.coffee:4:10)
-      480 000 g in 8 bags (lots 4-11), uncertified
-        cerrado  Cerrado  480 000 g  100.00%
-      Shipment 2 to Kobe
-        180 000 g in 3 bags (lots 4-6), uncertified
-      Stock: rest
-        300 000 g in 5 bags (lots 7-11), uncertified
-      To find the rest of that coffee, recall its origins: cerrado
-
-    Recall of rest (named at a.coffee:8:8)
-      300 000 g in 5 bags (lots 7-11), uncertified
-        cerrado  Cerrado  300 000 g  100.00%
-      Stock: rest
-        300 000 g in 5 bags (lots 7-11), uncertified
-      To find the rest of that coffee, recall its origins: cerrado
-
-    """
-  expect recalls_in(run_program(program, "--faulty rest")) == recall
-}
-
-test "coffee that comes round again in a repeat isn't added to itself in a recall" with scenarios {
-  program = """
-    lot cerrado: 600 kg from "Cerrado"
-    lot sul: 100 kg from "Sul"
-    silo tank: mixing holding cerrado
-    silo tower: fifo holding sul
-    repeat 2 \{
-      order, rest = split(draw(tank, 100%), 100 kg)
-      ship("Oslo", order)
-      fill(tank, rest, draw(tower, 100%))
-    }
-    """
-  recall = """
-    rest
-      500 000 g loose (lot 7), uncertified
-        cerrado  Cerrado  500 000 g  100.00%
-      then, reusing some of that: 500 000 g loose (lot 12), uncertified
-        cerrado  Cerrado  416 667 g  83.33%
-        sul      Sul       83 333 g  16.67%
-      Shipment 2 to Oslo
-        100 000 g loose (lot 11), uncertified
-      Silo: tank (mixes completely)
-        500 000 g loose (lot 14), uncertified
-      Silos that it has been in: tank, tower
-      Used up on the way: 4 lots, including rest
-      To find the rest of that coffee, recall its origins: cerrado, sul
-
-    """
-  expect recalls_in(run_program(program, "--faulty rest")) == recall
-}
-
-test "the heaviest stock can come round again, and still be recalled" with scenarios {
-  program = """
-    lot all: 9223372036854775807 g from "All"
-    silo tank: mixing holding all
-    repeat 2 \{
-      aired = draw(tank, 100%)
-      fill(tank, aired)
-    }
-    """
-  recall = """
-    aired
-      9 223 372 036 854 775 807 g loose (lot 3), uncertified
-        all  All  9 223 372 036 854 775 807 g  100.00%
-      then, reusing some of that: 9 223 372 036 854 775 807 g loose (lot 5), uncertified
-        all  All  9 223 372 036 854 775 807 g  100.00%
-      Silo: tank (mixes completely)
-        9 223 372 036 854 775 807 g loose (lot 6), uncertified
-      Silos that it has been in: tank
-      Used up on the way: 3 lots, including aired
-      To find the rest of that coffee, recall its origins: all
-
-    """
-  expect recalls_in(run_program(program, "--faulty aired")) == recall
-}
-
 test "a day's work isn't lost in a comment when its lines end in CR alone" with scenarios {
   result = run_files([stock, file("day", "# Monday\rship(\"Oslo\", a)\r")], "--faulty a")
   expect mistake_in(result)
@@ -760,36 +549,6 @@ test "a name that still holds coffee can't be given on the next day" with scenar
 test "a date that doesn't exist is a mistake" with scenarios {
   expect mistake_in(run_program("{first_day}\nday 2027-02-29\nship(\"Kobe\", sul)\n"))
     == "a.coffee:6:5: error: this isn't a real date, written YYYY-MM-DD"
-}
-
-test "a name that's given on several days gets a recall for each" with scenarios {
-  program = """
-    day 2027-01-11
-    lot cerrado: 60 kg from "Cerrado"
-    order = blend(cerrado)
-    ship("Oslo", order)
-    day 2027-01-12
-    lot sul: 60 kg from "Sul"
-    order = sul
-    ship("Kobe", order)
-    """
-  recall = """
-    order (named at a.coffee:3:1)
-      60 000 g loose (lot 2), uncertified
-        cerrado  Cerrado  60 000 g  100.00%
-      Shipment 1 to Oslo on 2027-01-11
-        60 000 g loose (lot 2), uncertified
-      To find the rest of that coffee, recall its origins: cerrado
-
-    Recall of order (named at a.coffee:7:1)
-      60 000 g loose (lot 3), uncertified
-        sul  Sul  60 000 g  100.00%
-      Shipment 2 to Kobe on 2027-01-12
-        60 000 g loose (lot 3), uncertified
-        has 60 000 g of sul
-
-    """
-  expect recalls_in(run_program(program, "--faulty order")) == recall
 }
 
 test "a day's report has nothing from later days, but its recall does" with scenarios {
@@ -1268,135 +1027,6 @@ test "a file with no `day` line continues the day, and the next may begin with i
   late = file("late", "lot b: 80 kg from \"B\"\nship(\"Oslo\", rest)\n")
   expect run_files([monday_file, late, file("tue", tuesday)], "--day 2027-01-11")
     == CommandResult { stdout: report }
-}
-
-test "a bad sample's recall says which origin to recall next, and that finds the shipment"
-    with scenarios {
-  program = """
-    lot a: 120300 g from "A"
-    sample, rest = split(a, 300 g)
-    waste("cupping", sample)
-    ship("Kobe", rest)
-    """
-  report = """
-    Shipment 1 to Kobe
-      120 000 g loose (lot 3), uncertified
-        a  A  120 000 g  100.00%
-
-    Waste: cupping
-      300 g loose (lot 2), uncertified
-        a  A  300 g  100.00%
-
-    Balance
-      origin    opening    shipped  waste  stock
-      a       120 300 g  120 000 g  300 g    0 g
-      (all)   120 300 g  120 000 g  300 g    0 g
-
-    Recall of sample
-      300 g loose (lot 2), uncertified
-        a  A  300 g  100.00%
-      Waste: cupping
-        300 g loose (lot 2), uncertified
-      To find the rest of that coffee, recall its origins: a
-
-    Recall of a
-      120 300 g loose (lot 1), uncertified
-        a  A  120 300 g  100.00%
-      Shipment 1 to Kobe
-        120 000 g loose (lot 3), uncertified
-        has 120 000 g of a
-      Waste: cupping
-        300 g loose (lot 2), uncertified
-        has 300 g of a
-      Used up on the way: 1 lot, including a
-
-    """
-  expect run_program(program, "--faulty sample --faulty a") == CommandResult { stdout: report }
-}
-
-test "it names an origin that has rounded to 0 g, but not a lot that weighed nothing"
-    with scenarios {
-  program = """
-    lot trace: 1 g from "Trace"
-    lot nothing: 0 g from "N"
-    lot bahia: 60 kg from "Bahia"
-    sample, rest = split(blend(bahia, nothing, trace), 300 g)
-    """
-  recall = """
-    sample
-      300 g loose (lot 5), uncertified
-        bahia  Bahia  300 g  100.00%
-      Stock: sample
-        300 g loose (lot 5), uncertified
-      To find the rest of that coffee, recall its origins: trace, bahia
-
-    """
-  expect recalls_in(run_program(program, "--faulty sample")) == recall
-}
-
-test "a recall names each silo that the coffee came through, in the order declared" with scenarios {
-  program = """
-    lot sul: 60 kg from "Sul"
-    lot bahia: 39999 g from "Bahia"
-    lot trace: 1 g from "Trace"
-    silo bin: fifo
-    silo spare: mixing
-    silo tower: mixing holding trace, bahia, sul
-    fill(bin, draw(tower, 10 kg))
-    x = draw(bin, 100%)
-    ship("Kobe", x)
-    """
-  recall = """
-    x
-      10 000 g loose (lot 9), uncertified
-        sul    Sul    6 000 g  60.00%
-        bahia  Bahia  4 000 g  40.00%
-      Shipment 1 to Kobe
-        10 000 g loose (lot 9), uncertified
-      Silos that it has been in: bin, tower
-      To find the rest of that coffee, recall its origins: sul, bahia, trace
-
-    """
-  expect recalls_in(run_program(program, "--faulty x")) == recall
-}
-
-test "a blend's recall names the silo of an ingredient, but another ingredient's doesn't"
-    with scenarios {
-  program = """
-    lot a: 100 kg from "A"
-    lot b: 100 kg from "B"
-    lot d: 10 kg from "D"
-    silo bin: fifo holding a, b
-
-    day 2027-01-11
-    lot c: 30 kg from "C"
-    nothing, kept = split(d, 0 g)
-    sacks, _ = bag(blend(c, nothing, draw(bin, 90 kg)), 60 kg)
-    ship("Kobe", sacks)
-    """
-  recalls = """
-    sacks
-      120 000 g in 2 bags (lots 13-14), uncertified
-        a  A  90 000 g  75.00%
-        c  C  30 000 g  25.00%
-      Shipment 1 to Kobe on 2027-01-11
-        120 000 g in 2 bags (lots 13-14), uncertified
-      Silos that it has been in: bin
-      To find the rest of that coffee, recall its origins: a, c
-
-    Recall of c
-      30 000 g loose (lot 6), uncertified
-        c  C  30 000 g  100.00%
-      Shipment 1 to Kobe on 2027-01-11
-        120 000 g in 2 bags (lots 13-14), uncertified
-        has 30 000 g of c
-      Used up on the way: 2 lots, including c
-
-    Recall of nothing
-      empty, so it touched nothing
-
-    """
-  expect recalls_in(run_program(program, "--faulty sacks --faulty c --faulty nothing")) == recalls
 }
 
 test "counts of bags and lots are grouped with spaces, and lot numbers aren't grouped"
