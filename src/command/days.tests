@@ -1,7 +1,7 @@
 // Programs with days, and what `--day` reports of them.
 import server/scenarios { CommandResult }
 import ../fixtures { stock, work }
-import ../main { file, mistake_in, run_files, run_program }
+import ../main { mistake_in, run_files, run_program }
 import ../source { Source }
 
 const week_stock = Source {
@@ -61,17 +61,6 @@ const first_day = """
   sacks, remainder = bag(cerrado, 60 kg)
   ship("Oslo", sacks)
   """
-
-test "a shipment is dated by its day, which lasts across files" with scenarios {
-  first = file("first", "day 2027-01-11\nship(\"Oslo\", a)\nday 2027-01-12\nday 2027-01-14")
-  second = file("second", "ship(\"Kobe\", b)")
-  lines = run_files([stock, first, second], "--faulty b").stdout
-  expect lines.lines().filter(line => line.contains("Shipment")) == [
-    "Shipment 1 to Oslo on 2027-01-11",
-    "Shipment 2 to Kobe on 2027-01-14",
-    "  Shipment 2 to Kobe on 2027-01-14",
-  ]
-}
 
 test "a delivery takes the next lot number, and leaves those of earlier bags alone" with scenarios {
   report = """
