@@ -75,7 +75,7 @@ test "the opening stock has to be countable" {
     == "with this lot, the opening stock is too heavy to count"
 }
 
-test "so does all that's received, even if some has left" {
+test "all the coffee that has come in has to be countable, even if some has left" {
   days = "day 2027-01-11\nship(\"X\", a, b)\nday 2027-01-12"
   expect verdict([days, `lot c: 9223372036854775607 g from "C"`]) == "c"
   expect verdict([days, `lot c: 9223372036854775608 g from "C"`])

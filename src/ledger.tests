@@ -197,7 +197,7 @@ test "the first N bags have their share of each origin and grade" (
 }
 
 // Traces are the hard case, since many of them can fall due in the same bag.
-test "so do those of blends that have many traces beside a few large lots" {
+test "the first N bags have their share of a blend of many traces and a few large lots" {
   var rng = random.new(each(0..200))
   stock = List.filled_by(1 + rng.below(25), _ => {
     most = if rng.below(5) == 0 { 600 } else { 4 }
@@ -207,7 +207,7 @@ test "so do those of blends that have many traces beside a few large lots" {
   expect_fair_bags(stock, 1 + rng.below(each(3, 40)))
 }
 
-test "so do those of the heaviest lot, and of one that's empty or doesn't fill a bag" {
+test "bags have their share of the heaviest lot, and a lot that's empty or too light fills none" {
   third = Int.max_value() / 3
   expect_fair_bags([[third, 1], [third - 5], [7, third - 2]], third / 11)
   expect_fair_bags([[0], []], 1)

@@ -319,7 +319,7 @@ const uneven_stock = [
   Opening { weight: 2, defects: 5, is_organic: false },
 ]
 
-test "so do those of long runs that keep their coffee moving" {
+test "a long run that keeps its coffee moving has the model's origins, certifications and recalls" {
   expect_agreement(modeled(uneven_stock, long_run(each(0..40))))
 }
 
@@ -359,7 +359,7 @@ test "`_` for an empty result takes only its section out of the report, and for 
   expect_blanks_to_change_nothing_else(modeled(stock, steps))
 }
 
-test "so it does in a long run" {
+test "in a long run, `_` drops an empty result from the report, and is refused for any other" {
   expect_blanks_to_change_nothing_else(modeled(uneven_stock, long_run(each(0..20))))
 }
 
@@ -434,7 +434,7 @@ test "each span of days has the model's shipments, waste, stock and balance" (
   expect_agreement_by_day(modeled_days(stock, opening_lots, events))
 }
 
-test "so does each span of a long run" {
+test "each span of days in a long run has the model's shipments, waste, stock and balance" {
   seed = each(0..10)
   var events = List<Event>()
   for at, step in long_run(seed) {

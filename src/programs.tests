@@ -114,7 +114,7 @@ test "a program that accounts for its coffee is accepted, and its report has eve
   expect books.holdings.sum(holding => books.ledger.total_weight(holding.lots)) == 1400
 }
 
-test "it's refused if a lot is wasted twice, and if one isn't wasted, unless that leaves it in stock" {
+test "a program is refused if it wastes a lot twice, or leaves out a waste that can't become stock" {
   lines = program(each(0..40))
   for at, line in lines {
     name = line.strip_prefix(`waste("X", `)?.trim_suffix(")") else continue

@@ -15,7 +15,7 @@ test "a weight is refused, and never rounded or guessed" {
   expect read_weight("9223372036854776", :kg) fails :too_large
 }
 
-test "percentages and counts" {
+test "percentages and counts are read exactly, or refused" {
   expect read_percent("12.5") == 125_000
   expect read_percent("100") == 1_000_000
   expect read_percent("100.0001") fails :above_100

@@ -35,7 +35,7 @@ test "a day's work isn't lost in a comment when its lines end in CR alone" with 
     == "day:1:9: error: this line break (U+000D) doesn't end the comment, so save the file with LF or CR LF line ends"
 }
 
-test "so are those in a mistake" with scenarios {
+test "counts in a mistake are grouped with spaces" with scenarios {
   program = """
     lot a: 1 t from "A"
     sacks, _ = bag(a, 250 g)

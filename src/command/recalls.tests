@@ -268,7 +268,7 @@ test "a bad sample's recall says which origin to recall next, and that finds the
   expect run_program(program, "--faulty sample --faulty a") == CommandResult { stdout: report }
 }
 
-test "it names an origin that has rounded to 0 g, but not a lot that weighed nothing"
+test "a recall names an origin that has rounded to 0 g, but not a lot that weighed nothing"
     with scenarios {
   program = """
     lot trace: 1 g from "Trace"
