@@ -127,6 +127,31 @@ test "a date that doesn't exist is a mistake" with scenarios {
     == "a.coffee:6:5: error: this isn't a real date, written YYYY-MM-DD"
 }
 
+test "a statement above the first day is a mistake, though a silo's `holding` isn't"
+    with scenarios {
+  program = """
+    lot a: 60 kg from "A"
+    lot b: 60 kg from "B"
+    silo bin: fifo holding a
+    fill(bin, b)
+    day 2027-01-11
+    ship("Kobe", draw(bin, 100%))
+    """
+  expect mistake_in(run_program(program))
+    == "a.coffee:4:1: error: only declarations may stand above the first day"
+}
+
+test "a day that's started twice is a mistake" with scenarios {
+  program = """
+    lot a: 60 kg from "A"
+    day 2027-01-12
+    ship("Kobe", a)
+    day 2027-01-12
+    """
+  expect mistake_in(run_program(program))
+    == "a.coffee:4:5: error: 2027-01-12 isn't later than the day before it, 2027-01-12"
+}
+
 test "a day's report has nothing from later days, but its recall does" with scenarios {
   report = """
     Day 2027-01-11
@@ -272,6 +297,43 @@ test "a day lists its own reasons for waste, even with nothing to weigh" with sc
 
     """
   expect run_program(program, "--day 2027-01-12") == CommandResult { stdout: report }
+}
+
+test "the last --day counts, and lists its waste in the order of its own reasons" with scenarios {
+  program = """
+    lot a: 10 kg from "A"
+    lot gone: 1 kg from "G"
+    day 2027-01-11
+    waste("spilled", gone)
+    day 2027-01-12
+    x, y = split(a, 1 kg)
+    z, kept = split(y, 2 kg)
+    waste("samples", x)
+    waste("spilled", z)
+    """
+  report = """
+    Day 2027-01-12
+
+    Waste: samples
+      1 000 g loose (lot 3), uncertified
+        a  A  1 000 g  100.00%
+
+    Waste: spilled
+      2 000 g loose (lot 5), uncertified
+        a  A  2 000 g  100.00%
+
+    Stock: kept
+      7 000 g loose (lot 6), uncertified
+        a  A  7 000 g  100.00%
+
+    Balance
+      origin   opening  received  shipped    waste    stock
+      a       10 000 g       0 g      0 g  3 000 g  7 000 g
+      (all)   10 000 g       0 g      0 g  3 000 g  7 000 g
+
+    """
+  expect run_program(program, "--day 2027-01-11 --day 2027-01-12")
+    == CommandResult { stdout: report }
 }
 
 test "a mistake on a later day stops an earlier day's report" with scenarios {

@@ -29,6 +29,32 @@ test "a mistake is shown where it is, and there's no report" with scenarios {
   }
 }
 
+test "a mistake inside procedures shows each call that led to it" with scenarios {
+  program = """
+    lot a: 500 g from "A"
+    procedure cup(raw: lot) -> lot \{
+      sample, rest = split(raw, 300 g)
+      waste("cupping", sample)
+      return rest
+    }
+    procedure cup_twice(raw: lot) -> lot \{ return cup(cup(raw)) }
+    ship("Kobe", cup_twice(a))
+    """
+  stderr = """
+    a.coffee:3:18: error: this needs 300 g, but the lot has only 200 g
+        sample, rest = split(raw, 300 g)
+                       ^
+    a.coffee:7:47: note: in this call of `cup`
+        procedure cup_twice(raw: lot) -> lot \{ return cup(cup(raw)) }
+                                                      ^
+    a.coffee:8:14: note: in this call of `cup_twice`
+        ship("Kobe", cup_twice(a))
+                     ^
+
+    """
+  expect run_program(program) == CommandResult { exit_code: 1, stderr }
+}
+
 test "a day's work isn't lost in a comment when its lines end in CR alone" with scenarios {
   result = run_files([stock, file("day", "# Monday\rship(\"Oslo\", a)\r")], "--faulty a")
   expect mistake_in(result)

@@ -36,6 +36,46 @@ test "a recall lists what a lot touched, however little, and nothing else" with 
     """
 }
 
+test "a trace is shown as under 0.01%, and its recall finds the sample that got none of it"
+    with scenarios {
+  program = """
+    lot trace: 1 g from "Trace"
+    lot bulk: 59_999 g from "Bulk"
+    sample, rest = split(blend(trace, bulk), 300 g)
+    waste("cupping", sample)
+    ship("Kobe", rest)
+    """
+  report = """
+    Shipment 1 to Kobe
+      59 700 g loose (lot 5), uncertified
+        trace  Trace       1 g   <0.01%
+        bulk   Bulk   59 699 g  >99.99%
+
+    Waste: cupping
+      300 g loose (lot 4), uncertified
+        bulk  Bulk  300 g  100.00%
+
+    Balance
+      origin   opening   shipped  waste  stock
+      trace        1 g       1 g    0 g    0 g
+      bulk    59 999 g  59 699 g  300 g    0 g
+      (all)   60 000 g  59 700 g  300 g    0 g
+
+    Recall of trace
+      1 g loose (lot 1), uncertified
+        trace  Trace  1 g  100.00%
+      Shipment 1 to Kobe
+        59 700 g loose (lot 5), uncertified
+        has 1 g of trace
+      Waste: cupping
+        300 g loose (lot 4), uncertified
+        has been in contact with trace, but has 0 g of it
+      Used up on the way: 2 lots, including trace
+
+    """
+  expect run_program(program, "--faulty trace") == CommandResult { stdout: report }
+}
+
 test "a blend or a single bag can be the faulty lot" with scenarios {
   expect recalls_in(run_files([stock, work], "--faulty good")) == """
     good
@@ -197,6 +237,66 @@ test "coffee that comes round again in a repeat isn't added to itself in a recal
 
     """
   expect recalls_in(run_program(program, "--faulty rest")) == recall
+}
+
+test "a name that's given in a repeat and again below it gets two recalls" with scenarios {
+  program = """
+    lot a: 400 kg from "A"
+    silo tank: mixing holding a
+    repeat 2 \{
+      order, rest = split(draw(tank, 100%), 100 kg)
+      ship("Oslo", order)
+      fill(tank, rest)
+    }
+    rest = draw(tank, 50 kg)
+    """
+  report = """
+    Shipment 1 to Oslo
+      100 000 g loose (lot 4), uncertified
+        a  A  100 000 g  100.00%
+
+    Shipment 2 to Oslo
+      100 000 g loose (lot 8), uncertified
+        a  A  100 000 g  100.00%
+
+    Stock: rest
+      50 000 g loose (lot 13), uncertified
+        a  A  50 000 g  100.00%
+
+    Silo: tank (mixes completely)
+      150 000 g loose (lot 12), uncertified
+        a  A  150 000 g  100.00%
+
+    Balance
+      origin    opening    shipped  waste      stock
+      a       400 000 g  200 000 g    0 g  200 000 g
+      (all)   400 000 g  200 000 g    0 g  200 000 g
+
+    Recall of rest (named at a.coffee:4:10)
+      300 000 g loose (lot 5), uncertified
+        a  A  300 000 g  100.00%
+      then, reusing some of that: 200 000 g loose (lot 9), uncertified
+        a  A  200 000 g  100.00%
+      Shipment 2 to Oslo
+        100 000 g loose (lot 8), uncertified
+      Stock: rest
+        50 000 g loose (lot 13), uncertified
+      Silo: tank (mixes completely)
+        150 000 g loose (lot 12), uncertified
+      Silos that it has been in: tank
+      Used up on the way: 6 lots, including rest
+      To find the rest of that coffee, recall its origins: a
+
+    Recall of rest (named at a.coffee:8:1)
+      50 000 g loose (lot 13), uncertified
+        a  A  50 000 g  100.00%
+      Stock: rest
+        50 000 g loose (lot 13), uncertified
+      Silos that it has been in: tank
+      To find the rest of that coffee, recall its origins: a
+
+    """
+  expect run_program(program, "--faulty rest") == CommandResult { stdout: report }
 }
 
 test "the heaviest stock can come round again, and still be recalled" with scenarios {

@@ -40,6 +40,75 @@ test "an empty program balances" with scenarios {
   expect run_program("").stdout.ends_with("(all)       0 g      0 g    0 g    0 g\n")
 }
 
+test "a lot that's declared below some work is still opening stock, and is numbered first"
+    with scenarios {
+  program = """
+    lot a: 100 kg from "A"
+    x, y = split(a, 40 kg)
+    repeat 1 \{ tower = 5 kg }
+    lot b: 60 kg from "B"
+    silo tower: fifo holding b, y
+    ship("Kobe", draw(tower, 90 kg))
+    """
+  report = """
+    Shipment 1 to Kobe
+      90 000 g loose (lot 9), uncertified
+        a  A  30 000 g  33.33%
+        b  B  60 000 g  66.67%
+
+    Stock: x
+      40 000 g loose (lot 3), uncertified
+        a  A  40 000 g  100.00%
+
+    Silo: tower (empties oldest first)
+      30 000 g loose (lot 8), uncertified
+        a  A  30 000 g  100.00%
+
+    Balance
+      origin    opening   shipped  waste     stock
+      a       100 000 g  30 000 g    0 g  70 000 g
+      b        60 000 g  60 000 g    0 g       0 g
+      (all)   160 000 g  90 000 g    0 g  70 000 g
+
+    """
+  expect run_program(program) == CommandResult { stdout: report }
+}
+
+test "a shipment of bags and loose lots has just the certifications that they all have"
+    with scenarios {
+  program = """
+    certifications organic, fairtrade
+    lot a: 130 kg from "A" certified fairtrade, organic
+    lot b: 20 kg from "B" certified organic
+    sacks, rest = bag(a, 60 kg)
+    if weight(rest) > weight(b) - 10 kg \{
+      ship("Oslo", sacks, rest, b)
+    } else if weight(rest) + weight(b) == 30 kg \{
+      ship("Kobe", sacks, rest, b)
+    } else \{
+      waste("unsold", sacks, rest, b)
+    }
+    """
+  report = """
+    Shipment 1 to Kobe
+      150 000 g in 2 bags and loose (lots 2-5), certified organic
+        a  A  130 000 g  86.67%
+        b  B   20 000 g  13.33%
+      60 000 g in 1 bag (lot 3), certified organic + fairtrade: a 60 000 g
+      60 000 g in 1 bag (lot 4), certified organic + fairtrade: a 60 000 g
+      10 000 g loose (lot 5), certified organic + fairtrade: a 10 000 g
+      20 000 g loose (lot 2), certified organic: b 20 000 g
+
+    Balance
+      origin    opening    shipped  waste  stock
+      a       130 000 g  130 000 g    0 g    0 g
+      b        20 000 g   20 000 g    0 g    0 g
+      (all)   150 000 g  150 000 g    0 g    0 g
+
+    """
+  expect run_program(program, "--bags") == CommandResult { stdout: report }
+}
+
 test "counts of bags and lots are grouped with spaces, and lot numbers aren't grouped"
     with scenarios {
   program = """
