@@ -10,7 +10,8 @@ import ./operations { Operation, Type }
 import ./ownership { Known, known_after }
 import ./source { Mistake, mistake }
 import ./syntax { Call, Expression, Item, Literal, LotDeclaration, Name, Procedure, Statement }
-import ./warehouse { Value, Warehouse, are_like, times_held, times_on_floor }
+import ./value { Value, are_like, times_held }
+import ./warehouse { Warehouse, times_on_floor }
 
 // Beans that their lot's declaration gives no grade. Declared grades are numbered from 1.
 const ungraded: Grade = 0
