@@ -1,6 +1,7 @@
 // Runs a checked program over its opening stock.
 part proofs/interpreter
 
+import ./bookkeeping { Mark, times_on_floor }
 import ./books { Books, Labels }
 import ./checker { Program }
 import ./days { Span }
@@ -11,7 +12,7 @@ import ./ownership { Known, known_after }
 import ./source { Mistake, mistake }
 import ./syntax { Call, Expression, Item, Literal, LotDeclaration, Name, Procedure, Statement }
 import ./value { Value, are_like, times_held }
-import ./warehouse { Warehouse, times_on_floor }
+import ./warehouse { Warehouse }
 
 // Beans that their lot's declaration gives no grade. Declared grades are numbered from 1.
 const ungraded: Grade = 0
@@ -24,11 +25,11 @@ pub fn run(program: Program, span: Span? = none) -> Books {
 
   var interpreter = open(items), frame = Frame { is_outermost: true }
   interpreter.follow_items(edit frame, program, 0, start)
-  mark = interpreter.warehouse.mark()
+  mark = Mark(interpreter.warehouse)
   interpreter.follow_items(edit frame, program, start, end)
-  period = interpreter.warehouse.period(mark, frame.floor(program, end), span?.dates)
+  period = bookkeeping.period(interpreter.warehouse, mark, frame.floor(program, end), span?.dates)
   interpreter.follow_items(edit frame, program, end, items.size)
-  (take interpreter.warehouse).close(frame.floor(program, items.size), period)
+  bookkeeping.close(take interpreter.warehouse, frame.floor(program, items.size), period)
 }
 
 fn Interpreter.follow_items(edit self, edit frame: Frame, program: Program, from: Size, to: Size) {

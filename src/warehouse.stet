@@ -1,10 +1,9 @@
-// Carries out the built-in operations, on values whose types have been checked.
+// The warehouse as a run goes on: its lots, silos and records, and the built-in operations that
+// change them. Those are given values whose types have been checked.
 part proofs/warehouse
 
 import time { Date }
-import ./balance { Totals }
-import ./books { Books, Holding, Labels, Period, times_listed }
-import ./days { Dates }
+import ./books { Holding, Labels }
 import ./ledger { DeclaredLot, Ledger, Lot, LotId, Status, can_consume, is_continued, tally }
 import ./mix { Grams }
 import ./operations { Operation }
@@ -17,12 +16,12 @@ import ./value { Value, are_like, lots_in, times_held }
 pub data Refusal { message: Text }
 
 pub type Warehouse {
-  ledger: Ledger,
-  labels: Labels,
-  silos: Map<Text, Silo> = Map(),
-  shipments: List<Holding> = [],
-  waste: List<(Text, List<LotId>)> = [],  // each with its reason, oldest first
-  today: Date? = none,
+  pub readonly ledger: Ledger,
+  pub readonly labels: Labels,
+  pub readonly silos: Map<Text, Silo> = Map(),
+  pub readonly shipments: List<Holding> = [],
+  pub readonly waste: List<(Text, List<LotId>)> = [],  // each with its reason, oldest first
+  pub readonly today: Date? = none,
 }
   claim every _, silo in @silos { silo.agrees_with(@ledger.lots) }
 
@@ -45,15 +44,11 @@ pub spec fn Warehouse.continues(self, earlier: Warehouse) -> Bool {
     and earlier.waste.is_prefix_of(@waste)
 }
 
-pub spec fn Warehouse.comes_after(self, period: Period) -> Bool {
-  is_continued(period.closed.lots, @ledger.lots)
-}
-
-spec fn times_shipped(shipments: [Holding], id: LotId) -> Int {
+pub spec fn times_shipped(shipments: [Holding], id: LotId) -> Int {
   shipments.sum(shipment => shipment.lots.count_of(id))
 }
 
-spec fn times_wasted(waste: [(Text, List<LotId>)], id: LotId) -> Int {
+pub spec fn times_wasted(waste: [(Text, List<LotId>)], id: LotId) -> Int {
   waste.sum(((_, lots)) => lots.count_of(id))
 }
 
@@ -84,6 +79,13 @@ pub fn Warehouse.new(take ledger: Ledger, take labels: Labels) -> Warehouse {
   }
 
   Warehouse { ledger, labels }
+}
+
+// Gives up the records that the books keep, which are too large to copy.
+pub fn Warehouse.into_records(take self) -> (Ledger, Labels) {
+  claim identical(result.0, old @ledger)
+
+  (take @ledger, take @labels)
 }
 
 pub fn Warehouse.add_silo(edit self, name: Str, kind: SiloKind) {
@@ -285,119 +287,4 @@ fn portion(amount: Value, available: Grams, holder: Str) -> Grams {
   }
 
   grams
-}
-
-pub spec fn times_on_floor(floor: [(Text, Value)], id: LotId) -> Int {
-  floor.sum(((_, value)) => value.holds(id))
-}
-
-// How far the books had got when a period began.
-pub type Mark {
-  totals: Totals,
-  shipments: Size,
-  waste: Size,
-  pub readonly warehouse: ProofOnly<Warehouse>,
-}
-  claim @totals.are_of(@warehouse.ledger)
-  claim @shipments == @warehouse.shipments.size and @waste == @warehouse.waste.size
-
-pub fn Warehouse.mark(self) -> Mark {
-  claim identical(result.warehouse, self)
-
-  Mark {
-    totals: Totals(@ledger),
-    shipments: @shipments.size,
-    waste: @waste.size,
-    warehouse: proof_only(self),
-  }
-}
-
-// Takes stock, for the time from the mark until now. `floor` is the coffee that the program still
-// has names for.
-pub fn Warehouse.period(self, since: Mark, floor: [(Text, Value)], days: Dates?) -> Period {
-  proved require every id: LotId { times_on_floor(floor, id) == @loose(id) }
-  proved require @continues(since.warehouse)
-  claim result.is_complete() and @comes_after(result)
-  claim identical(result.opened, since.warehouse.ledger) and identical(result.closed, @ledger)
-
-  Period {
-    days,
-    is_dated: @today is not none,
-    start: since.totals,
-    end: Totals(@ledger),
-    holdings: @holdings(@shipments[since.shipments..], @waste[since.waste..], floor),
-    opened: proof_only(since.warehouse.ledger),
-    closed: proof_only(@ledger),
-  }
-}
-
-pub fn Warehouse.close(take self, floor: [(Text, Value)], take period: Period) -> Books {
-  proved require every id: LotId { times_on_floor(floor, id) == @loose(id) }
-  proved require period.is_complete() and @comes_after(period)
-
-  holdings = @holdings(@shipments, @waste, floor)
-  for name, silo in @silos { @labels.silo_history[name] = silo.ever_held }
-
-  Books(take @ledger, holdings, take @labels, period)
-}
-
-// Lists those shipments, that waste by reason, and then all the stock.
-fn Warehouse.holdings(
-  self,
-  shipments: [Holding],
-  waste: [(Text, List<LotId>)],
-  floor: [(Text, Value)],
-) -> List<Holding> {
-  proved require every shipment in shipments { shipment.place is :shipment(_, _, _) }
-  proved require every id: LotId { times_on_floor(floor, id) == @loose(id) }
-  claim lists_departures(result, shipments, waste)
-  claim every id: LotId {
-    times_listed(:in_stock, result, id) == tally(:in_stock, @ledger.lots, id)
-  }
-
-  grouped = by_reason(waste)
-  var holdings = copy shipments
-  for reason, lots in grouped {
-    invariant every id: LotId {
-      times_listed(:shipped, holdings, id) == times_shipped(shipments, id)
-        and times_listed(:in_stock, holdings, id) == 0
-        and times_listed(:wasted, holdings, id)
-            + _rest.entry_list().sum(each => each.value.count_of(id))
-          == times_wasted(waste, id)
-    }
-
-    holdings.push(Holding { place: :waste(reason), lots })
-  }
-
-  for at, (name, value) in floor {
-    invariant lists_departures(holdings, shipments, waste)
-    invariant every id: LotId {
-      times_listed(:in_stock, holdings, id) == times_on_floor(floor[..at], id)
-    }
-
-    holdings.push(Holding { place: :floor(name), lots: lots_in([value]) })
-  }
-
-  for name, silo in @silos {
-    invariant lists_departures(holdings, shipments, waste)
-    invariant every id: LotId {
-      times_listed(:in_stock, holdings, id)
-          + _rest.entry_list().sum(each => each.value.layers.items().count_of(id))
-        == tally(:in_stock, @ledger.lots, id)
-    }
-
-    holdings.push(Holding { place: :silo(name, silo.kind), lots: silo.lots() })
-  }
-
-  holdings
-}
-
-fn by_reason(waste: [(Text, List<LotId>)]) -> Map<Text, List<LotId>> {
-  claim every id: LotId {
-    result.values().sum(lots => lots.count_of(id)) == times_wasted(waste, id)
-  }
-
-  var grouped = Map<Text, List<LotId>>()
-  for (reason, lots) in waste { grouped.get_or_insert(reason, []).extend(lots) }
-  grouped
 }

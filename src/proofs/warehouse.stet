@@ -10,14 +10,3 @@ spec fn are_sent_off(ids: [LotId], status: Status, earlier: [Lot], later: [Lot])
         == tally(:wasted, earlier, id) + if status is :wasted { ids.count_of(id) } else { 0 }
   }
 }
-
-spec fn lists_departures(
-  holdings: [Holding],
-  shipments: [Holding],
-  waste: [(Text, List<LotId>)],
-) -> Bool {
-  every id: LotId {
-    times_listed(:shipped, holdings, id) == times_shipped(shipments, id)
-      and times_listed(:wasted, holdings, id) == times_wasted(waste, id)
-  }
-}
