@@ -39,7 +39,7 @@ pub fn Mark.new(warehouse: Warehouse) -> Mark {
 // Takes stock, for the time from the mark until now. `floor` is the coffee that the program still
 // has names for.
 pub fn period(warehouse: Warehouse, since: Mark, floor: [(Text, Value)], days: Dates?) -> Period {
-  proved require every id: LotId { times_on_floor(floor, id) == warehouse.loose(id) }
+  proved require every id: LotId { times_on_floor(floor, id) == warehouse.outside_silos(id) }
   proved require warehouse.continues(since.warehouse)
   claim result.is_complete() and is_over(result, warehouse)
   claim identical(result.opened, since.warehouse.ledger)
@@ -62,7 +62,7 @@ pub fn period(warehouse: Warehouse, since: Mark, floor: [(Text, Value)], days: D
 }
 
 pub fn close(take warehouse: Warehouse, floor: [(Text, Value)], take period: Period) -> Books {
-  proved require every id: LotId { times_on_floor(floor, id) == warehouse.loose(id) }
+  proved require every id: LotId { times_on_floor(floor, id) == warehouse.outside_silos(id) }
   proved require period.is_complete() and is_over(period, warehouse)
 
   holdings = list_holdings(warehouse, warehouse.shipments, warehouse.waste, floor)
@@ -79,7 +79,7 @@ fn list_holdings(
   floor: [(Text, Value)],
 ) -> List<Holding> {
   proved require every shipment in shipments { shipment.place is :shipment(_, _, _) }
-  proved require every id: LotId { times_on_floor(floor, id) == warehouse.loose(id) }
+  proved require every id: LotId { times_on_floor(floor, id) == warehouse.outside_silos(id) }
   claim lists_departures(result, shipments, waste)
   claim every id: LotId {
     times_listed(:in_stock, result, id) == tally(:in_stock, warehouse.ledger.lots, id)

@@ -84,7 +84,7 @@ fn count_opening_lots(items: [Item]) -> Size {
 // Takes in all the declarations first, since the ledger has to start with the whole opening stock.
 fn open(items: [Item]) -> Interpreter {
   claim every id: LotId {
-    result.warehouse.loose(id) == if id < count_opening_lots(items) { 1 } else { 0 }
+    result.warehouse.outside_silos(id) == if id < count_opening_lots(items) { 1 } else { 0 }
   }
 
   var declared = Map<Text, Value>(), labels = Labels {}, last_grade = ungraded
@@ -185,7 +185,10 @@ fn Frame.forget(edit self, names: [Name], known: ProofOnly<Known>, type: ProofOn
 
 fn Interpreter.bind(edit self, edit frame: Frame, name: Name, take value: Value) {
   claim identical(@procedures, old @procedures)
-  claim every id: LotId { @warehouse.loose(id) == (old @warehouse).loose(id) }
+  claim every id: LotId {
+    @warehouse.outside_silos(id) == (old @warehouse).outside_silos(id)
+  }
+
   claim frame.has_put(name.text, old value, old frame)
 
   if frame.is_outermost { @warehouse.label(name, value) }
@@ -430,8 +433,8 @@ fn Interpreter.follow(
 
   claim if succeeds {
     every id: LotId {
-      @warehouse.loose(id) - times_held(result, id)
-        == (old @warehouse).loose(id) - times_held(arguments, id)
+      @warehouse.outside_silos(id) - times_held(result, id)
+        == (old @warehouse).outside_silos(id) - times_held(arguments, id)
     }
   }
 
@@ -442,7 +445,7 @@ fn Interpreter.follow(
     invariant every id: LotId {
       @spare(frame, known.for_procedure().giving(procedure.parameters, at), id)
           - times_held(arguments[at..], id)
-        == (old @warehouse).loose(id) - times_held(arguments, id)
+        == (old @warehouse).outside_silos(id) - times_held(arguments, id)
     }
 
     spec before = frame

@@ -53,17 +53,18 @@ pub spec fn times_wasted(waste: [(Text, List<LotId>)], id: LotId) -> Int {
 }
 
 // 1 if the lot is in stock and in no silo, so that it's the program's to account for.
-pub spec fn Warehouse.loose(self, id: LotId) -> Int {
+pub spec fn Warehouse.outside_silos(self, id: LotId) -> Int {
   tally(:in_stock, @ledger.lots, id) - in_silos(@silos, id)
 }
 
-// Whether the values hold only loose lots, and none twice if they're to be consumed.
+// Whether the values hold only stock that's outside the silos, and no lot twice if they're to be
+// consumed.
 pub spec fn Warehouse.can_take(self, values: [Value], consumes: Bool) -> Bool {
   every id: LotId {
     if consumes {
-      times_held(values, id) <= @loose(id)
+      times_held(values, id) <= @outside_silos(id)
     } else {
-      times_held(values, id) == 0 or @loose(id) > 0
+      times_held(values, id) == 0 or @outside_silos(id) > 0
     }
   }
 }
@@ -75,7 +76,7 @@ spec fn in_silos(silos: Map<Text, Silo>, id: LotId) -> Int {
 pub fn Warehouse.new(take ledger: Ledger, take labels: Labels) -> Warehouse {
   proved require every lot in ledger.lots { lot.status is :in_stock }
   claim every id: LotId {
-    result.loose(id) == if id < (old ledger).lots.size { 1 } else { 0 }
+    result.outside_silos(id) == if id < (old ledger).lots.size { 1 } else { 0 }
   }
 
   Warehouse { ledger, labels }
@@ -90,7 +91,7 @@ pub fn Warehouse.into_records(take self) -> (Ledger, Labels) {
 
 pub fn Warehouse.add_silo(edit self, name: Str, kind: SiloKind) {
   require not @silos.has(name)
-  claim every id: LotId { @loose(id) == (old self).loose(id) }
+  claim every id: LotId { @outside_silos(id) == (old self).outside_silos(id) }
 
   @silos[name] = Silo(kind)
 }
@@ -102,7 +103,9 @@ pub fn Warehouse.start_day(edit self, date: Date) {
 }
 
 pub fn Warehouse.receive(edit self, lot: DeclaredLot, name: Str, producer: Str) -> LotId {
-  claim every id: LotId { @loose(id) == (old self).loose(id) + [result].count_of(id) }
+  claim every id: LotId {
+    @outside_silos(id) == (old self).outside_silos(id) + [result].count_of(id)
+  }
 
   origin = @ledger.receive(lot)
   @labels.origins[origin] = (name, producer)
@@ -111,7 +114,7 @@ pub fn Warehouse.receive(edit self, lot: DeclaredLot, name: Str, producer: Str) 
 
 // Remembers what a name stood for, so that a recall can ask for it after it's consumed.
 pub fn Warehouse.label(edit self, name: Name, value: Value) {
-  claim every id: LotId { @loose(id) == (old self).loose(id) }
+  claim every id: LotId { @outside_silos(id) == (old self).outside_silos(id) }
 
   range = value.coffee() else return
   @labels.names.get_or_insert(name.text, Map()).get_or_insert(name.at, []).push(range)
@@ -122,7 +125,9 @@ pub fn Warehouse.discard(edit self, value: Value) {
   proved require @can_take([value], true)
   claim fails == any id, lot in (old @ledger).lots { value.holds(id) > 0 and lot.mix.weight > 0 }
   claim if succeeds {
-    every id: LotId { @loose(id) == (old self).loose(id) - value.holds(id) }
+    every id: LotId {
+      @outside_silos(id) == (old self).outside_silos(id) - value.holds(id)
+    }
   }
 
   range = value.coffee() else return
@@ -144,8 +149,8 @@ pub fn Warehouse.perform(edit self, operation: Operation, arguments: [Value]) ->
   // It takes just the lots that it's given, and hands back all that it makes outside a silo.
   claim if succeeds {
     every id: LotId {
-      @loose(id) - times_held(result, id)
-        == (old self).loose(id)
+      @outside_silos(id) - times_held(result, id)
+        == (old self).outside_silos(id)
           - if operation.signature().consumes { times_held(arguments, id) } else { 0 }
     }
   }
@@ -235,18 +240,27 @@ pub fn Warehouse.perform(edit self, operation: Operation, arguments: [Value]) ->
 }
 
 fn Warehouse.fill(edit self, name: Str, lots: [LotId]) {
-  proved require every id: LotId { lots.count_of(id) <= @loose(id) }
-  claim every id: LotId { @loose(id) == (old self).loose(id) - lots.count_of(id) }
+  proved require every id: LotId { lots.count_of(id) <= @outside_silos(id) }
+  claim every id: LotId {
+    @outside_silos(id) == (old self).outside_silos(id) - lots.count_of(id)
+  }
 
   @silos[name].fill(edit @ledger, lots)
-  prove every id: LotId { @loose(id) == (old self).loose(id) - lots.count_of(id) }
+  prove every id: LotId {
+    @outside_silos(id) == (old self).outside_silos(id) - lots.count_of(id)
+  }
 }
 
 fn Warehouse.draw(edit self, name: Str, amount: Grams) -> LotId {
-  claim every id: LotId { @loose(id) == (old self).loose(id) + [result].count_of(id) }
+  claim every id: LotId {
+    @outside_silos(id) == (old self).outside_silos(id) + [result].count_of(id)
+  }
 
   lot = @silos[name].draw(edit @ledger, amount)
-  prove every id: LotId { @loose(id) == (old self).loose(id) + [lot].count_of(id) }
+  prove every id: LotId {
+    @outside_silos(id) == (old self).outside_silos(id) + [lot].count_of(id)
+  }
+
   lot
 }
 

@@ -1,6 +1,6 @@
 // Why a program that keeps the rules of ownership never copies a lot or loses one. Each lot that's
-// loose in the warehouse is held just once: under a usable name, in a value that's being passed, or
-// by a caller. Every step leaves the callers' part as it was.
+// in stock outside the silos is held just once: under a usable name, in a value that's being
+// passed, or by a caller. Every step leaves the callers' part as it was.
 part of interpreter
 
 // Whether the usable names hold coffee just where the rules think so.
@@ -28,9 +28,9 @@ spec fn Frame.holds_in_names(self, operands: [Expression], id: LotId) -> Int {
   operands.sum(operand => if operand is :name(name) { @holds_under(name.text, id) } else { 0 })
 }
 
-// 1 if the lot is loose and no usable name holds it.
+// 1 if the lot is in stock outside the silos, and no usable name holds it.
 spec fn Interpreter.spare(self, frame: Frame, known: Known, id: LotId) -> Int {
-  @warehouse.loose(id) - frame.holds(known, id)
+  @warehouse.outside_silos(id) - frame.holds(known, id)
 }
 
 spec fn Interpreter.is_ready(self, frame: Frame, known: Known) -> Bool {
