@@ -66,9 +66,8 @@ pub fn close(take warehouse: Warehouse, floor: [(Text, Value)], take period: Per
   proved require period.is_complete() and is_over(period, warehouse)
 
   holdings = list_holdings(warehouse, warehouse.shipments, warehouse.waste, floor)
-  history = warehouse.silos.map((name, silo) => (name, silo.ever_held))
-  (ledger, labels) = warehouse.into_records()
-  Books(ledger, holdings, books.Labels { ..labels, silo_history: Map.of_pairs(history) }, period)
+  (ledger, labels, storage) = warehouse.into_records()
+  Books(ledger, holdings, labels, storage, period)
 }
 
 // Lists those shipments, that waste by reason, and then all the stock.

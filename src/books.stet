@@ -27,13 +27,20 @@ pub data Holding { place: Place, lots: List<LotId> }
 // day can be given again to unrelated coffee, and one in a `repeat` has lots from each round.
 pub type Namings = Map<Position, List<LotRange>>
 
+// What an opening or a received lot was declared as.
+pub data OriginLabel { name: Text, producer: Text }
+
 // What the program calls the things that the ledger only numbers.
 pub data Labels {
-  origins: Map<Origin, (Text, Text)> = Map(),  // each declared lot's name and producer
+  origins: Map<Origin, OriginLabel> = Map(),
   certifications: List<Text> = [],
-  bags: Set<LotId> = Set(),
-  names: Map<Text, Namings> = Map(),             // those given outside any procedure
-  silo_history: Map<Text, List<LotId>> = Map(),  // every lot that each silo has held
+  names: Map<Text, Namings> = Map(),  // those given outside any procedure
+}
+
+// How the lots were packed and stored, which the ledger doesn't record.
+pub data Storage {
+  bags: Set<LotId>,
+  silo_history: Map<Text, List<LotId>>,  // every lot that each silo has held
 }
 
 // The part of the run that the report is about.
@@ -63,6 +70,7 @@ pub type Books {
   pub readonly ledger: Ledger,
   pub readonly holdings: List<Holding>,
   pub readonly labels: Labels,
+  pub readonly storage: Storage,
   pub readonly period: Period,
 } where accounts_for_every_lot(ledger, holdings)
 
@@ -79,6 +87,7 @@ pub fn Books.new(
   take ledger: Ledger,
   take holdings: List<Holding>,
   take labels: Labels,
+  take storage: Storage,
   take period: Period,
 ) -> Books {
   // No lot has disappeared: each that isn't used up is listed once, where the ledger says it went.
@@ -91,7 +100,7 @@ pub fn Books.new(
   // The period's report looks its lots up in this ledger, where later days haven't changed them.
   proved require period.is_complete() and is_continued(period.closed.lots, ledger.lots)
 
-  Books { ledger, holdings, labels, period }
+  Books { ledger, holdings, labels, storage, period }
 }
 
 // Whether each lot that isn't used up is in exactly one holding, of the kind that the ledger says.

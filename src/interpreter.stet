@@ -2,7 +2,7 @@
 part proofs/interpreter
 
 import ./bookkeeping { Mark, times_on_floor }
-import ./books { Books, Labels }
+import ./books { Books, Labels, OriginLabel }
 import ./checker { Program }
 import ./days { Span }
 import ./ledger { Ledger, LotId, DeclaredLot }
@@ -104,7 +104,7 @@ fn open(items: [Item]) -> Interpreter {
       }
       :silo(name, _) => declared[name.text] = :silo(name.text)
       :lot(lot) => if stock.size < opening_lots {
-        labels.origins[stock.size] = (lot.name.text, lot.producer)
+        labels.origins[stock.size] = OriginLabel { name: lot.name.text, producer: lot.producer }
         stock.push(declared_lot(lot, declared))
       }
       :procedure(_) | :statement(_) | :day(_) => {}

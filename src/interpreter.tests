@@ -19,7 +19,7 @@ fn outcome(lines: [Str]) -> Text {
 
       lots = holding.lots.map(id => {
         books.ledger.lots[id].mix.by_origin()
-          .map((origin, grams) => "{books.labels.origins[origin].0}{grams}")
+          .map((origin, grams) => "{books.labels.origins[origin].name}{grams}")
           .join("+")
       })
 

@@ -239,7 +239,7 @@ fn modeled(stock: [Opening; 4], steps: [Step]) -> Model {
 
 // Each real holding's lots, as the model would describe them.
 fn observed(books: Books, holdings: [Holding]) -> List<List<Heap>> {
-  silos = books.labels.silo_history.map((name, lots) => (name, touched_by(books.ledger, lots)))
+  silos = books.storage.silo_history.map((name, lots) => (name, touched_by(books.ledger, lots)))
   recalls = silos + books.labels.names.map((name, namings) => {
     [ranges] = namings.values() else panic("the model gives each name once")
     (name, touched_by(books.ledger, ranges.flat_map(range => range.ids())))

@@ -319,7 +319,7 @@ fn origins_that_reach(books: Books, lots: [LotId]) -> List<Text> {
   books.labels.origins.keys().sorted().filter_map(origin => {
     touched = touched_by(books.ledger, [origin])
     is_reached = lots.any(id => id != origin and touched[id] and books.ledger.weight(id) > 0)
-    if is_reached { books.labels.origins[origin].0 } else { none }
+    if is_reached { books.labels.origins[origin].name } else { none }
   })
 }
 

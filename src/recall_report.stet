@@ -54,14 +54,14 @@ fn describe_lots(books: Books, heading: Str, named: [LotId]) -> Text {
 
 // Only an origin's grams are followed through a blend.
 fn content(books: Books, lots: [LotId], origin: LotId) -> Text {
-  (name, _) = books.labels.origins[origin]
+  name = books.labels.origins[origin].name
   grams = books.ledger.by_origin(lots).get(origin)
     else return "has been in contact with {name}, but has 0 g of it"
   "has {show_weight(grams)} of {name}"
 }
 
 fn silos_visited(books: Books, touched: [Bool], ancestors: [Bool]) -> Text {
-  names = books.labels.silo_history.filter_map((name, lots) => {
+  names = books.storage.silo_history.filter_map((name, lots) => {
     has_held_it = lots.any(id => (touched[id] or ancestors[id]) and books.ledger.weight(id) > 0)
     if has_held_it { name } else { none }
   })
@@ -91,8 +91,8 @@ fn lots_used_up(books: Books, touched: [Bool]) -> Text {
 
 // A fault doesn't reach backward, so without this a sample's recall would look like an all-clear.
 fn next_step(books: Books, ancestors: [Bool]) -> Text {
-  names = books.labels.origins.filter_map((origin, (name, _)) => {
-    if ancestors[origin] { name } else { none }
+  names = books.labels.origins.filter_map((origin, label) => {
+    if ancestors[origin] { label.name } else { none }
   })
 
   if names.is_empty() { return "" }

@@ -38,7 +38,7 @@ fn describe_holding(books: Books, holding: Holding, each_lot: Bool) -> Text {
   if each_lot {
     for id in lots {
       parts = origins(books, [id])
-        .map(((origin, grams)) => { "{books.labels.origins[origin].0} {show_weight(grams)}" })
+        .map(((origin, grams)) => { "{books.labels.origins[origin].name} {show_weight(grams)}" })
       text.add("  {summary(books, [id])}: {parts.join(", ")}\n")
     }
   }
@@ -48,7 +48,7 @@ fn describe_holding(books: Books, holding: Holding, each_lot: Bool) -> Text {
 
 // As in "120 000 g in 2 bags (lots 7-8), certified organic".
 pub fn summary(books: Books, lots: [LotId]) -> Text {
-  bags = lots.count(id => books.labels.bags.has(id))
+  bags = lots.count(id => books.storage.bags.has(id))
   packing = if bags == 0 {
     "loose"
   } else if bags == lots.size {
@@ -87,8 +87,8 @@ pub fn lot_numbers(lots: [LotId]) -> Text {
 pub fn origin_table(books: Books, lots: [LotId]) -> Text {
   weight = books.ledger.total_weight(lots)
   rows = origins(books, lots).map(((origin, grams)) => {
-    (name, producer) = books.labels.origins[origin]
-    row: List<Text> = [name, producer, show_weight(grams), show_share(grams, weight)]
+    label = books.labels.origins[origin]
+    row: List<Text> = [label.name, label.producer, show_weight(grams), show_share(grams, weight)]
     row
   })
 
@@ -103,9 +103,9 @@ fn origins(books: Books, lots: [LotId]) -> List<(Origin, Grams)> {
 fn describe_balance(books: Books) -> Text {
   period = books.period
   var rows: List<List<Text>> = [["origin", "opening", "received", "shipped", "waste", "stock"]]
-  for origin, (name, _) in books.labels.origins {
+  for origin, label in books.labels.origins {
     row = balance.row_for(origin, period.start, period.end)
-    if period.days is none or not row.is_all_zero() { rows.push(cells(name, row)) }
+    if period.days is none or not row.is_all_zero() { rows.push(cells(label.name, row)) }
   }
 
   rows.push(cells("(all)", balance.row_for_all(period.start, period.end)))

@@ -3,7 +3,7 @@
 part proofs/warehouse
 
 import time { Date }
-import ./books { Holding, Labels }
+import ./books { Holding, Labels, OriginLabel, Storage }
 import ./ledger { DeclaredLot, Ledger, Lot, LotId, Status, can_consume, is_continued, tally }
 import ./mix { Grams }
 import ./operations { Operation }
@@ -17,7 +17,8 @@ pub data Refusal { message: Text }
 
 pub type Warehouse {
   pub readonly ledger: Ledger,
-  pub readonly labels: Labels,
+  labels: Labels,
+  bags: Set<LotId> = Set(),
   pub readonly silos: Map<Text, Silo> = Map(),
   pub readonly shipments: List<Holding> = [],
   pub readonly waste: List<(Text, List<LotId>)> = [],  // each with its reason, oldest first
@@ -83,10 +84,11 @@ pub fn Warehouse.new(take ledger: Ledger, take labels: Labels) -> Warehouse {
 }
 
 // Gives up the records that the books keep, which are too large to copy.
-pub fn Warehouse.into_records(take self) -> (Ledger, Labels) {
+pub fn Warehouse.into_records(take self) -> (Ledger, Labels, Storage) {
   claim identical(result.0, old @ledger)
 
-  (take @ledger, take @labels)
+  silo_history = Map.of_pairs(@silos.map((name, silo) => (name, silo.ever_held)))
+  (take @ledger, take @labels, Storage { bags: take @bags, silo_history })
 }
 
 pub fn Warehouse.add_silo(edit self, name: Str, kind: SiloKind) {
@@ -108,7 +110,7 @@ pub fn Warehouse.receive(edit self, lot: DeclaredLot, name: Str, producer: Str) 
   }
 
   origin = @ledger.receive(lot)
-  @labels.origins[origin] = (name, producer)
+  @labels.origins[origin] = OriginLabel { name, producer }
   origin
 }
 
@@ -171,7 +173,7 @@ pub fn Warehouse.perform(edit self, operation: Operation, arguments: [Value]) ->
       [:lot(id), :weight(size)] = arguments else mistyped()
       if size == 0 { fail Refusal { message: "a bag has to hold at least 1 g" } }
       (bags, leftover) = @ledger.bag(id, size)
-      @labels.bags.extend(bags.ids())
+      @bags.extend(bags.ids())
       [:bags(bags), :lot(leftover)]
     }
     :pick => {
