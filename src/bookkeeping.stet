@@ -8,9 +8,10 @@ import ./value { Value, lots_in }
 import ./warehouse { Warehouse, times_shipped, times_wasted }
 
 pub spec fn times_on_floor(floor: [(Text, Value)], id: LotId) -> Int {
-  floor.sum(((_, value)) => value.holds(id))
+  floor.sum(((_, value)) => value.count_of(id))
 }
 
+// Whether the period ended earlier in this warehouse's run, or has just ended.
 spec fn is_over(period: Period, warehouse: Warehouse) -> Bool {
   is_continued(period.closed.lots, warehouse.ledger.lots)
 }

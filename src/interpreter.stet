@@ -24,15 +24,15 @@ pub fn run(program: Program, span: Span? = none) -> Books {
   if not days.is_between_days(items, end) { panic("a span is made of whole days") }
 
   var interpreter = open(items), frame = Frame { is_outermost: true }
-  interpreter.follow_items(edit frame, program, 0, start)
+  interpreter.execute_items(edit frame, program, 0, start)
   mark = Mark(interpreter.warehouse)
-  interpreter.follow_items(edit frame, program, start, end)
+  interpreter.execute_items(edit frame, program, start, end)
   period = bookkeeping.period(interpreter.warehouse, mark, frame.floor(program, end), span?.dates)
-  interpreter.follow_items(edit frame, program, end, items.size)
+  interpreter.execute_items(edit frame, program, end, items.size)
   bookkeeping.close(take interpreter.warehouse, frame.floor(program, items.size), period)
 }
 
-fn Interpreter.follow_items(edit self, edit frame: Frame, program: Program, from: Size, to: Size) {
+fn Interpreter.execute_items(edit self, edit frame: Frame, program: Program, from: Size, to: Size) {
   require from <= to <= program.items.size
   proved require @has_reached(from, frame, program.items)
   claim if succeeds { @has_reached(to, frame, program.items) }
@@ -45,18 +45,18 @@ fn Interpreter.follow_items(edit self, edit frame: Frame, program: Program, from
 
     spec procedures = @procedures
     origin = if lots_declared < opening_lots { lots_declared } else { none }
-    @follow_item(edit frame, items[at], origin, proof_only(known_after(items[..at])))
+    @execute_item(edit frame, items[at], origin, proof_only(known_after(items[..at])))
     if items[at] is :lot(_) { lots_declared += 1 }
     proof one_more_item(procedures, @procedures, items[..at], items[at])
   }
 }
 
-// The coffee that has a name once that many items have been followed.
+// The coffee that has a name once that many items have been executed.
 fn Frame.floor(self, program: Program, count: Size) -> List<(Text, Value)> {
   require count <= program.items.size
   proved require @fits(known_after(program.items[..count]))
   claim every id: LotId {
-    times_on_floor(result, id) == @holds(known_after(program.items[..count]), id)
+    times_on_floor(result, id) == @count_of(known_after(program.items[..count]), id)
   }
 
   names = program.stock_after(count)
@@ -131,7 +131,7 @@ fn declared_lot(lot: LotDeclaration, declared: Map<Text, Value>) -> DeclaredLot 
 }
 
 // If the item is an opening lot, `origin` is its number. Any other lot is received.
-fn Interpreter.follow_item(
+fn Interpreter.execute_item(
   edit self,
   edit frame: Frame,
   item: Item,
@@ -238,12 +238,12 @@ fn Interpreter.execute(
         }
       }
     }
-    :requirement(condition) => if not @holds(frame, condition, known) {
+    :requirement(condition) => if not @evaluate_condition(frame, condition, known) {
       fail mistake(condition.at(), "this is required, but isn't so")
     }
     :choice(condition, if_so, if_not) => {
-      branch = if @holds(frame, condition, known) { if_so[..] } else { if_not[..] }
-      @execute_all(edit frame, branch, proof_only(known.after(condition)))
+      branch = if @evaluate_condition(frame, condition, known) { if_so[..] } else { if_not[..] }
+      @execute_block(edit frame, branch, proof_only(known.after(condition)))
       proof same_coffee_is_held(
         frame,
         known.after(condition).after_block(branch, branch.size),
@@ -256,7 +256,7 @@ fn Interpreter.execute(
       for _ in 0..count {
         invariant @has_stepped(frame, known.after(times), old self, old frame, known)
 
-        @execute_all(edit frame, body, proof_only(known.after(times)))
+        @execute_block(edit frame, body, proof_only(known.after(times)))
         proof same_coffee_is_held(
           frame,
           known.after(times).after_block(body, body.size),
@@ -267,7 +267,7 @@ fn Interpreter.execute(
   }
 }
 
-fn Interpreter.execute_all(
+fn Interpreter.execute_block(
   edit self,
   edit frame: Frame,
   block: [Statement],
@@ -285,7 +285,7 @@ fn Interpreter.execute_all(
   }
 }
 
-fn Interpreter.holds(
+fn Interpreter.evaluate_condition(
   edit self,
   frame: Frame,
   condition: Expression,
@@ -297,8 +297,8 @@ fn Interpreter.holds(
   }
 
   values = @evaluate(frame, condition, known)
-  [:condition(holds)] = values else panic("the checker saw a condition here")
-  holds
+  [:condition(is_true)] = values else panic("the checker saw a condition here")
+  is_true
 }
 
 fn Interpreter.evaluate(
@@ -344,7 +344,7 @@ fn Interpreter.call(edit self, frame: Frame, call: Call, known: ProofOnly<Known>
   }
 
   proof a_callee_keeps_the_rules(@procedures, known.above, callee.text)
-  @follow(
+  @execute_procedure(
     @procedures[callee.text],
     arguments,
     proof_only(known_at(callee.text, known.above)),
@@ -383,17 +383,17 @@ fn Interpreter.evaluate_all(
   for at, operand in operands {
     invariant identical(@procedures, old @procedures) and values.size == at
     invariant every id: LotId {
-      times_held(values, id) >= frame.holds_in_names(operands[..at], id)
+      times_held(values, id) >= frame.count_in_names(operands[..at], id)
     }
 
     invariant consumes or every id: LotId {
-      times_held(values, id) == frame.holds_in_names(operands[..at], id)
+      times_held(values, id) == frame.count_in_names(operands[..at], id)
     }
 
     invariant every id: LotId {
       @spare(frame, known.after_nested(operands, at), id)
           - times_held(values, id)
-          + frame.holds_in_names(operands[..at], id)
+          + frame.count_in_names(operands[..at], id)
         == (old self).spare(frame, known, id)
     }
 
@@ -418,7 +418,7 @@ fn Interpreter.evaluate_all(
 }
 
 // `known` is what's known where the procedure was declared.
-fn Interpreter.follow(
+fn Interpreter.execute_procedure(
   edit self,
   procedure: Frozen<Procedure>,
   arguments: [Value],
@@ -461,7 +461,7 @@ fn Interpreter.follow(
 
   spec start = known.for_procedure().giving(procedure.parameters, procedure.parameters.size)
   spec end = start.after_block(procedure.body, procedure.body.size)
-  @execute_all(edit frame, procedure.body, proof_only(start))
+  @execute_block(edit frame, procedure.body, proof_only(start))
   proof nothing_is_held(frame, end.after_return(procedure.returned))
   if procedure.returned is [only] { return @evaluate(frame, only, proof_only(end)) }
   @evaluate_all(frame, procedure.returned, proof_only(end), proof_only(true))

@@ -25,7 +25,7 @@ pub fn Value.coffee(self) -> LotRange? {
 pub spec fn Value.is_coffee(self) -> Bool { self is :lot(_) | :bags(_) }
 
 // 1 if the value is that lot or has it among its bags, and otherwise 0.
-pub spec fn Value.holds(self, id: LotId) -> Int {
+pub spec fn Value.count_of(self, id: LotId) -> Int {
   match self {
     :lot(lot) => if lot == id { 1 } else { 0 }
     :bags(range) => if range.start <= id < range.end { 1 } else { 0 }
@@ -33,7 +33,9 @@ pub spec fn Value.holds(self, id: LotId) -> Int {
   }
 }
 
-pub spec fn times_held(values: [Value], id: LotId) -> Int { values.sum(value => value.holds(id)) }
+pub spec fn times_held(values: [Value], id: LotId) -> Int {
+  values.sum(value => value.count_of(id))
+}
 
 // Whether the values are coffee just where the types are.
 pub spec fn are_like(values: [Value], types: [Type]) -> Bool {

@@ -125,10 +125,10 @@ pub fn Warehouse.label(edit self, name: Name, value: Value) {
 // Takes a result that was given to `_`. That's in no report, so it mustn't have any coffee in it.
 pub fn Warehouse.discard(edit self, value: Value) {
   proved require @can_take([value], true)
-  claim fails == any id, lot in (old @ledger).lots { value.holds(id) > 0 and lot.mix.weight > 0 }
+  claim fails == any id, lot in (old @ledger).lots { value.count_of(id) > 0 and lot.mix.weight > 0 }
   claim if succeeds {
     every id: LotId {
-      @outside_silos(id) == (old self).outside_silos(id) - value.holds(id)
+      @outside_silos(id) == (old self).outside_silos(id) - value.count_of(id)
     }
   }
 

@@ -13,24 +13,24 @@ spec fn Frame.fits(self, known: Known) -> Bool {
 }
 
 // How many usable names hold the lot. A consumed name keeps its value, but doesn't count.
-spec fn Frame.holds(self, known: Known, id: LotId) -> Int {
+spec fn Frame.count_of(self, known: Known, id: LotId) -> Int {
   claim result >= 0
 
   @values.entry_list()
-    .sum(entry => if known.has_coffee(entry.key) { entry.value.holds(id) } else { 0 })
+    .sum(entry => if known.has_coffee(entry.key) { entry.value.count_of(id) } else { 0 })
 }
 
-spec fn Frame.holds_under(self, name: Text, id: LotId) -> Int {
-  if @values.get(name) is some(value) { value.holds(id) } else { 0 }
+spec fn Frame.count_under(self, name: Text, id: LotId) -> Int {
+  if @values.get(name) is some(value) { value.count_of(id) } else { 0 }
 }
 
-spec fn Frame.holds_in_names(self, operands: [Expression], id: LotId) -> Int {
-  operands.sum(operand => if operand is :name(name) { @holds_under(name.text, id) } else { 0 })
+spec fn Frame.count_in_names(self, operands: [Expression], id: LotId) -> Int {
+  operands.sum(operand => if operand is :name(name) { @count_under(name.text, id) } else { 0 })
 }
 
 // 1 if the lot is in stock outside the silos, and no usable name holds it.
 spec fn Interpreter.spare(self, frame: Frame, known: Known, id: LotId) -> Int {
-  @warehouse.outside_silos(id) - frame.holds(known, id)
+  @warehouse.outside_silos(id) - frame.count_of(known, id)
 }
 
 spec fn Interpreter.is_ready(self, frame: Frame, known: Known) -> Bool {
@@ -39,7 +39,7 @@ spec fn Interpreter.is_ready(self, frame: Frame, known: Known) -> Bool {
     and every id: LotId { @spare(frame, known, id) >= 0 }
 }
 
-// Whether that many of the program's items have been followed.
+// Whether that many of the program's items have been executed.
 spec fn Interpreter.has_reached(self, count: Int, frame: Frame, items: [Item]) -> Bool {
   0 <= count <= items.size
     and frame.fits(known_after(items[..count]))
@@ -107,14 +107,14 @@ proof fn a_callee_keeps_the_rules(
 
 proof fn same_coffee_is_held(frame: Frame, known: Known, other: Known) {
   require every name: Text { known.has_coffee(name) == other.has_coffee(name) }
-  claim every id: LotId { frame.holds(known, id) == frame.holds(other, id) }
+  claim every id: LotId { frame.count_of(known, id) == frame.count_of(other, id) }
 }
 
 proof fn handing_over_takes_it(frame: Frame, known: Known, name: Text) {
   require frame.fits(known), known.types.has(name)
   claim every id: LotId {
-    frame.holds(known.handing_over(name), id)
-      == frame.holds(known, id) - frame.holds_under(name, id)
+    frame.count_of(known.handing_over(name), id)
+      == frame.count_of(known, id) - frame.count_under(name, id)
   }
 }
 
@@ -125,8 +125,8 @@ proof fn names_are_handed_over(frame: Frame, known: Known, operands: [Expression
   }
 
   claim every id: LotId {
-    frame.holds(known.after_named(operands, count), id)
-      == frame.holds(known, id) - frame.holds_in_names(operands[..count], id)
+    frame.count_of(known.after_named(operands, count), id)
+      == frame.count_of(known, id) - frame.count_in_names(operands[..count], id)
   }
 
   if count == 0 { return }
@@ -143,7 +143,7 @@ proof fn names_are_held(frame: Frame, known: Known, operands: [Expression]) {
   }
 
   claim every id: LotId {
-    if frame.holds_in_names(operands, id) > 0 { frame.holds(known, id) > 0 }
+    if frame.count_in_names(operands, id) > 0 { frame.count_of(known, id) > 0 }
   }
 
   last = operands.last() else return
@@ -153,7 +153,7 @@ proof fn names_are_held(frame: Frame, known: Known, operands: [Expression]) {
 
 proof fn nothing_is_held(frame: Frame, known: Known) {
   require every name: Text { not known.has_coffee(name) }
-  claim every id: LotId { frame.holds(known, id) == 0 }
+  claim every id: LotId { frame.count_of(known, id) == 0 }
 }
 
 spec fn count_lots(items: [Item]) -> Int { items.count(item => item is :lot(_)) }
@@ -164,7 +164,7 @@ spec fn Frame.has_put(self, name: Text, value: Value, earlier: Frame) -> Bool {
 }
 
 spec fn Frame.holds_the_same(self, known: Known, earlier: Frame, earlier_known: Known) -> Bool {
-  @fits(known) and every id: LotId { @holds(known, id) == earlier.holds(earlier_known, id) }
+  @fits(known) and every id: LotId { @count_of(known, id) == earlier.count_of(earlier_known, id) }
 }
 
 proof fn a_name_holds_it(
@@ -178,8 +178,8 @@ proof fn a_name_holds_it(
   require frame.has_put(given.0.text, value, earlier), given.1.is_coffee == value.is_coffee()
   claim frame.fits(known.with_name(given.0.text, given.1))
   claim every id: LotId {
-    frame.holds(known.with_name(given.0.text, given.1), id)
-      == earlier.holds(known, id) + value.holds(id)
+    frame.count_of(known.with_name(given.0.text, given.1), id)
+      == earlier.count_of(known, id) + value.count_of(id)
   }
 }
 
@@ -212,7 +212,7 @@ proof fn one_more_item(
 proof fn the_floor_has_it_all(frame: Frame, known: Known, names: [Name], floor: [(Text, Value)]) {
   require frame.fits(known), known.has_coffee_in(names), floor.size == names.size
   require every at, name in names { frame.values.get(name.text) == floor[at].1 }
-  claim every id: LotId { times_on_floor(floor, id) == frame.holds(known, id) }
+  claim every id: LotId { times_on_floor(floor, id) == frame.count_of(known, id) }
 
   if names.last() is some(last) {
     // Handing over the names one at a time leaves nothing held.
