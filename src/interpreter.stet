@@ -2,10 +2,10 @@
 part proofs/interpreter
 
 import ./bookkeeping { Mark, times_on_floor }
-import ./books { Books, Labels, OriginLabel }
+import ./books { Books, OriginLabel }
 import ./checker { Program }
 import ./days { Span }
-import ./ledger { Ledger, LotId, DeclaredLot }
+import ./ledger { DeclaredLot, LotId, LotRange }
 import ./mix { Grade }
 import ./operations { Operation, Type }
 import ./ownership { Known, known_after }
@@ -23,11 +23,15 @@ pub fn run(program: Program, span: Span? = none) -> Books {
   (start, end) = (span?.start else 0, span?.end else items.size)
   if not days.is_between_days(items, end) { panic("a span is made of whole days") }
 
+  // The period's report needs the warehouse as it stood at both ends, so the run pauses at each to
+  // take stock. Then it goes on, since a recall covers every day, and a mistake on any day counts.
   var interpreter = open(items), frame = Frame { is_outermost: true }
   interpreter.execute_items(edit frame, program, 0, start)
   mark = Mark(interpreter.warehouse)
+
   interpreter.execute_items(edit frame, program, start, end)
   period = bookkeeping.period(interpreter.warehouse, mark, frame.floor(program, end), span?.dates)
+
   interpreter.execute_items(edit frame, program, end, items.size)
   bookkeeping.close(take interpreter.warehouse, frame.floor(program, items.size), period)
 }
@@ -38,15 +42,11 @@ fn Interpreter.execute_items(edit self, edit frame: Frame, program: Program, fro
   claim if succeeds { @has_reached(to, frame, program.items) }
 
   items = program.items
-  opening_lots = count_opening_lots(items)
-  var lots_declared: LotId = items[..from].count(item => item is :lot(_))
   for at in from..to {
-    invariant lots_declared == count_lots(items[..at]) and @has_reached(at, frame, items)
+    invariant @has_reached(at, frame, items)
 
     spec procedures = @procedures
-    origin = if lots_declared < opening_lots { lots_declared } else { none }
-    @execute_item(edit frame, items[at], origin, proof_only(known_after(items[..at])))
-    if items[at] is :lot(_) { lots_declared += 1 }
+    @execute_item(edit frame, items[at], proof_only(known_after(items[..at])))
     proof one_more_item(procedures, @procedures, items[..at], items[at])
   }
 }
@@ -67,8 +67,11 @@ fn Frame.floor(self, program: Program, count: Size) -> List<(Text, Value)> {
 
 type Interpreter {
   warehouse: Warehouse,
-  declared: Map<Text, Value>,
+  declared: Map<Text, Value> = Map(),
   procedures: Map<Text, Frozen<Procedure>> = Map(),
+
+  // The opening lots whose `lot` line the run hasn't reached yet.
+  unnamed: LotRange = LotRange { start: 0, end: 0 },
 }
   claim every _, value in @declared { not value.is_coffee() }
   claim every method { @warehouse.continues(old @warehouse) }
@@ -76,42 +79,68 @@ type Interpreter {
 type Frame { values: Map<Text, Value> = Map(), is_outermost: Bool = false }
 
 // The opening stock is the lots that are declared above the first day, or all if there are no days.
-fn count_opening_lots(items: [Item]) -> Size {
-  first_day = items.find_where(item => item is :day(_)) else items.size
-  items[..first_day].count(item => item is :lot(_))
+fn before_the_first_day(items: [Item]) -> [Item] {
+  items[..items.find_where(item => item is :day(_)) else items.size]
 }
 
-// Takes in all the declarations first, since the ledger has to start with the whole opening stock.
+// Takes in the whole opening stock before any work is done, so that it has the first lot numbers
+// wherever its lines stand.
 fn open(items: [Item]) -> Interpreter {
+  claim result.unnamed.start == 0 and result.unnamed.end == count_opening_lots(items)
   claim every id: LotId {
-    result.warehouse.outside_silos(id) == if id < count_opening_lots(items) { 1 } else { 0 }
+    result.warehouse.outside_silos(id) == result.count_unnamed(id)
   }
 
-  var declared = Map<Text, Value>(), labels = Labels {}, last_grade = ungraded
-  var stock = List<DeclaredLot>()
-  opening_lots = count_opening_lots(items)
-  for at, item in items {
-    invariant stock.size == min(count_lots(items[..at]), opening_lots)
+  var interpreter = Interpreter { warehouse: Warehouse() }
+  interpreter.declare(items)
 
+  opening = before_the_first_day(items)
+  for at, item in opening {
+    invariant interpreter.warehouse.ledger.lots.size == count_lots(opening[..at])
+    invariant every id: LotId {
+      interpreter.warehouse.outside_silos(id) == if id < count_lots(opening[..at]) { 1 } else { 0 }
+    }
+
+    if item is :lot(lot) { _ = interpreter.receive(lot) }
+  }
+
+  interpreter.unnamed = LotRange { start: 0, end: interpreter.warehouse.ledger.lots.size }
+  interpreter
+}
+
+// Gives every grade, certification and silo its value, since the opening stock may need them.
+fn Interpreter.declare(edit self, items: [Item]) {
+  claim identical(@warehouse.ledger, old @warehouse.ledger)
+    and identical(@warehouse.silos, old @warehouse.silos)
+
+  var last_grade = ungraded
+  for item in items {
     match item {
       :grades(names) => for name in names {
         last_grade += 1
-        declared[name.text] = :grade(last_grade)
+        @declared[name.text] = :grade(last_grade)
       }
       :certifications(names) => for name in names {
-        declared[name.text] = :certification(labels.certifications.size)
-        labels.certifications.push(name.text)
+        @declared[name.text] = :certification(@warehouse.add_certification(name.text))
       }
-      :silo(name, _) => declared[name.text] = :silo(name.text)
-      :lot(lot) => if stock.size < opening_lots {
-        labels.origins[stock.size] = OriginLabel { name: lot.name.text, producer: lot.producer }
-        stock.push(declared_lot(lot, declared))
-      }
-      :procedure(_) | :statement(_) | :day(_) => {}
+      :silo(name, _) => @declared[name.text] = :silo(name.text)
+      :lot(_) | :procedure(_) | :statement(_) | :day(_) => {}
     }
   }
+}
 
-  Interpreter { warehouse: Warehouse(Ledger(stock), labels), declared }
+fn Interpreter.receive(edit self, lot: LotDeclaration) -> LotId {
+  label = OriginLabel { name: lot.name.text, producer: lot.producer }
+  @warehouse.receive(declared_lot(lot, @declared), label)
+}
+
+// The lot that a `lot` line stands for. The opening lots' lines come first, and in the order of
+// their numbers. Any line after those is a delivery.
+fn Interpreter.lot_for(edit self, line: LotDeclaration) -> LotId {
+  if @unnamed.count() == 0 { return @receive(line) }
+  (next, others) = @unnamed.pick(1)
+  @unnamed = others
+  next.start
 }
 
 fn declared_lot(lot: LotDeclaration, declared: Map<Text, Value>) -> DeclaredLot {
@@ -130,24 +159,22 @@ fn declared_lot(lot: LotDeclaration, declared: Map<Text, Value>) -> DeclaredLot 
   numbered
 }
 
-// If the item is an opening lot, `origin` is its number. Any other lot is received.
-fn Interpreter.execute_item(
-  edit self,
-  edit frame: Frame,
-  item: Item,
-  origin: LotId?,
-  known: ProofOnly<Known>,
-) {
+fn Interpreter.execute_item(edit self, edit frame: Frame, item: Item, known: ProofOnly<Known>) {
   proved require @is_ready(frame, known), known.allows_item(item)
   claim if succeeds {
     frame.fits(known.after_item(item)) and has_added(item, old @procedures, @procedures)
   }
 
+  // Only a `lot` line names an opening lot, and it takes the first that's left.
+  claim if succeeds {
+    @unnamed.end == old @unnamed.end
+      and @unnamed.start == min(old @unnamed.start + count_lots([item]), @unnamed.end)
+  }
+
   claim if succeeds {
     every id: LotId {
-      @spare(frame, known.after_item(item), id)
-        == (old self).spare(old frame, known, id)
-          - if item is :lot(_) and origin == id { 1 } else { 0 }
+      @spare(frame, known.after_item(item), id) - @count_unnamed(id)
+        == (old self).spare(old frame, known, id) - (old self).count_unnamed(id)
     }
   }
 
@@ -159,7 +186,7 @@ fn Interpreter.execute_item(
       @warehouse.add_silo(name.text, kind)
     }
     :lot(lot) => {
-      id = origin else @warehouse.receive(declared_lot(lot, @declared), lot.name.text, lot.producer)
+      id = @lot_for(lot)
       @bind(edit frame, lot.name, :lot(id))
       proof a_name_holds_it(old frame, frame, known, (lot.name, :lot), :lot(id))
     }

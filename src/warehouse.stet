@@ -4,7 +4,9 @@ part proofs/warehouse
 
 import time { Date }
 import ./books { Holding, Labels, OriginLabel, Storage }
-import ./ledger { DeclaredLot, Ledger, Lot, LotId, Status, can_consume, is_continued, tally }
+import ./ledger {
+  Certification, DeclaredLot, Ledger, Lot, LotId, Status, can_consume, is_continued, tally,
+}
 import ./mix { Grams }
 import ./operations { Operation }
 import ./quantity { show_count, show_number, show_weight }
@@ -17,7 +19,7 @@ pub data Refusal { message: Text }
 
 pub type Warehouse {
   pub readonly ledger: Ledger,
-  labels: Labels,
+  labels: Labels = Labels {},
   bags: Set<LotId> = Set(),
   pub readonly silos: Map<Text, Silo> = Map(),
   pub readonly shipments: List<Holding> = [],
@@ -74,13 +76,10 @@ spec fn in_silos(silos: Map<Text, Silo>, id: LotId) -> Int {
   silos.values().sum(silo => silo.layers.items().count_of(id))
 }
 
-pub fn Warehouse.new(take ledger: Ledger, take labels: Labels) -> Warehouse {
-  proved require every lot in ledger.lots { lot.status is :in_stock }
-  claim every id: LotId {
-    result.outside_silos(id) == if id < (old ledger).lots.size { 1 } else { 0 }
-  }
+pub fn Warehouse.new() -> Warehouse {
+  claim result.ledger.lots.is_empty() and every id: LotId { result.outside_silos(id) == 0 }
 
-  Warehouse { ledger, labels }
+  Warehouse { ledger: Ledger([]) }
 }
 
 // Gives up the records that the books keep, which are too large to copy.
@@ -89,6 +88,13 @@ pub fn Warehouse.into_records(take self) -> (Ledger, Labels, Storage) {
 
   silo_history = Map.of_pairs(@silos.map((name, silo) => (name, silo.ever_held)))
   (take @ledger, take @labels, Storage { bags: take @bags, silo_history })
+}
+
+pub fn Warehouse.add_certification(edit self, name: Str) -> Certification {
+  claim identical(@ledger, old @ledger) and identical(@silos, old @silos)
+
+  @labels.certifications.push(name)
+  @labels.certifications.size - 1
 }
 
 pub fn Warehouse.add_silo(edit self, name: Str, kind: SiloKind) {
@@ -104,13 +110,15 @@ pub fn Warehouse.start_day(edit self, date: Date) {
   @today = date
 }
 
-pub fn Warehouse.receive(edit self, lot: DeclaredLot, name: Str, producer: Str) -> LotId {
+// Takes in an opening lot or a delivery, under the next number.
+pub fn Warehouse.receive(edit self, lot: DeclaredLot, take label: OriginLabel) -> LotId {
+  claim result == (old @ledger).lots.size and @ledger.lots.size == result + 1
   claim every id: LotId {
     @outside_silos(id) == (old self).outside_silos(id) + [result].count_of(id)
   }
 
   origin = @ledger.receive(lot)
-  @labels.origins[origin] = OriginLabel { name, producer }
+  @labels.origins[origin] = label
   origin
 }
 

@@ -33,6 +33,10 @@ spec fn Interpreter.spare(self, frame: Frame, known: Known, id: LotId) -> Int {
   @warehouse.outside_silos(id) - frame.count_of(known, id)
 }
 
+spec fn Interpreter.count_unnamed(self, id: LotId) -> Int {
+  if @unnamed.start <= id < @unnamed.end { 1 } else { 0 }
+}
+
 spec fn Interpreter.is_ready(self, frame: Frame, known: Known) -> Bool {
   frame.fits(known)
     and are_procedures_of(@procedures, known.above)
@@ -45,9 +49,10 @@ spec fn Interpreter.has_reached(self, count: Int, frame: Frame, items: [Item]) -
     and frame.fits(known_after(items[..count]))
     and are_procedures_of(@procedures, items[..count])
     // Only the opening lots that are yet to be declared have no name.
+    and @unnamed.end == count_opening_lots(items)
+    and @unnamed.start == min(count_lots(items[..count]), @unnamed.end)
     and every id: LotId {
-      @spare(frame, known_after(items[..count]), id)
-        == if count_lots(items[..count]) <= id < count_opening_lots(items) { 1 } else { 0 }
+      @spare(frame, known_after(items[..count]), id) == @count_unnamed(id)
     }
 }
 
@@ -157,6 +162,8 @@ proof fn nothing_is_held(frame: Frame, known: Known) {
 }
 
 spec fn count_lots(items: [Item]) -> Int { items.count(item => item is :lot(_)) }
+
+spec fn count_opening_lots(items: [Item]) -> Int { count_lots(before_the_first_day(items)) }
 
 spec fn Frame.has_put(self, name: Text, value: Value, earlier: Frame) -> Bool {
   SpecMap.of(@values).entry_list()
