@@ -4,7 +4,7 @@ part proofs/checker
 
 import ./mix { Grams }
 import ./operations { Operation, Signature, Type }
-import ./ownership { Known, known_after }
+import ./ownership { Known, assigned, count_names, known_after }
 import ./quantity { show_count }
 import ./scope { Effect, Scope }
 import ./source { mistake }
@@ -398,7 +398,7 @@ fn Checker.assignment(edit self, targets: [Target], value: Expression) {
   for at, target in targets {
     invariant every known: Known {
       if start.knows(known) {
-        known.can_assign(targets, types, at) and @knows(known.assigning(targets, types, at))
+        @has_given(known, assigned(targets, types), count_names(targets[..at]))
       }
     }
 

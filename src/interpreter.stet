@@ -8,7 +8,7 @@ import ./days { Span }
 import ./ledger { DeclaredLot, LotId, LotRange }
 import ./mix { Grade }
 import ./operations { Operation, Type }
-import ./ownership { Known, known_after }
+import ./ownership { Known, assigned, count_names, known_after }
 import ./source { Mistake, mistake }
 import ./syntax { Call, Expression, Item, Literal, LotDeclaration, Name, Procedure, Statement }
 import ./value { Value, are_like, times_held }
@@ -187,8 +187,7 @@ fn Interpreter.execute_item(edit self, edit frame: Frame, item: Item, known: Pro
     }
     :lot(lot) => {
       id = @lot_for(lot)
-      @bind(edit frame, lot.name, :lot(id))
-      proof a_name_holds_it(old frame, frame, known, (lot.name, :lot), :lot(id))
+      @bind(edit frame, lot.name, :lot(id), known, proof_only(Type.lot))
     }
     :procedure(procedure) => @procedures[procedure.name.text] = Frozen.of(procedure)
     :statement(statement) => @execute(edit frame, statement, known) catch TooDeep(_) {
@@ -210,16 +209,31 @@ fn Frame.forget(edit self, names: [Name], known: ProofOnly<Known>, type: ProofOn
   }
 }
 
-fn Interpreter.bind(edit self, edit frame: Frame, name: Name, take value: Value) {
+// Gives the value a name that isn't in use, which then holds its lots.
+fn Interpreter.bind(
+  edit self,
+  edit frame: Frame,
+  name: Name,
+  take value: Value,
+  known: ProofOnly<Known>,
+  type: ProofOnly<Type>,
+) {
+  proved require frame.fits(known), not known.types.has(name.text)
+  proved require type.is_coffee == value.is_coffee()
   claim identical(@procedures, old @procedures)
   claim every id: LotId {
     @warehouse.outside_silos(id) == (old @warehouse).outside_silos(id)
   }
 
   claim frame.has_put(name.text, old value, old frame)
+  claim frame.fits(known.with_name(name.text, type)) and every id: LotId {
+    frame.count_of(known.with_name(name.text, type), id)
+      == (old frame).count_of(known, id) + (old value).count_of(id)
+  }
 
   if frame.is_outermost { @warehouse.label(name, value) }
   frame.values[name.text] = value
+  proof a_name_holds_it(old frame, frame, known, (name, type), old value)
 }
 
 fn Interpreter.execute(
@@ -239,26 +253,19 @@ fn Interpreter.execute(
       values = @evaluate(frame, expression, known)
       spec start = known.after(expression)
       spec types = known.results(expression)
+      spec names = assigned(targets, types)
       for at, value in values {
         invariant identical(@procedures, old @procedures)
-          and frame.fits(start.assigning(targets, types, at))
+          and frame.fits(start.giving(names, count_names(targets[..at])))
         invariant every id: LotId {
-          @spare(frame, start.assigning(targets, types, at), id) - times_held(values[at..], id)
+          @spare(frame, start.giving(names, count_names(targets[..at])), id)
+              - times_held(values[at..], id)
             == (old self).spare(old frame, known, id)
         }
 
+        spec so_far = start.giving(names, count_names(targets[..at]))
         match targets[at] {
-          :name(name) => {
-            spec before = frame
-            @bind(edit frame, name, value)
-            proof a_name_holds_it(
-              before,
-              frame,
-              start.assigning(targets, types, at),
-              (name, types[at]),
-              value,
-            )
-          }
+          :name(name) => @bind(edit frame, name, value, proof_only(so_far), proof_only(types[at]))
           :blank(position) => @warehouse.discard(value) catch e {
             fail mistake(position, e.message)
           }
@@ -466,7 +473,7 @@ fn Interpreter.execute_procedure(
   }
 
   var frame = Frame {}
-  for at, (name, _) in procedure.parameters {
+  for at, (name, type) in procedure.parameters {
     invariant identical(@procedures, old @procedures)
       and frame.fits(known.for_procedure().giving(procedure.parameters, at))
     invariant every id: LotId {
@@ -475,15 +482,8 @@ fn Interpreter.execute_procedure(
         == (old @warehouse).outside_silos(id) - times_held(arguments, id)
     }
 
-    spec before = frame
-    @bind(edit frame, name, arguments[at])
-    proof a_name_holds_it(
-      before,
-      frame,
-      known.for_procedure().giving(procedure.parameters, at),
-      procedure.parameters[at],
-      arguments[at],
-    )
+    spec so_far = known.for_procedure().giving(procedure.parameters, at)
+    @bind(edit frame, name, arguments[at], proof_only(so_far), proof_only(type))
   }
 
   spec start = known.for_procedure().giving(procedure.parameters, procedure.parameters.size)

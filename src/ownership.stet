@@ -140,27 +140,28 @@ pub spec fn Known.giving(self, names: [(Name, Type)], count: Int) -> Known {
   @giving(names, count - 1).with_name(name.text, type)
 }
 
-// A name that's in use can't be given again, since its coffee would be lost.
+// A name that's in use can't be given again, since its coffee would be lost. That's so for a
+// declaration, a parameter and an assignment alike.
 pub spec fn Known.can_give(self, names: [(Name, Type)]) -> Bool {
   every at, (name, _) in names { not @giving(names, at).types.has(name.text) }
 }
 
-// What's known once the first `count` results have gone to their targets. A blank gives no name.
-pub spec fn Known.assigning(self, targets: [Target], types: [Type], count: Int) -> Known {
-  claim result.above == @above
-
-  if not 0 < count <= min(targets.size, types.size) { return self }
-  earlier = @assigning(targets, types, count - 1)
-  :name(name) = targets[count - 1] else return earlier
-  earlier.with_name(name.text, types[count - 1])
-}
-
-// As with `can_give`, none of the first `count` targets is a name that's in use.
-pub spec fn Known.can_assign(self, targets: [Target], types: [Type], count: Int) -> Bool {
-  count <= targets.size and every at in 0..count {
-    if targets[at] is :name(name) { not @assigning(targets, types, at).types.has(name.text) }
+// The names that an assignment gives, each with its result's type. A blank gives no name.
+pub spec fn assigned(targets: [Target], types: [Type]) -> [(Name, Type)] {
+  // A target's place among the names is the number of names before it.
+  claim if targets.size <= types.size {
+    result.size == count_names(targets) and every at, target in targets {
+      if target is :name(name) { result.get(count_names(targets[..at])) == (name, types[at]) }
+    }
   }
+
+  if not 0 < targets.size <= types.size { return [] }
+  last = targets.size - 1
+  earlier = assigned(targets[..last], types)
+  if targets[last] is :name(name) { earlier + [(name, types[last])] } else { earlier }
 }
+
+pub spec fn count_names(targets: [Target]) -> Int { targets.count(target => target is :name(_)) }
 
 pub spec fn Known.has_same_coffee(self, other: Known) -> Bool {
   every name: Text {
@@ -172,7 +173,8 @@ pub spec fn Known.after_statement(self, statement: Statement) -> Known {
   claim result.above == @above
 
   match statement {
-    :assign(targets, value) => @after(value).assigning(targets, @results(value), targets.size)
+    :assign(targets, value) =>
+      @after(value).giving(assigned(targets, @results(value)), count_names(targets))
     :requirement(condition) => @after(condition)
     :choice(condition, if_so, if_not) => @after(condition).after_either(if_so, if_not)
     :repeat(times, _) => @after(times)
@@ -198,7 +200,7 @@ pub spec fn Known.allows_statement(self, statement: Statement) -> Bool {
     // Every result gets a name or a blank. Only the run can tell that a blank's coffee is empty.
     :assign(targets, value) => @allows(value)
       and targets.size == @results(value).size
-      and @after(value).can_assign(targets, @results(value), targets.size)
+      and @after(value).can_give(assigned(targets, @results(value)))
     :requirement(condition) => @allows(condition)
     :choice(condition, if_so, if_not) =>
       @allows(condition) and @after(condition).allows_either(if_so, if_not)
