@@ -1,10 +1,10 @@
-// Finds what a faulty lot went into, and what it was made from.
+// Finds what faulty lots went into, and what they were made from.
 part proofs/recall
 
 import ./ledger { Ledger, Lot, LotId }
 
-// Says of each lot whether it's the faulty one, or was made from it in any number of steps. This
-// follows parents and not grams, so it also finds a lot whose share was rounded to nothing.
+// Says of each lot whether it's one of the faulty lots, or was made from any in one step or more.
+// This follows parents and not grams, so it also finds a lot whose share was rounded to nothing.
 pub fn touched_by(ledger: Ledger, faulty: [LotId]) -> List<Bool> {
   claim result.size == ledger.lots.size
   claim every id, lot in ledger.lots {
