@@ -1,5 +1,6 @@
 // Parses files into a program. README.md describes the language.
 import time { Date }
+import ./calendar { Calendar }
 import ./lexer { Token, tokenize }
 import ./mix { Grams }
 import ./operations { Type }
@@ -19,64 +20,28 @@ const comparisons: List<Text> = ["<", "<=", ">", ">=", "==", "!="]
 
 // The files are one program, in the order given.
 pub fn parse(sources: [Source]) -> List<Item> {
-  var items = List<Item>(), calendar = Calendar {}
+  var items = List<Item>(), calendar = Calendar()
   for file, source in sources {
     var parser = Parser { tokens: tokenize(file, source.text) }
-    calendar.first_addition = none
     while parser.peek().kind is not :file_end {
-      at = parser.peek().at
-      line = parser.items() catch TooDeep(_) {
-        fail mistake(parser.peek().at, "this is nested too deeply")
-      }
-
-      parser.expect_line_end()
-      calendar.admit(line[0], at)
-      items.append(line)
+      Line { at, item, holding } = parser.line()
+      calendar.admit(item, at)
+      items.push(item)
+      if holding is some(fill) { items.push(:statement(fill)) }
     }
   }
 
   items
 }
 
-// What decides whether a day may start here.
-type Calendar {
-  today: Day? = none,
-  first_statement: Position? = none,
-  first_addition: Position? = none,  // this file's first line that adds to an earlier file's day
-}
+// A line at the top of a file, with any others that it runs on into.
+type Line {
+  at: Position,
+  item: Item,
 
-// `item` is the first of its line, so the `fill` that `holding` stands for isn't a statement here.
-fn Calendar.admit(edit self, item: Item, at: Position) {
-  if item is :statement(_) and @first_statement is none { @first_statement = at }
-  if @first_addition is none and belongs_to_a_day(item) {
-    if @today is some(today) and today.at.file != at.file { @first_addition = at }
-  }
-
-  :day(day) = item else return
-  if @today is some(previous) {
-    if @first_addition is some(line) {
-      fail mistake(line, "this would be booked on {previous.date}, so move it below the `day` line")
-        .noting(day.at, "this file's first day starts here")
-    }
-
-    if day.date <= previous.date {
-      fail mistake(day.at, "{day.date} isn't later than the day before it, {previous.date}")
-        .noting(previous.at, "that day starts here")
-    }
-  } else if @first_statement is some(statement) {
-    fail mistake(statement, "only declarations may stand above the first day")
-      .noting(day.at, "the first day starts here")
-  }
-
-  @today = day
-}
-
-// Whether the item is part of the day in progress, and so could change that day's report.
-fn belongs_to_a_day(item: Item) -> Bool {
-  match item {
-    :lot(_) | :silo(_, _) | :statement(_) => true
-    :grades(_) | :certifications(_) | :procedure(_) | :day(_) => false
-  }
+  // The `fill` that a silo's `holding` is short for. It's written as part of a declaration, so the
+  // calendar doesn't count it as a statement, and it may stand above the first day.
+  holding: Statement?,
 }
 
 type Parser { tokens: List<Token>, next: Size = 0 }
@@ -152,14 +117,22 @@ fn Parser.names(edit self) -> List<Name> {
   names
 }
 
-fn Parser.items(edit self) -> List<Item> {
-  if @eat("grades") { return [:grades(@names())] }
-  if @eat("certifications") { return [:certifications(@names())] }
-  if @eat("lot") { return [:lot(@lot())] }
+fn Parser.line(edit self) -> Line {
+  at = @peek().at
+  item = @item() catch TooDeep(_) { fail mistake(@peek().at, "this is nested too deeply") }
+  holding = if item is :silo(name, _) { @holding(name) } else { none }
+  @expect_line_end()
+  Line { at, item, holding }
+}
+
+fn Parser.item(edit self) -> Item {
+  if @eat("grades") { return :grades(@names()) }
+  if @eat("certifications") { return :certifications(@names()) }
+  if @eat("lot") { return :lot(@lot()) }
   if @eat("silo") { return @silo() }
-  if @eat("procedure") { return [:procedure(@procedure())] }
-  if @sees_day() { return [:day(@day())] }
-  [:statement(@statement())]
+  if @eat("procedure") { return :procedure(@procedure()) }
+  if @sees_day() { return :day(@day()) }
+  :statement(@statement())
 }
 
 // `day` isn't a keyword, since programs use it as a name. No statement has a number after a name.
@@ -201,18 +174,20 @@ fn Parser.lot(edit self) -> LotDeclaration {
   LotDeclaration { name, weight, producer, certifications, grades, ungraded }
 }
 
-// `holding` is short for a `fill` on the next line.
-fn Parser.silo(edit self) -> List<Item> {
+fn Parser.silo(edit self) -> Item {
   name = @name()
   @need(":")
   kind =
     SiloKind.all.first_where(kind => @sees(kind.name)) else fail @unexpected("`mixing` or `fifo`")
   @next += 1
+  :silo(name, kind)
+}
 
+fn Parser.holding(edit self, silo: Name) -> Statement? {
   callee = Name { text: "fill", at: @peek().at }
-  if not @eat("holding") { return [:silo(name, kind)] }
-  arguments = ([name] + @names()).map(argument => Expression.name(argument))
-  [:silo(name, kind), :statement(:assign([], :call(Call { callee, arguments })))]
+  if not @eat("holding") { return none }
+  arguments = ([silo] + @names()).map(argument => Expression.name(argument))
+  :assign([], :call(Call { callee, arguments }))
 }
 
 fn Parser.procedure(edit self) -> Procedure {
