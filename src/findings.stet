@@ -28,7 +28,7 @@ pub fn find(books: Books, named: [LotId]) -> Findings? {
   faulty = named.filter(id => can_carry_a_fault(books.ledger, id))
   if faulty.is_empty() { return none }
 
-  touched = touched_coffee(books.ledger, faulty)
+  touched = Touched { ledger: books.ledger, marks: touched_by(books.ledger, faulty) }
   ancestors = ancestors_of(books.ledger, faulty)  // No coffee is ever made from an empty lot.
   Findings {
     generations: generations(books.ledger, faulty),
@@ -43,19 +43,14 @@ pub fn find(books: Books, named: [LotId]) -> Findings? {
 // no beans, so listing it would send staff after a shipment or a silo that the fault never reached.
 fn can_carry_a_fault(ledger: Ledger, id: LotId) -> Bool { ledger.weight(id) > 0 }
 
-// Says of each lot whether it's faulty coffee, or coffee that was made from that.
-fn touched_coffee(ledger: Ledger, faulty: [LotId]) -> List<Bool> {
-  var touched = touched_by(ledger, faulty)
-  for id in 0..touched.size {
-    if touched[id] { touched[id] = can_carry_a_fault(ledger, id) }
-  }
+// The faulty coffee, and all the coffee that was made from it.
+type Touched { ledger: read Ledger, marks: List<Bool> }
 
-  touched
-}
+fn Touched.has(self, id: LotId) -> Bool { @marks[id] and can_carry_a_fault(@ledger, id) }
 
-fn places_reached(books: Books, faulty: [LotId], touched: [Bool]) -> List<Reached> {
+fn places_reached(books: Books, faulty: [LotId], touched: Touched) -> List<Reached> {
   books.holdings.filter_map(holding => {
-    lots = holding.lots.filter(id => touched[id])
+    lots = holding.lots.filter(id => touched.has(id))
     if lots.is_empty() { return none }
     share = faulty_share(books, faulty, lots)
     Reached { place: holding.place, lots, share }
@@ -69,16 +64,16 @@ fn faulty_share(books: Books, faulty: [LotId], lots: [LotId]) -> FaultyShare? {
   FaultyShare { origin: label.name, grams: books.ledger.by_origin(lots).get(origin) else 0 }
 }
 
-fn silos_visited(books: Books, touched: [Bool], ancestors: [Bool]) -> List<Text> {
+fn silos_visited(books: Books, touched: Touched, ancestors: [Bool]) -> List<Text> {
   books.storage.silo_history.filter_map((name, lots) => {
-    if lots.any(id => touched[id] or ancestors[id]) { name } else { none }
+    if lots.any(id => touched.has(id) or ancestors[id]) { name } else { none }
   })
 }
 
-fn lots_used_up(books: Books, touched: [Bool]) -> UsedUp {
+fn lots_used_up(books: Books, touched: Touched) -> UsedUp {
   var used_up = List<LotId>()
   for id, lot in books.ledger.lots {
-    if touched[id] and lot.status is :used_up { used_up.push(id) }
+    if touched.has(id) and lot.status is :used_up { used_up.push(id) }
   }
 
   if used_up.is_empty() { return UsedUp { count: 0, names: [] } }
