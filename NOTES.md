@@ -46,8 +46,8 @@ None.
 
 ### Lots and silos
 
-- Lots are numbered from 1 in the order they're made or received, opening stock first. In a program
-  without days, every `lot` line is opening stock, wherever it stands.
+- Lot numbers start at 1, and the opening stock has the first ones. In a program without days, every
+  `lot` line is opening stock, wherever it stands.
 - A lot of 0 g has to be accounted for like any other, and keeps its name overnight. But it isn't an
   ingredient, so it costs a blend no certification and passes on no fault. `is_certified` is false of
   it, and of an empty silo. Its recall says that it's empty, even if it was given to `_`.

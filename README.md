@@ -1,33 +1,19 @@
 # Coffee that can't be copied
 
-`coffee` runs a small language whose values are physical lots of coffee. Passing a lot to an
-operation consumes it, and gives new lots back. A program that could use a lot twice, or lose one,
-is refused before it runs, and a run stops if `_` would swallow any coffee. The report gives each
-shipment's origins in grams, the waste, the closing stock, and everything that a faulty lot has
-touched.
+A coffee warehouse blends, sorts and rebags its beans until nobody can easily say whose went where.
+That matters when a customer asks which farms are in a shipment, or whether it's still organic, and
+most of all when a farm's coffee turns out to be faulty.
 
-## Running it
+`coffee` answers those questions. Staff write down the stock and the work that's done on it, as a
+program in a small language. The command runs that program, and reports how many grams from each
+farm are in every shipment, in the waste and in the stock that's left. It can also list everything
+that some faulty coffee has touched.
 
-    stet build -o tmp/coffee
-    tmp/coffee examples/procedures.coffee examples/monday.coffee --faulty cerrado
+## A first report
 
-The files are read in order, as one program, so procedures can be kept apart from each day's work.
-But past reports and lot numbers hold only in a program with days, while every earlier file is given
-unchanged. If you edit a procedure or leave out a day's file, the number on a shipped bag can come to
-mean other coffee, with no warning. To change a procedure, add one with a new name.
-
-- `--day DATE` reports just that day, and `--day FIRST..LAST` all the days in that span, ends
-  included. The ends needn't be days of the program.
-- `--faulty LOT` adds a recall, and may be repeated. LOT is a name that was given outside any
-  procedure, even if it has been consumed since, or a lot's number in the report, such as one bag's.
-  A name that was given in several places gets a separate recall for each, headed by that place.
-  A recall ignores `--day`: it covers every day, and says where the coffee is at the end.
-- `--bags` lists the origins of every single bag.
-
-It exits with 1 for a mistake in the program, with 2 for a bad option, a `--day` that covers no day
-or an unreadable file, and with 101 if the report can't be written.
-
-## A program
+A *lot* is a quantity of coffee that's handled as one, such as a delivery, a blend or a single bag.
+This program is examples/first.coffee. It blends two farms' lots, sorts out the defects, ships the
+good coffee in 60 kg bags, and saves what's left in a silo.
 
     grades defects
     certifications organic
@@ -46,19 +32,102 @@ or an unreadable file, and with 101 if the report can't be written.
     ship("Hamburg", sacks)
     fill(remnants, leftover)
 
-Its report begins:
+Build the command and run it, from the top of this project:
+
+    stet build -o tmp/coffee
+    tmp/coffee examples/first.coffee
+
+The second command prints this report:
 
     Shipment 1 to Hamburg
       120 000 g in 2 bags (lots 6-7), uncertified
         boa_vista  Sítio Boa Vista   78 904 g  65.75%
         cerrado    Fazenda Chapadão  41 096 g  34.25%
 
-Add `ship("Oslo", sacks)`, and it's refused, because `sacks` has been consumed. Leave out the
-`waste` line, and it's refused because `bad` would disappear.
+    Waste: defects
+      4 000 g loose (lot 4), uncertified
+        boa_vista  Sítio Boa Vista  4 000 g  100.00%
+
+    Silo: remnants (mixes completely)
+      26 000 g loose (lot 9), uncertified
+        boa_vista  Sítio Boa Vista   17 096 g  65.75%
+        cerrado    Fazenda Chapadão   8 904 g  34.25%
+
+    Balance
+      origin       opening    shipped    waste     stock
+      boa_vista  100 000 g   78 904 g  4 000 g  17 096 g
+      cerrado     50 000 g   41 096 g      0 g   8 904 g
+      (all)      150 000 g  120 000 g  4 000 g  26 000 g
+
+The lots that came into the warehouse, `boa_vista` and `cerrado`, are the *origins*. The bags are
+uncertified, because only one of those was organic. Every lot gets a *lot number* as it comes in or
+is made, so the two bags are lots 6 and 7. Coffee that isn't in a bag is *loose*.
+
+The totals agree because coffee in a program behaves as real coffee does. Passing a lot to an
+operation *consumes* it, and gives new lots back. A program that could use a lot twice, or lose one,
+is refused before it runs. If you add `ship("Oslo", sacks)` at the end, it's refused because `sacks`
+has been consumed. If you leave out the `waste` line, it's refused because `bad` would disappear.
+
+## Recalling faulty coffee
+
+If `cerrado` turns out to be faulty, ask for its *recall*:
+
+    tmp/coffee examples/first.coffee --faulty cerrado
+
+The report is then followed by each shipment, waste and stock that the lot went into:
+
+    Recall of cerrado
+      50 000 g loose (lot 2), uncertified
+        cerrado  Fazenda Chapadão  50 000 g  100.00%
+      Shipment 1 to Hamburg
+        120 000 g in 2 bags (lots 6-7), uncertified
+        has 41 096 g of cerrado
+      Waste: defects
+        4 000 g loose (lot 4), uncertified
+        has been in contact with cerrado, but has 0 g of it
+      Silo: remnants (mixes completely)
+        26 000 g loose (lot 9), uncertified
+        has 8 904 g of cerrado
+      Silos that it has been in: remnants
+      Used up on the way: 4 lots, including cerrado, leftover
+
+A fault doesn't reach backward, so the recall of a sample doesn't list the lot that it was taken
+from. It ends with the next step instead. With `--faulty 4`, the recall of the defects is this:
+
+    Recall of lot 4
+      4 000 g loose (lot 4), uncertified
+        boa_vista  Sítio Boa Vista  4 000 g  100.00%
+      Waste: defects
+        4 000 g loose (lot 4), uncertified
+      To find the rest of that coffee, recall its origins: boa_vista, cerrado
+
+- That last line names each opening or received lot that the faulty coffee was made from, in any
+  number of steps, even if its share is 0 g. They're in order of lot number. The recall of an opening
+  or received lot has no such line, nor does that of empty coffee.
+- `Silos that it has been in:` names each silo that the faulty coffee went into, and each that held
+  coffee that it was made from, in the order declared. A silo isn't named just because something that
+  was later blended with the faulty coffee came from it.
+
+## The command
+
+You can give `coffee` several files, which it reads in order as one program. That lets you keep the
+standing procedures apart from the work, as examples/procedures.coffee and examples/monday.coffee do.
+
+- `--faulty LOT` adds a recall, and may be repeated. LOT is a lot number, such as one bag's, or a
+  name that was given outside any procedure, even if it has been consumed since. A name that was
+  given in several places gets a separate recall for each, headed by that place.
+- `--bags` lists the origins of every single bag.
+- `--day DATE` reports just that day, and `--day FIRST..LAST` all the days in that span, ends
+  included. The ends needn't be days of the program. A recall ignores `--day`: it covers every day,
+  and says where the coffee is at the end.
+
+The command exits with 1 for a mistake in the program. It exits with 2 for a bad option, a `--day`
+that covers no day or an unreadable file, and with 101 if the report can't be written.
 
 ## Day by day
 
-This is examples/two_days.coffee. Each day could as well have a file of its own.
+A `day` line divides the work into days, which can be reported apart. This program is
+examples/two_days.coffee, though each day could as well have a file of its own.
 
     lot cerrado: 200 kg from "Chapadão"
     silo tower: mixing
@@ -73,7 +142,11 @@ This is examples/two_days.coffee. Each day could as well have a file of its own.
     sacks, leftover = bag(draw(tower, 70 kg), 60 kg)
     ship("Hamburg", sacks)
 
-With `--day 2027-01-12`, it prints:
+To report just the second day, run this:
+
+    tmp/coffee examples/two_days.coffee --day 2027-01-12
+
+It prints:
 
     Day 2027-01-12
 
@@ -114,25 +187,10 @@ With `--day 2027-01-12`, it prints:
   last. Its `opening` is the stock brought forward. Only such a report leaves out an origin whose row
   is all 0 g. The whole program is still checked and run, so a mistake on any day stops every report.
 
-## Recalls
-
-A recall lists each shipment, waste and stock that the faulty coffee went into. A fault doesn't reach
-backward, so the recall of a cupping sample doesn't list the lot that it was taken from. It ends with
-the next step instead:
-
-    Recall of sample
-      300 g loose (lot 2), uncertified
-        a  A  300 g  100.00%
-      Waste: cupping
-        300 g loose (lot 2), uncertified
-      To find the rest of that coffee, recall its origins: a
-
-- That line names each opening or received lot that the faulty coffee was made from, in any number
-  of steps, even if its share has rounded to 0 g. They're in order of lot number. The recall of an
-  opening or received lot has no such line, nor does that of empty coffee.
-- `Silos that it has been in:` names each silo that the faulty coffee went into, and each that held
-  coffee that it was made from, in the order declared. A silo isn't named just because something that
-  was later blended with the faulty coffee came from it.
+**Keep the earlier files as they are.** Past reports and lot numbers hold only in a program with days,
+while every earlier file is given unchanged. If you edit the opening stock, a day or a procedure, or
+leave out a day's file, the number on a shipped bag can come to mean other coffee, with no warning.
+So it can if you add to a program that has no days. To change a procedure, add one with a new name.
 
 ## The language
 
@@ -208,114 +266,48 @@ So is each state of a mixing silo, and 4,000 lots through one that's never empti
 A recall searches every lot once for each place that gave the name. With 312,000 bags, a name that's
 given on 250 days takes about 3 s to recall, and a lot's own name or a number takes 0.2 s.
 
-## What's proved, and what's tested
+## What's proved, and what's only tested
 
-The proofs are about the *ledger*, which records every lot, and the books that are drawn up from it.
-Reading a program's text, and writing the report and recalls from those books, are only tested.
+These are proved of every program that's accepted, whichever way its `if`s go, and however many
+rounds, days and procedures it has:
 
-### Proved of every program that's accepted
+- **No coffee is used twice or lost.** No operation is given a lot that has been consumed. At the
+  end, each lot that hasn't been used up is in the books exactly once, as shipped, wasted or in stock.
+  `_` refuses just the coffee that weighs something. A lot's contents never change during a run.
+- **The weights add up.** Stock, shipments and waste equal the opening stock and what was received,
+  for each origin and grade. The books for a span of days have just the lots that left in it and the
+  stock at its close, and their balance adds up for each origin.
+- **Each operation keeps the mix right.** A blend has exactly its ingredients' grams, and a sort takes
+  just the beans of its grade. A split, a draw and a bag have the weight that was asked for, and less
+  than a bag is left over. Bags are as close to their shares as "Rounding" says, and a single split
+  or a draw from a mixing silo is less than a gram off. The other kind gives its oldest coffee first.
+- **No certification is made up.** A blend has just those that all its ingredients share, not counting
+  empty ones. The parts of a split, a sort or a bagging have just those of their lot.
+- **A recall's searches are exact.** They find just the lots that were made from the faulty coffee,
+  and just those that it was made from. No faulty lot is weighed together with one made from it.
 
-These hold whichever way each `if` goes, for any number of rounds or days, and through procedures.
+The rest is only tested:
 
-- No operation is given a lot that has been used up, shipped, wasted or put in a silo, not even to
-  weigh it. None consumes the same lot twice in one call.
-- When a run ends, each lot that isn't used up is in the books exactly once: in a shipment if it
-  was shipped, under waste if it was wasted, and otherwise in a silo or named stock.
-- The books for a span of days have just the lots that were shipped or wasted on those days, and
-  those in stock at the close of the last, once each.
-- As a run goes on to later days, each lot's number still stands for the same grams and
-  certifications.
-- For each origin, the balance's opening is the grams in stock when the span starts, and its stock
-  is the grams in stock when it ends. Opening plus received equals shipped plus waste plus stock,
-  for each origin and in all.
+- Reading a program is tested. That covers its weights, grades, dates and types, where a day may
+  start, where a name or `_` may be given, and that a correct program is accepted and runs to its end.
+- Doing what each line says is tested. That covers which operation runs on which amount, kind of silo
+  and customer, the order that a `fill` pours in, which name gets each result, conditions and rounds.
+- It's tested that a report opens and closes at the days asked for, and that neither later days nor
+  writing `_` for an empty result change a shipment or a lot number.
+- Finding the lots that `--faulty` means is tested, and so is listing the places, silos, names and
+  origins that a recall's searches lead to.
+- The text of every report, recall and mistake is tested, including which column a total is put in.
 
-It's only tested that a correct program is accepted and runs to its end, and that a value of the
-wrong type is refused, such as a count for a weight, or bags for a lot.
+## Working on the code
 
-To read the proof, start at the `proved require` lines of the ledger's operations,
-`Warehouse.perform` and `Books.new`. They rest on the rules in src/ownership.stet, which every
-accepted program is proved to keep.
+`stet prove --thorough` checks the proofs, and `stet test --thorough --scripts` runs the tests.
+NOTES.md has the rules that must always hold, and the smaller rules that this page leaves out.
 
-### Proved of the ledger
+A program passes through src/parser.stet, src/checker.stet and src/interpreter.stet. That last one
+works on src/warehouse.stet, which keeps every lot in src/ledger.stet. Then src/bookkeeping.stet draws
+up the books, from which the report and the recalls are written. To read the main proof, start at the
+`proved require` lines of `Warehouse.perform` and `Books.new`, which rest on src/ownership.stet.
 
-Every lot is kept in one ledger (src/ledger.stet), which nothing else can change. For any sequence
-of operations:
-
-- Stock, shipments and waste add up to the opening stock and what was received, in grams: in all,
-  for each origin, and for each grade of each origin. Only receiving a lot adds coffee, and that lot
-  takes the next number.
-- A lot that's used up, shipped or wasted stays that way, and no lot's contents ever change.
-- Splitting, sorting, bagging, blending, shipping and wasting change only the lots that they're
-  given. The lots that they return are new and in stock, and they make no others.
-- Only lots of 0 g are discarded, as `_` does. That uses them up, changes no other lot and makes
-  none.
-- A blend has exactly its ingredients' grams of each origin and grade. It has a certification if,
-  and only if, every ingredient that isn't empty has it, and there's at least one such ingredient.
-- The parts of a split or a sort, each bag and the leftover have just the certifications of the lot
-  that they came from, even where an uncertified origin has rounded to 0 g. Together they have just
-  its grams of each origin and grade.
-- No lot has a certification that any gram in it started without.
-- A split has the weight that was asked for. Each origin, and each grade of each origin, is less
-  than a gram from its exact share.
-- A sort takes all the beans of its grade, and no others.
-- Every bag has its stated weight, and less than a bag is left over. Picking N bags takes the first
-  N.
-- The first N bags are less than 1 g from their exact share of each origin, and less than 2 g from
-  that of each grade of each origin. Any run of consecutive bags is less than 2 g from its share of
-  each origin, and the leftover less than 1 g. There's always a way to fill the next bag like that.
-- A recall's search finds just the faulty lots and the lots made from them, and so misses no gram
-  of a faulty opening or received lot. Listing the shipments and other places that hold those lots
-  is only tested.
-- Its search backward finds just the lots that the faulty coffee was made from. Those are just the
-  other lots whose own search reaches the faulty coffee. Naming the origins among them, and the silos
-  that held them, is only tested.
-- When a recall weighs several faulty lots, it leaves none out, and never adds a lot to one that it
-  was made from.
-
-### Proved of silos
-
-- A silo's weight is that of its layers. Each layer is in stock, and in no other silo.
-- A draw has the weight that was asked for, and the silo is that much lighter.
-- An oldest-first silo keeps each lot as a layer of its own, in the order they went in. A draw is a
-  blend of the oldest layers, taken whole, and then of a split of the next one if that's needed.
-  The rest of that layer stays at the bottom.
-- A mixing silo holds one blend of what it had and what's added. A single draw is less than a gram
-  from its share of each origin, and of each grade of each origin. Many draws together can be much
-  further off (see Rounding).
-
-It's only tested that a silo is of the kind that was declared, and that one `fill` or `holding`
-pours its lots in the order they're written.
-
-### Checked on every run
-
-The ledger stops the program if it's asked to consume a lot twice, and no report is printed unless
-every lot is accounted for. Both are proved too, so these are a second line of defense. An operation
-also stops the program if an argument has the wrong type, which the checker is tested to prevent.
-
-Coffee that's given to `_` is weighed as the program runs. That test is proved to refuse all coffee
-that weighs anything, and nothing else.
-
-### Only tested
-
-- Parsing, including dates, their order, where a day may start and what may stand above it, and that
-  lots get the weights, grades and certifications that were written.
-- Which names a new day may give again, and the date on a shipment.
-- That a report starts and closes at the days that `--day` asks for, and so that a day opens where
-  the one before closed. Finding those days is proved, given that their dates are in order.
-- That adding later days, or a last file that has a `day` line, leaves the whole text of an earlier
-  day's report as it was.
-- That each word of the language leads to the right operation, with the right amount, silo and
-  customer, and that each result goes to the right name.
-- Where `_` may be written, and that writing it for a name changes no shipment and no lot's number.
-- Conditions, which branch of an `if` is taken, and how many rounds a `repeat` has.
-- Finding the lots that `--faulty` names, and the places and names that a recall says they reached.
-- The silos that a recall names, and the origins that it says to recall next.
-- The text of the report, the recall and each mistake, including which column a total is put in.
-
-Generated programs are compared with a plain model of the warehouse (src/model.tests), as a whole,
-for each span of their days and for the recall of each name. Others, with nested blocks and
-procedures, have to be accepted, and then refused once they waste a lot twice or lose one. Their
-recalls mustn't depend on what other coffee was called, or count any twice, and their days' reports
-mustn't depend on later days or on what stands above a later file's `day` line (src/programs.tests).
-test/season.py runs 5,000 lots into 1,000 containers, test/days.py times a season of 250 days against
-the same one undivided, and test/bags.py checks 100,000 bags of one blend.
+The tests in src/command run the whole command, with a file for each subject. Generated programs are
+compared with a plain model in src/model.tests, and tried with nested blocks in src/programs.tests.
+The scripts in test/ run the built command on whole seasons.
