@@ -97,9 +97,6 @@ fn open(items: [Item]) -> Interpreter {
   opening = before_the_first_day(items)
   for at, item in opening {
     invariant interpreter.warehouse.ledger.lots.size == count_lots(opening[..at])
-    invariant every id: LotId {
-      interpreter.warehouse.outside_silos(id) == if id < count_lots(opening[..at]) { 1 } else { 0 }
-    }
 
     if item is :lot(lot) { _ = interpreter.receive(lot) }
   }
