@@ -163,7 +163,10 @@ proof fn nothing_is_held(frame: Frame, known: Known) {
 
 spec fn count_lots(items: [Item]) -> Int { items.count(item => item is :lot(_)) }
 
-spec fn count_opening_lots(items: [Item]) -> Int { count_lots(before_the_first_day(items)) }
+spec fn count_opening_lots(items: [Item]) -> Int {
+  first_day = items.find_where(item => item is :day(_)) else items.size
+  count_lots(items[..first_day])
+}
 
 spec fn Frame.has_put(self, name: Text, value: Value, earlier: Frame) -> Bool {
   SpecMap.of(@values).entry_list()
