@@ -190,7 +190,8 @@ It prints:
 **Keep the earlier files as they are.** Past reports and lot numbers hold only in a program with days,
 while every earlier file is given unchanged. If you edit the opening stock, a day or a procedure, or
 leave out a day's file, the number on a shipped bag can come to mean other coffee, with no warning.
-So it can if you add to a program that has no days. To change a procedure, add one with a new name.
+The same goes for adding to a program that has no days. To change a procedure, add one with a new
+name.
 
 ## The language
 
@@ -237,8 +238,9 @@ When a draw fills its bags exactly, there's no use for the leftover:
 
     sacks, _ = bag(draw(tower, 19.2 t), 60 kg)
 
-- `_` may replace any name to the left of `=`, any number of times. Each stands for one result, which
-  no later line has to deal with. It's in no report or recall, but a lot still takes its number.
+- `_` may replace any name to the left of `=`, any number of times. Each stands for one result of any
+  type, which no later line has to deal with. It's in no report or recall, but a lot still takes its
+  number. If `x` is coffee, then `_ = x` consumes it.
 - Coffee that's given to `_` has to be empty: a lot of 0 g, or no bags. If it has even a gram, the
   run stops with a mistake there, since that gram would leave the books. Give it a name instead.
 - `_` isn't a name, so it can't be used as a value, declared or recalled. `_spare` is an ordinary one.
@@ -254,6 +256,7 @@ proportion of the lot that it came from, times its own weight.
   off, even if they're shipped together. If you bag 998 kg and 2 kg in 250 g bags, and send every
   other bag to Oslo, then Oslo gets 0 g of the small lot.
 - Those first N bags are less than 2 g from their exact share of each grade of each origin.
+- A `split` is less than 1 g from its exact share of each origin, and the other part gets the rest.
 - Each `split` and each `draw` is rounded on its own, so many small ones can add up to a larger
   difference. If you mix 999 kg with 1 kg and draw 250 g 2,000 times, then that half of the coffee
   gets 0 g of the small lot, and not 500 g.
@@ -280,11 +283,14 @@ rounds, days and procedures it has:
 - **Each operation keeps the mix right.** A blend has exactly its ingredients' grams, and a sort takes
   just the beans of its grade. A split, a draw and a bag have the weight that was asked for, and less
   than a bag is left over. Bags are as close to their shares as "Rounding" says, and a single split
-  or a draw from a mixing silo is less than a gram off. The other kind gives its oldest coffee first.
+  or a draw from a mixing silo is less than a gram off. A `fifo` silo gives its oldest coffee first.
 - **No certification is made up.** A blend has just those that all its ingredients share, not counting
   empty ones. The parts of a split, a sort or a bagging have just those of their lot.
 - **A recall's searches are exact.** They find just the lots that were made from the faulty coffee,
   and just those that it was made from. No faulty lot is weighed together with one made from it.
+
+As a second line of defense, every run also checks that no lot is consumed twice, and prints no report
+unless every lot is accounted for.
 
 The rest is only tested:
 
